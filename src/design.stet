@@ -1,0 +1,98 @@
+// A design is what the user chose and painted. All that the wall shows is worked out from it.
+part proofs/design
+
+import ./grid { Block, Cell, Wall }
+import ./palette { Color, ground }
+import ./pattern { Pattern, Stroke, color_shown }
+import ./symmetry { Symmetry, partners_form_families }
+
+pub type Design {
+  pub readonly wall: Wall = Wall { width: 60, height: 36 },
+  pub readonly block: Block = Block { width: 12, height: 12 },
+  pub readonly symmetry: Symmetry = :kaleidoscope,
+  // Oldest first. A stroke is kept while a later one covers it, or the block is too small for it.
+  pub readonly strokes: List<Stroke> = [],
+}
+  claim @symmetry.fits(@block), "the symmetry doesn't fit the block"
+
+pub type Change =
+  | paint(Cell, Color)
+  | erase(Cell)
+  | set_symmetry(Symmetry)
+  | set_block(Block)
+  | set_wall(Wall)
+
+pub fn Design.new() -> Design { Design {} }
+
+pub spec fn Design.shows(self, cell: Cell) -> Color {
+  color_shown(@strokes, @symmetry, @block, cell)
+}
+
+pub fn Design.pattern(self) -> Pattern {
+  claim result.block == @block
+  claim every cell: Cell {
+    if @block.has(cell) { result.rows[cell.y][cell.x] == @shows(cell) }
+  }
+
+  Pattern.new(@strokes, @symmetry, @block)
+}
+
+pub fn Design.apply(edit self, change: Change) {
+  // Only painting and erasing touch what was painted.
+  claim change is :paint(..) | :erase(_) or @strokes == old @strokes
+
+  match change {
+    :paint(cell, color) => @paint(cell, color)
+    :erase(cell) => @erase(cell)
+    :set_symmetry(symmetry) => @set_symmetry(symmetry)
+    :set_block(block) => @set_block(block)
+    :set_wall(wall) => @wall = wall
+  }
+}
+
+fn Design.paint(edit self, cell: Cell, color: Color) {
+  claim every other: Cell {
+    @shows(other)
+      == if @symmetry.pairs(@block, cell, other) { color } else { (old self).shows(other) }
+  }
+
+  // Paint on the cell's partners is covered, but not lost.
+  claim every stroke in old @strokes { stroke.cell == cell or @strokes.has(stroke) }
+
+  proof after_lifting(@strokes, @symmetry, @block, cell)
+  @strokes.retain(stroke => stroke.cell != cell)
+  @strokes.push(Stroke { cell, color })
+}
+
+// Removes the paint from the cell and from all of its partners, since any of it would show here.
+fn Design.erase(edit self, cell: Cell) {
+  claim every other: Cell {
+    @shows(other)
+      == if @symmetry.pairs(@block, cell, other) { ground } else { (old self).shows(other) }
+  }
+
+  partners = @symmetry.partners(@block, cell)
+  proof after_erasing(@strokes, @symmetry, @block, cell, partners)
+  @strokes.retain(stroke => not partners.has(stroke.cell))
+}
+
+fn Design.set_symmetry(edit self, symmetry: Symmetry) {
+  require symmetry.fits(@block)
+
+  @symmetry = symmetry
+}
+
+fn Design.set_block(edit self, block: Block) {
+  if not @symmetry.fits(block) { @symmetry = :plain }
+  @block = block
+}
+
+// Trying a symmetry and going back gives exactly the design that there was.
+pub fn survives_trying(design: Design, symmetry: Symmetry) -> Bool {
+  claim result
+
+  var tried = copy design
+  tried.apply(:set_symmetry(symmetry))
+  tried.apply(:set_symmetry(design.symmetry))
+  tried == design
+}

@@ -1,0 +1,55 @@
+fn design_after(changes: [Change]) -> Design {
+  var design = Design.new()
+  for change in changes { design.apply(change) }
+  design
+}
+
+fn block(width: Int, height: Int) -> Change { :set_block(Block { width, height }) }
+
+fn paint(x: Int, y: Int, color: Color) -> Change { :paint(Cell { x, y }, color) }
+
+// The block's colors, with a slash between rows.
+fn Design.picture(self) -> Text {
+  @pattern().rows.map(row => row.map(color => "{color}").join("")).join("/")
+}
+
+test "a painted cell appears at its partners" {
+  design = design_after([block(3, 3), paint(0, 0, 1), paint(1, 0, 2), paint(1, 1, 3)])
+  expect design.picture() == "121/232/121"
+}
+
+test "where two painted cells become partners the later shows, and the other comes back" {
+  var design = design_after([block(4, 1), paint(0, 0, 1), paint(3, 0, 2)])
+  design.apply(:set_symmetry(:mirror_left_right))
+  expect design.picture() == "2002"
+
+  design.apply(paint(3, 0, 5))
+  expect design.picture() == "5005"
+
+  design.apply(:set_symmetry(:plain))
+  expect design.picture() == "1005"
+}
+
+test "painting a covered cell again brings it to the top" {
+  design = design_after([block(2, 2), paint(0, 0, 1), paint(1, 1, 2), paint(0, 0, 1)])
+  expect design.picture() == "11/11" and design.strokes.size == 2
+}
+
+test "any partner erases a painted cell, and leaves nothing that another symmetry would show" {
+  var design = design_after([block(3, 3), paint(0, 0, 1), paint(1, 1, 3)])
+  design.apply(:erase(Cell { x: 2, y: 2 }))
+  expect design.picture() == "000/030/000" and design.strokes.size == 1
+}
+
+test "paint outside a smaller block comes back when the block grows" {
+  var design = design_after([block(4, 1), paint(0, 0, 1), paint(3, 0, 2), block(2, 1)])
+  expect design.picture() == "10"
+
+  design.apply(block(5, 1))
+  expect design.picture() == "10020"
+}
+
+test "a block keeps its symmetry only if that still fits" {
+  expect design_after([block(5, 5)]).symmetry == :kaleidoscope
+  expect design_after([block(5, 4)]).symmetry == :plain
+}
