@@ -1,25 +1,44 @@
 // The editor's state, and what the user can do to it. This module knows nothing about the screen.
-import ./grid { Spot, Wall }
+import ./design { Change, Design }
+import ./grid { Cell, Spot }
+import ./palette { Color }
+import ./pattern { Pattern }
 
 pub type App {
-  pub readonly wall: Wall = Wall { width: 60, height: 36 },
+  pub readonly design: Design,
+  pub readonly pattern: Pattern,
+  pub brush: Color = 1,
+  // Whether tiles carry their color's digit, for shades that are hard to tell apart.
+  pub shows_digits: Bool = false,
   pub readonly cursor: Spot = Spot { x: 0, y: 0 },
   // The spot at the top left of the screen.
   pub readonly corner: Spot = Spot { x: 0, y: 0 },
 }
+  claim @pattern == @design.pattern()
 
-pub fn App.new() -> App { App {} }
+pub fn App.new(design: Design) -> App { App { design, pattern: design.pattern() } }
+
+pub fn App.cursor_cell(self) -> Cell { @design.block.cell_at(@cursor) }
+
+pub fn App.paint(edit self) { @change(:paint(@cursor_cell(), @brush)) }
+
+pub fn App.erase(edit self) { @change(:erase(@cursor_cell())) }
+
+fn App.change(edit self, change: Change) {
+  @design.apply(change)
+  @pattern = @design.pattern()
+}
 
 // The cursor stops at the wall's edges.
 pub fn App.move_by(edit self, dx: Int, dy: Int) {
-  @cursor = @wall.nearest_spot(@cursor.x + dx, @cursor.y + dy)
+  @cursor = @design.wall.nearest_spot(@cursor.x + dx, @cursor.y + dy)
 }
 
 // Scrolls as little as it takes to show the cursor, on a screen with room for this many tiles.
 pub fn App.scroll_to_cursor(edit self, across: Size, down: Size) {
-  @corner = @wall.nearest_spot(
-    first_shown(@corner.x, @cursor.x, across, @wall.width),
-    first_shown(@corner.y, @cursor.y, down, @wall.height),
+  @corner = @design.wall.nearest_spot(
+    first_shown(@corner.x, @cursor.x, across, @design.wall.width),
+    first_shown(@corner.y, @cursor.y, down, @design.wall.height),
   )
 }
 

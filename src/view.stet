@@ -2,6 +2,7 @@
 import extra/term_ui as ui
 import extra/tui { Key, Style }
 import ./app { App }
+import ./palette { color_count }
 import ./wall_view
 
 table Direction | arrow: Key | letter: Char | dx: Int | dy: Int {
@@ -15,18 +16,38 @@ table Direction | arrow: Key | letter: Char | dx: Int | dy: Int {
 pub fn show(edit app: App) {
   wall_view.show(edit app)
   ui.label(status(app))
-  ui.label("arrows move  q quit", style: Style { dim: true })
+  ui.label("arrows move  0-9 color  space paint  x erase  q quit", style: Style { dim: true })
 
   movement_keys(edit app)
+  painting_keys(edit app)
   if ui.is_pressed(:char('q')) { ui.quit() }
 }
 
-fn status(app: App) -> Text { "Row {app.cursor.y + 1}, column {app.cursor.x + 1}" }
+fn status(app: App) -> Text {
+  color = app.design.palette.name(app.pattern.color_at(app.cursor))
+  "Row {app.cursor.y + 1}, column {app.cursor.x + 1}: {color}"
+}
 
 fn movement_keys(edit app: App) {
   for direction in Direction.all {
     if ui.is_pressed(direction.arrow) or ui.is_pressed(:char(direction.letter)) {
       app.move_by(direction.dx, direction.dy)
     }
+
+    // A whole block at a time, which lands on the same cell of the next repeat.
+    if ui.is_pressed(direction.arrow, mods: :shift)
+        or ui.is_pressed(:char(direction.letter.upper_ascii())) {
+      app.move_by(direction.dx * app.design.block.width, direction.dy * app.design.block.height)
+    }
   }
+}
+
+fn painting_keys(edit app: App) {
+  for color in 0..color_count {
+    if ui.is_pressed(:char(Char(u8('0' + color)))) { app.brush = color }
+  }
+
+  if ui.is_pressed(:char(' ')) or ui.is_pressed(:enter) { app.paint() }
+  if ui.is_pressed(:char('x')) or ui.is_pressed(:delete) { app.erase() }
+  if ui.is_pressed(:char('d')) { app.shows_digits = not app.shows_digits }
 }

@@ -1,10 +1,11 @@
 // A Session runs the view with no terminal.
 import extra/tui { Frame }
+import ./design { Design }
 
 type Editor { app: App, session: ui.Session }
 
 fn Editor.new(size: (Int, Int) = (80, 24)) -> Editor {
-  Editor { app: App.new(), session: ui.Session.new(size) }
+  Editor { app: App.new(Design.new()), session: ui.Session.new(size) }
 }
 
 fn Editor.frame(edit self) -> Frame {
@@ -13,7 +14,7 @@ fn Editor.frame(edit self) -> Frame {
 
 // Types the keys, and returns the text that's then on the screen.
 fn Editor.press(edit self, keys: Str) -> Text {
-  @session.send_keys(keys)
+  @session.send_keys(keys, uses_alt: false)
   @frame().text()
 }
 
@@ -46,4 +47,53 @@ test "a larger terminal shows more of the wall, and not blank space" {
   _ = editor.press("j".repeat(35))
   editor.session.resize((80, 60))
   expect cursor_on(editor.press("")) == (0, 35)
+}
+
+// Returns the top left of the screen, with the grout blanked out.
+fn corner_of(screen: Str, across: Size, down: Size) -> List<Text> {
+  screen.replace("▕", " ").lines().first_items(down).map(line => {
+    line.char_list().first_items(2 * across).map(char => "{char}").join("")
+  })
+}
+
+test "the block is outlined, and the cursor's partners are dotted" {
+  var editor = Editor.new()
+  expect corner_of(editor.press("llj"), 15, 4) == [
+    "┌──────────────────────┐      ",
+    "│   []            •    │    • ",
+    "│ •                 •  │  •   ",
+    "│                      │      ",
+  ]
+}
+
+test "the outline follows the cursor into the next repeat" {
+  var editor = Editor.new()
+  screen = editor.press("ljL")
+  expect screen.contains("Row 2, column 14")
+  expect corner_of(screen, 15, 2)
+    == ["                        ┌─────", "  •                 •   │ []  "]
+}
+
+// The background of each tile in the screen's top row.
+fn top_row_shades(frame: Frame) -> List<tui.Color> {
+  columns =
+    frame.runs()[0].flat_map(run => List.filled(run.text.char_count(), run.style.background))
+  columns.chunks(2).map(pair => pair[0])
+}
+
+test "a painted cell appears in every repeat, and erasing any partner removes it" {
+  var editor = Editor.new()
+  expect editor.press("l4 ").contains("column 2: Gold")
+  shades = top_row_shades(editor.frame())
+  for x in 0..24 {
+    expect (shades[x] == :rgb(230, 178, 48)) == [1, 10, 13, 22].has(x)
+  }
+
+  expect editor.press("Lhhh").contains("column 11: Gold")
+  expect editor.press("x").contains("column 11: Ivory") and editor.app.design.strokes.is_empty()
+}
+
+test "d shows each painted tile's digit" {
+  var editor = Editor.new()
+  expect corner_of(editor.press("lj7 ld"), 15, 2)[1] == "│ 7 []            • 7  │  7 • "
 }

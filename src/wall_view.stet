@@ -1,8 +1,10 @@
 // Draws the part of the wall that fits on the screen.
+import colors
 import extra/term_ui as ui
 import extra/tui { Frame, Style }
 import ./app { App }
-import ./grid { Spot }
+import ./grid { Block, Spot }
+import ./palette { ground }
 
 // Two characters side by side are about square.
 const tile_columns = 2
@@ -15,12 +17,75 @@ pub fn show(edit app: App) {
 }
 
 fn draw_tiles(edit frame: Frame, app: App) {
-  for y in app.corner.y..min(app.corner.y + frame.rows, app.wall.height) {
-    for x in app.corner.x..min(app.corner.x + frame.columns / tile_columns, app.wall.width) {
-      face = if app.cursor == (Spot { x, y }) { "[]" } else { " ▕" }
-      frame.put((x - app.corner.x) * tile_columns, y - app.corner.y, face, Style {
-        underline: true,
-      })
+  design = app.design
+  partners = design.symmetry.partners(design.block, app.cursor_cell())
+  for y in app.corner.y..min(app.corner.y + frame.rows, design.wall.height) {
+    for x in app.corner.x..min(app.corner.x + frame.columns / tile_columns, design.wall.width) {
+      spot = Spot { x, y }
+      (face, style) = tile(app, spot, is_partner: partners.has(design.block.cell_at(spot)))
+      frame.put((x - app.corner.x) * tile_columns, y - app.corner.y, face, style)
     }
+  }
+}
+
+// Returns a tile's two characters, and their style.
+fn tile(app: App, spot: Spot, is_partner: Bool) -> (Text, Style) {
+  color = app.pattern.color_at(spot)
+  shade = app.design.palette.shade(color)
+  inked = ink_on(shade)
+  if spot == app.cursor { return ("[]", Style { ..inked, bold: true, reverse: true }) }
+
+  digit: Char? = if app.shows_digits and color != ground { Char(u8('0' + color)) } else { none }
+  mark = digit else if is_partner { '•' } else { none }
+  face = match (outline_at(app.design.block, app.cursor, spot), mark) {
+    (none, none) => return (" ▕", grout_on(shade))
+    (none, some(char)) => "{char} "
+    (some((left, right)), none) => "{left}{right}"
+    // A mark takes the half of the tile that the outline needs least.
+    (some(('─' | ' ', right)), some(char)) => "{char}{right}"
+    (some((left, _)), some(char)) => "{left}{char}"
+  }
+
+  (face, Style { ..inked, underline: is_partner and digit is not none })
+}
+
+// The outline runs through the outermost tiles of the repeat that the cursor is in. So it stays in
+// sight as the wall scrolls, and leaves no gaps in the pattern.
+fn outline_at(block: Block, cursor: Spot, spot: Spot) -> (Char, Char)? {
+  is_same_repeat = spot.x / block.width == cursor.x / block.width
+    and spot.y / block.height == cursor.y / block.height
+  if not is_same_repeat { return none }
+
+  cell = block.cell_at(spot)
+  (left, middle, right) = outline_row(cell.y == 0, cell.y == block.height - 1)
+  halves = (
+    if cell.x == 0 { left } else { middle },
+    if cell.x == block.width - 1 { right } else { middle },
+  )
+  if halves == (' ', ' ') { none } else { halves }
+}
+
+table outline_row(is_top: Bool, is_bottom: Bool) -> (Char, Char, Char) {
+  true  | true  => ('├', '─', '┤')
+  true  | false => ('┌', '─', '┐')
+  false | true  => ('└', '─', '┘')
+  false | false => ('│', ' ', '│')
+}
+
+// Black or white writing, whichever is easier to read on this shade.
+pub fn ink_on(shade: colors.Color) -> Style {
+  brightness = (3 * Int(shade.red()) + 6 * Int(shade.green()) + Int(shade.blue())) / 10
+  Style {
+    color: if brightness > 128 { :rgb(0, 0, 0) } else { :rgb(255, 255, 255) },
+    background: :rgb(shade.red(), shade.green(), shade.blue()),
+  }
+}
+
+// Darker lines along a tile's bottom and right, so that tiles of one color can be counted.
+fn grout_on(shade: colors.Color) -> Style {
+  Style {
+    color: :rgb(shade.red() / 4 * 3, shade.green() / 4 * 3, shade.blue() / 4 * 3),
+    background: :rgb(shade.red(), shade.green(), shade.blue()),
+    underline: true,
   }
 }
