@@ -1,0 +1,33 @@
+part of tally
+
+spec fn one_if(condition: Bool) -> Int {
+  if condition { 1 } else { 0 }
+}
+
+spec fn exact_copies(at: Int, side: Int, length: Int) -> Int {
+  if side <= 0 { 0 } else { length / side + one_if(at < length % side) }
+}
+
+// A sum along the wall equals a sum along the block, with each term taken once for each copy.
+proof fn sum_of_repeats<T: Exact>(items: [T], length: Int, term: fn(T) -> Int) {
+  require items.size > 0, length >= 0
+  decreases length
+  claim range_list(0, length).sum(at => term(items[at % items.size]))
+    == range_list(0, items.size).sum(at => term(items[at]) * exact_copies(at, items.size, length))
+
+  if length > 0 {
+    last = (length - 1) % items.size
+    sum_of_repeats(items, length - 1, term)
+    prove every at in 0..items.size {
+      exact_copies(at, items.size, length)
+        == exact_copies(at, items.size, length - 1) + one_if(at == last)
+    }
+
+    sum_differs_at(
+      range_list(0, items.size),
+      last,
+      at => term(items[at]) * exact_copies(at, items.size, length),
+      at => term(items[at]) * exact_copies(at, items.size, length - 1),
+    )
+  }
+}

@@ -1,0 +1,91 @@
+// How many tiles of each color the wall takes, and how many to order.
+part proofs/tally
+
+import ./grid { BlockSide, Wall, WallSide }
+import ./palette { Color, color_count }
+import ./pattern { Pattern }
+
+// A number of tiles for each color.
+pub type Counts = [Int; color_count]
+
+// The allowance for breakage.
+pub type Percent = Int where 0 <= it <= 100
+
+// What you'd get by visiting every tile of the wall once, and counting those of this color.
+pub spec fn tiles_on_wall(pattern: Pattern, wall: Wall, color: Int) -> Int {
+  range_list(0, wall.height).sum(y => {
+    tiles_in_row(pattern.rows[y % pattern.block.height], wall.width, color)
+  })
+}
+
+spec fn tiles_in_row(row: [Color], width: Int, color: Int) -> Int {
+  range_list(0, width).count(x => row.size > 0 and row[x % row.size] == color)
+}
+
+// This visits only the block, so its time doesn't depend on the wall's size.
+pub fn count(pattern: Pattern, wall: Wall) -> Counts {
+  claim every color in 0..color_count { result[color] == tiles_on_wall(pattern, wall, color) }
+
+  var counts: Counts = [0; color_count]
+  for y, row in pattern.rows {
+    invariant every color in 0..color_count {
+      counts[color] == range_list(0, y).sum(above => {
+        tiles_in_row(pattern.rows[above], wall.width, color)
+          * exact_copies(above, pattern.block.height, wall.height)
+      })
+    }
+
+    add_times(edit counts, count_row(row, wall.width), copies(y, pattern.block.height, wall.height))
+  }
+
+  prove every color in 0..color_count { counts[color] == tiles_on_wall(pattern, wall, color) } by {
+    sum_of_repeats(pattern.rows, wall.height, row => tiles_in_row(row, wall.width, color))
+  }
+
+  counts
+}
+
+fn add_times(edit counts: Counts, more: Counts, times: Int) {
+  claim every color in 0..color_count { counts[color] == (old counts)[color] + more[color] * times }
+
+  for color in 0..color_count { counts[color] += more[color] * times }
+}
+
+// Counts one row of the wall, which repeats this row of the block.
+fn count_row(row: [Color], width: WallSide) -> Counts {
+  require row.size > 0
+  claim every color in 0..color_count { result[color] == tiles_in_row(row, width, color) }
+
+  var counts: Counts = [0; color_count]
+  for x, here in row {
+    invariant every color in 0..color_count {
+      counts[color] == range_list(0, x)
+        .sum(left => one_if(row[left] == color) * exact_copies(left, row.size, width))
+    }
+
+    counts[here] += copies(x, row.size, width)
+  }
+
+  prove every color in 0..color_count { counts[color] == tiles_in_row(row, width, color) } by {
+    sum_of_repeats(row, width, here => one_if(here == color))
+  }
+
+  counts
+}
+
+// How often a row or a column of the block appears along the wall: once in each whole repeat, and
+// once more if it's in the part that's left before the edge.
+fn copies(at: Size, side: Size, length: WallSide) -> Int {
+  require side > 0
+  claim result == exact_copies(at, side, length)
+
+  length / side + if at < length % side { 1 } else { 0 }
+}
+
+// Rounds up, since part of a spare tile is no use.
+pub fn with_allowance(needed: Size, allowance: Percent) -> Int {
+  claim result * 100 >= needed * (100 + allowance)
+  claim (result - 1) * 100 < needed * (100 + allowance)
+
+  needed + (needed * allowance).ceil_div(100)
+}
