@@ -3,10 +3,12 @@ import ./design { Change, Design }
 import ./grid { Cell, Spot }
 import ./palette { Color }
 import ./pattern { Pattern }
+import ./tally { Counts }
 
 pub type App {
   pub readonly design: Design,
   pub readonly pattern: Pattern,
+  pub readonly counts: Counts,
   pub brush: Color = 1,
   // Whether tiles carry their color's digit, for shades that are hard to tell apart.
   pub shows_digits: Bool = false,
@@ -14,9 +16,14 @@ pub type App {
   // The spot at the top left of the screen.
   pub readonly corner: Spot = Spot { x: 0, y: 0 },
 }
+  // The tiles and the counts on the screen are never out of date.
   claim @pattern == @design.pattern()
+  claim @counts == tally.count(@pattern, @design.wall)
 
-pub fn App.new(design: Design) -> App { App { design, pattern: design.pattern() } }
+pub fn App.new(design: Design) -> App {
+  pattern = design.pattern()
+  App { design, pattern, counts: tally.count(pattern, design.wall) }
+}
 
 pub fn App.cursor_cell(self) -> Cell { @design.block.cell_at(@cursor) }
 
@@ -27,6 +34,7 @@ pub fn App.erase(edit self) { @change(:erase(@cursor_cell())) }
 fn App.change(edit self, change: Change) {
   @design.apply(change)
   @pattern = @design.pattern()
+  @counts = tally.count(@pattern, @design.wall)
 }
 
 // The cursor stops at the wall's edges.

@@ -5,12 +5,14 @@ import ./grid { Block, Cell, Wall }
 import ./palette { Color, Palette, ground }
 import ./pattern { Pattern, Stroke, color_shown }
 import ./symmetry { Symmetry, partners_form_families }
+import ./tally { Percent }
 
 pub type Design {
   pub readonly wall: Wall = Wall { width: 60, height: 36 },
   pub readonly block: Block = Block { width: 12, height: 12 },
   pub readonly symmetry: Symmetry = :kaleidoscope,
   pub readonly palette: Palette = Palette.new(),
+  pub readonly allowance: Percent = 10,
   // Oldest first. A stroke is kept while a later one covers it, or the block is too small for it.
   pub readonly strokes: List<Stroke> = [],
 }

@@ -1,6 +1,7 @@
 // How many tiles of each color the wall takes, and how many to order.
 part proofs/tally
 
+import arrays
 import ./grid { BlockSide, Wall, WallSide }
 import ./palette { Color, color_count }
 import ./pattern { Pattern }
@@ -82,8 +83,16 @@ fn copies(at: Size, side: Size, length: WallSide) -> Int {
   length / side + if at < length % side { 1 } else { 0 }
 }
 
+pub fn to_order(counts: Counts, allowance: Percent) -> Counts {
+  claim every color in 0..color_count {
+    result[color] * 100 >= counts[color] * (100 + allowance) > (result[color] - 1) * 100
+  }
+
+  arrays.map(counts, needed => with_allowance(needed, allowance))
+}
+
 // Rounds up, since part of a spare tile is no use.
-pub fn with_allowance(needed: Size, allowance: Percent) -> Int {
+fn with_allowance(needed: Size, allowance: Percent) -> Int {
   claim result * 100 >= needed * (100 + allowance)
   claim (result - 1) * 100 < needed * (100 + allowance)
 

@@ -3,6 +3,7 @@ import extra/term_ui as ui
 import extra/tui { Key, Style }
 import ./app { App }
 import ./palette { color_count }
+import ./side_panel
 import ./wall_view
 
 table Direction | arrow: Key | letter: Char | dx: Int | dy: Int {
@@ -14,7 +15,11 @@ table Direction | arrow: Key | letter: Char | dx: Int | dy: Int {
 
 // This runs several times for each key, so only a key's handler may change the design.
 pub fn show(edit app: App) {
-  wall_view.show(edit app)
+  ui.row(height: :fill, () => {
+    wall_view.show(edit app)
+    side_panel.show(app)
+  })
+
   ui.label(status(app))
   ui.label("arrows move  0-9 color  space paint  x erase  q quit", style: Style { dim: true })
 

@@ -97,3 +97,20 @@ test "d shows each painted tile's digit" {
   var editor = Editor.new()
   expect corner_of(editor.press("lj7 ld"), 15, 2)[1] == "│ 7 []            • 7  │  7 • "
 }
+
+// Returns the two numbers that follow this name in the side panel.
+fn counts_of(screen: Str, name: Str) -> Text {
+  line = screen.lines().first_where(line => line.contains(" {name} ")) else panic("no {name}")
+  line.words().list().last_items(2).join(" ")
+}
+
+test "the panel counts each color as it's painted" {
+  var editor = Editor.new()
+  expect counts_of(editor.press(""), "Ivory") == "2,160 2,376"
+
+  // Fifteen repeats, each with four tiles on its diagonals and eight off them.
+  screen = editor.press(" l3 ")
+  expect counts_of(screen, "Cobalt") == "60 66" and counts_of(screen, "Terracotta") == "120 132"
+  expect counts_of(screen, "Ivory") == "1,980 2,178" and counts_of(screen, "Total") == "2,160 2,376"
+  expect screen.contains("▶ 3  Terracotta")
+}

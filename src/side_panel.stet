@@ -1,0 +1,59 @@
+// The panel beside the wall, with the design's settings and the count of each color.
+import extra/term_ui as ui
+import extra/tui { Style }
+import ./app { App }
+import ./palette { color_count }
+import ./tally
+import ./wall_view
+
+// The brush's arrow, the color's digit on its shade, and ten columns of its name.
+const min_label_columns = 15
+
+const heading = Style { bold: true }
+const quiet = Style { dim: true }
+
+pub fn show(app: App) {
+  design = app.design
+  orders = tally.to_order(app.counts, design.allowance)
+
+  // The panel widens for large numbers, so that it's a name that gets cut short and never a count.
+  number_columns = max(orders.sum().with_commas().size, "Order".size) + 1
+  ui.column(width: :fixed(min_label_columns + 2 * number_columns + 2), padding: (1, 0), () => {
+    ui.label(design.symmetry.title, style: heading)
+    ui.label("Group     {design.symmetry.group}")
+    ui.label("Wall      {design.wall.width} × {design.wall.height}")
+    ui.label("Block     {design.block.width} × {design.block.height}")
+    ui.label("Breakage  {design.allowance}%")
+    ui.label("")
+
+    count_line("Need", "Order", number_columns, quiet, () => ui.spacer())
+    for color in 0..color_count {
+      (needed, ordered) = (app.counts[color], orders[color])
+      style = Style { bold: color == app.brush, dim: needed == 0 and color != app.brush }
+      count_line(needed.with_commas(), ordered.with_commas(), number_columns, style, () => {
+        ui.label(if color == app.brush { "▶" } else { " " })
+        ui.label(" {color} ", style: wall_view.ink_on(design.palette.shade(color)))
+        ui.label(" {design.palette.name(color)}", style: style, width: :fill)
+      })
+    }
+
+    count_line(
+      app.counts.sum().with_commas(),
+      orders.sum().with_commas(),
+      number_columns,
+      heading,
+      () => { ui.label("     Total", style: heading, width: :fill) },
+    )
+  })
+}
+
+fn count_line(needed: Str, ordered: Str, number_columns: Size, style: Style, label: fn()) {
+  ui.row(() => {
+    label()
+    ui.label(
+      needed.pad_start(number_columns) + ordered.pad_start(number_columns),
+      style: style,
+      width: :fixed(2 * number_columns),
+    )
+  })
+}
