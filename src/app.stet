@@ -3,12 +3,16 @@ import ./design { Change, Design }
 import ./grid { Cell, Spot }
 import ./palette { Color }
 import ./pattern { Pattern }
+import ./symmetry { Symmetry }
 import ./tally { Counts }
+
+pub type Dialog = symmetries(selected: Size)
 
 pub type App {
   pub readonly design: Design,
   pub readonly pattern: Pattern,
   pub readonly counts: Counts,
+  pub dialog: Dialog? = none,
   pub brush: Color = 1,
   // Whether tiles carry their color's digit, for shades that are hard to tell apart.
   pub shows_digits: Bool = false,
@@ -30,6 +34,34 @@ pub fn App.cursor_cell(self) -> Cell { @design.block.cell_at(@cursor) }
 pub fn App.paint(edit self) { @change(:paint(@cursor_cell(), @brush)) }
 
 pub fn App.erase(edit self) { @change(:erase(@cursor_cell())) }
+
+pub fn App.set_symmetry(edit self, chosen: Symmetry) {
+  require chosen.fits(@design.block)
+  claim @design.symmetry == chosen and @design.strokes == old @design.strokes
+
+  @change(:set_symmetry(chosen))
+}
+
+// Steps forward or back through the symmetries that fit the block, going round at the ends.
+pub fn App.try_symmetry(edit self, step: Int) {
+  claim @design.strokes == old @design.strokes
+
+  offered = symmetry.fitting(@design.block)
+  @set_symmetry(offered[(@symmetry_position() + step).floor_mod(offered.size)])
+}
+
+// Where the design's symmetry is among those that fit its block.
+pub fn App.symmetry_position(self) -> Size {
+  symmetry.fitting(@design.block).find(@design.symmetry) else panic("a design's symmetry fits")
+}
+
+// How many painted cells are covered by a partner's paint, or are outside the block.
+pub fn App.hidden_count(self) -> Size {
+  @design.strokes.count(stroke => {
+    cell = stroke.cell
+    not @design.block.has(cell) or @pattern.rows[cell.y][cell.x] != stroke.color
+  })
+}
 
 fn App.change(edit self, change: Change) {
   @design.apply(change)

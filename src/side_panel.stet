@@ -3,6 +3,7 @@ import extra/term_ui as ui
 import extra/tui { Style }
 import ./app { App }
 import ./palette { color_count }
+import ./symmetry
 import ./tally
 import ./wall_view
 
@@ -20,7 +21,10 @@ pub fn show(app: App) {
   number_columns = max(orders.sum().with_commas().size, "Order".size) + 1
   ui.column(width: :fixed(min_label_columns + 2 * number_columns + 2), padding: (1, 0), () => {
     ui.label(design.symmetry.title, style: heading)
-    ui.label("Group     {design.symmetry.group}")
+    ui.label(
+      "{design.symmetry.group}, {app.symmetry_position() + 1} of {symmetry.fitting(design.block).size} that fit",
+      style: quiet,
+    )
     ui.label("Wall      {design.wall.width} × {design.wall.height}")
     ui.label("Block     {design.block.width} × {design.block.height}")
     ui.label("Breakage  {design.allowance}%")
@@ -44,6 +48,12 @@ pub fn show(app: App) {
       heading,
       () => { ui.label("     Total", style: heading, width: :fill) },
     )
+
+    hidden = app.hidden_count()
+    if hidden > 0 {
+      ui.label("")
+      ui.text("{hidden.with_noun("painted cell is", "painted cells are")} hidden here, but kept.")
+    }
   })
 }
 

@@ -2,6 +2,7 @@
 import extra/term_ui as ui
 import extra/tui { Key, Style }
 import ./app { App }
+import ./dialogs
 import ./palette { color_count }
 import ./side_panel
 import ./wall_view
@@ -21,11 +22,15 @@ pub fn show(edit app: App) {
   })
 
   ui.label(status(app))
-  ui.label("arrows move  0-9 color  space paint  x erase  q quit", style: Style { dim: true })
+  ui.label("arrows move  0-9 color  space paint  x erase  t try symmetry  q quit", style: Style {
+    dim: true,
+  })
 
   movement_keys(edit app)
   painting_keys(edit app)
+  symmetry_keys(edit app)
   if ui.is_pressed(:char('q')) { ui.quit() }
+  dialogs.show(edit app)
 }
 
 fn status(app: App) -> Text {
@@ -55,4 +60,10 @@ fn painting_keys(edit app: App) {
   if ui.is_pressed(:char(' ')) or ui.is_pressed(:enter) { app.paint() }
   if ui.is_pressed(:char('x')) or ui.is_pressed(:delete) { app.erase() }
   if ui.is_pressed(:char('d')) { app.shows_digits = not app.shows_digits }
+}
+
+fn symmetry_keys(edit app: App) {
+  if ui.is_pressed(:char('t')) { app.try_symmetry(1) }
+  if ui.is_pressed(:char('T')) { app.try_symmetry(-1) }
+  if ui.is_pressed(:char('m')) { app.dialog = :symmetries(app.symmetry_position()) }
 }

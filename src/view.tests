@@ -114,3 +114,31 @@ test "the panel counts each color as it's painted" {
   expect counts_of(screen, "Ivory") == "1,980 2,178" and counts_of(screen, "Total") == "2,160 2,376"
   expect screen.contains("▶ 3  Terracotta")
 }
+
+test "trying every symmetry in turn comes back to the same design" {
+  var editor = Editor.new()
+  before = editor.press(" l2 j3 ")
+  design = editor.app.design
+  expect editor.press("t").contains("Mirrored pinwheels")
+  expect editor.press("t").contains("p1, 1 of 20 that fit")
+  expect editor.press("TT") == before
+  expect editor.press("t".repeat(20)) == before and editor.app.design == design
+}
+
+test "the panel says when a symmetry hides some paint" {
+  var editor = Editor.new()
+  expect not editor.press("ttl hj2 ").contains("hidden")
+  screen = editor.press("TT")
+  expect screen.contains("1 painted cell is hidden") and counts_of(screen, "Cobalt") == "0 0"
+  expect counts_of(editor.press("tt"), "Cobalt") == "15 17"
+}
+
+test "the menu chooses a symmetry at Enter, and not at Escape" {
+  var editor = Editor.new()
+  expect editor.press("m").contains("Symmetries for 12 × 12")
+  expect not editor.press("\x1b[A\x1b").contains("Symmetries for")
+  expect editor.app.design.symmetry == :kaleidoscope
+
+  expect not editor.press("m\x1b[A\r").contains("Symmetries for")
+  expect editor.app.design.symmetry == :quarter_turn and editor.app.design.strokes.is_empty()
+}
