@@ -1,6 +1,7 @@
 // The editor's state, and what the user can do to it. This module knows nothing about the screen.
 import ./design { Change, Design }
 import ./grid { Cell, Spot }
+import ./history { History }
 import ./palette { Color }
 import ./pattern { Pattern }
 import ./symmetry { Symmetry }
@@ -9,10 +10,12 @@ import ./tally { Counts }
 pub type Dialog = symmetries(selected: Size)
 
 pub type App {
-  pub readonly design: Design,
+  history: History,
   pub readonly pattern: Pattern,
   pub readonly counts: Counts,
   pub dialog: Dialog? = none,
+  // What to tell the user about their last key.
+  pub notice: Text = "",
   pub brush: Color = 1,
   // Whether tiles carry their color's digit, for shades that are hard to tell apart.
   pub shows_digits: Bool = false,
@@ -21,64 +24,81 @@ pub type App {
   pub readonly corner: Spot = Spot { x: 0, y: 0 },
 }
   // The tiles and the counts on the screen are never out of date.
-  claim @pattern == @design.pattern()
-  claim @counts == tally.count(@pattern, @design.wall)
+  claim @pattern == @history.design.pattern()
+  claim @counts == tally.count(@pattern, @history.design.wall)
 
 pub fn App.new(design: Design) -> App {
   pattern = design.pattern()
-  App { design, pattern, counts: tally.count(pattern, design.wall) }
+  App { history: History.new(design), pattern, counts: tally.count(pattern, design.wall) }
 }
 
-pub fn App.cursor_cell(self) -> Cell { @design.block.cell_at(@cursor) }
+pub fn App.design(self) -> read Design { @history.design }
+
+pub fn App.cursor_cell(self) -> Cell { @design().block.cell_at(@cursor) }
 
 pub fn App.paint(edit self) { @change(:paint(@cursor_cell(), @brush)) }
 
 pub fn App.erase(edit self) { @change(:erase(@cursor_cell())) }
 
 pub fn App.set_symmetry(edit self, chosen: Symmetry) {
-  require chosen.fits(@design.block)
-  claim @design.symmetry == chosen and @design.strokes == old @design.strokes
+  require chosen.fits(@design().block)
+  claim @design().symmetry == chosen and @design().strokes == old @design().strokes
 
   @change(:set_symmetry(chosen))
 }
 
 // Steps forward or back through the symmetries that fit the block, going round at the ends.
 pub fn App.try_symmetry(edit self, step: Int) {
-  claim @design.strokes == old @design.strokes
+  claim @design().strokes == old @design().strokes
 
-  offered = symmetry.fitting(@design.block)
+  offered = symmetry.fitting(@design().block)
   @set_symmetry(offered[(@symmetry_position() + step).floor_mod(offered.size)])
 }
 
 // Where the design's symmetry is among those that fit its block.
 pub fn App.symmetry_position(self) -> Size {
-  symmetry.fitting(@design.block).find(@design.symmetry) else panic("a design's symmetry fits")
+  symmetry.fitting(@design().block).find(@design().symmetry) else panic("a design's symmetry fits")
 }
 
 // How many painted cells are covered by a partner's paint, or are outside the block.
 pub fn App.hidden_count(self) -> Size {
-  @design.strokes.count(stroke => {
+  @design().strokes.count(stroke => {
     cell = stroke.cell
-    not @design.block.has(cell) or @pattern.rows[cell.y][cell.x] != stroke.color
+    not @design().block.has(cell) or @pattern.rows[cell.y][cell.x] != stroke.color
   })
 }
 
+pub fn App.undo(edit self) {
+  if not @history.undo() { @notice = "There's nothing to undo." }
+  (@pattern, @counts, @cursor) = derived(@history.design, @cursor)
+}
+
+pub fn App.redo(edit self) {
+  if not @history.redo() { @notice = "There's nothing to redo." }
+  (@pattern, @counts, @cursor) = derived(@history.design, @cursor)
+}
+
 fn App.change(edit self, change: Change) {
-  @design.apply(change)
-  @pattern = @design.pattern()
-  @counts = tally.count(@pattern, @design.wall)
+  @history.apply(change)
+  (@pattern, @counts, @cursor) = derived(@history.design, @cursor)
+}
+
+// What follows from a design that has changed. A smaller wall pulls the cursor in.
+fn derived(design: Design, cursor: Spot) -> (Pattern, Counts, Spot) {
+  pattern = design.pattern()
+  (pattern, tally.count(pattern, design.wall), design.wall.nearest_spot(cursor.x, cursor.y))
 }
 
 // The cursor stops at the wall's edges.
 pub fn App.move_by(edit self, dx: Int, dy: Int) {
-  @cursor = @design.wall.nearest_spot(@cursor.x + dx, @cursor.y + dy)
+  @cursor = @design().wall.nearest_spot(@cursor.x + dx, @cursor.y + dy)
 }
 
 // Scrolls as little as it takes to show the cursor, on a screen with room for this many tiles.
 pub fn App.scroll_to_cursor(edit self, across: Size, down: Size) {
-  @corner = @design.wall.nearest_spot(
-    first_shown(@corner.x, @cursor.x, across, @design.wall.width),
-    first_shown(@corner.y, @cursor.y, down, @design.wall.height),
+  @corner = @design().wall.nearest_spot(
+    first_shown(@corner.x, @cursor.x, across, @design().wall.width),
+    first_shown(@corner.y, @cursor.y, down, @design().wall.height),
   )
 }
 

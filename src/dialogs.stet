@@ -14,7 +14,7 @@ pub fn show(edit app: App) {
 }
 
 fn symmetry_menu(edit app: App, selected: Size) {
-  block = app.design.block
+  block = app.design().block
   offered = symmetry.fitting(block)
   ui.dialog(
     "symmetries",

@@ -14,7 +14,7 @@ const heading = Style { bold: true }
 const quiet = Style { dim: true }
 
 pub fn show(app: App) {
-  design = app.design
+  design = app.design()
   orders = tally.to_order(app.counts, design.allowance)
 
   // The panel widens for large numbers, so that it's a name that gets cut short and never a count.

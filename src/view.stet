@@ -16,15 +16,27 @@ table Direction | arrow: Key | letter: Char | dx: Int | dy: Int {
 
 // This runs several times for each key, so only a key's handler may change the design.
 pub fn show(edit app: App) {
+  // A notice lasts until the next key, which is then handled as usual.
+  ui.intercept_keys(_ => {
+    app.notice.clear()
+    false
+  })
+
   ui.row(height: :fill, () => {
     wall_view.show(edit app)
     side_panel.show(app)
   })
 
-  ui.label(status(app))
-  ui.label("arrows move  0-9 color  space paint  x erase  t try symmetry  q quit", style: Style {
-    dim: true,
-  })
+  if app.notice.is_empty() {
+    ui.label(status(app))
+  } else {
+    ui.text(app.notice, style: Style { bold: true })
+  }
+
+  ui.label(
+    "arrows move  0-9 color  space paint  x erase  u undo  t try symmetry  q quit",
+    style: Style { dim: true },
+  )
 
   movement_keys(edit app)
   painting_keys(edit app)
@@ -34,7 +46,7 @@ pub fn show(edit app: App) {
 }
 
 fn status(app: App) -> Text {
-  color = app.design.palette.name(app.pattern.color_at(app.cursor))
+  color = app.design().palette.name(app.pattern.color_at(app.cursor))
   "Row {app.cursor.y + 1}, column {app.cursor.x + 1}: {color}"
 }
 
@@ -47,7 +59,7 @@ fn movement_keys(edit app: App) {
     // A whole block at a time, which lands on the same cell of the next repeat.
     if ui.is_pressed(direction.arrow, mods: :shift)
         or ui.is_pressed(:char(direction.letter.upper_ascii())) {
-      app.move_by(direction.dx * app.design.block.width, direction.dy * app.design.block.height)
+      app.move_by(direction.dx * app.design().block.width, direction.dy * app.design().block.height)
     }
   }
 }
@@ -59,6 +71,8 @@ fn painting_keys(edit app: App) {
 
   if ui.is_pressed(:char(' ')) or ui.is_pressed(:enter) { app.paint() }
   if ui.is_pressed(:char('x')) or ui.is_pressed(:delete) { app.erase() }
+  if ui.is_pressed(:char('u')) { app.undo() }
+  if ui.is_pressed(:char('r')) { app.redo() }
   if ui.is_pressed(:char('d')) { app.shows_digits = not app.shows_digits }
 }
 

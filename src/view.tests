@@ -90,7 +90,7 @@ test "a painted cell appears in every repeat, and erasing any partner removes it
   }
 
   expect editor.press("Lhhh").contains("column 11: Gold")
-  expect editor.press("x").contains("column 11: Ivory") and editor.app.design.strokes.is_empty()
+  expect editor.press("x").contains("column 11: Ivory") and editor.app.design().strokes.is_empty()
 }
 
 test "d shows each painted tile's digit" {
@@ -118,11 +118,11 @@ test "the panel counts each color as it's painted" {
 test "trying every symmetry in turn comes back to the same design" {
   var editor = Editor.new()
   before = editor.press(" l2 j3 ")
-  design = editor.app.design
+  design = copy editor.app.design()
   expect editor.press("t").contains("Mirrored pinwheels")
   expect editor.press("t").contains("p1, 1 of 20 that fit")
   expect editor.press("TT") == before
-  expect editor.press("t".repeat(20)) == before and editor.app.design == design
+  expect editor.press("t".repeat(20)) == before and editor.app.design() == design
 }
 
 test "the panel says when a symmetry hides some paint" {
@@ -137,8 +137,20 @@ test "the menu chooses a symmetry at Enter, and not at Escape" {
   var editor = Editor.new()
   expect editor.press("m").contains("Symmetries for 12 × 12")
   expect not editor.press("\x1b[A\x1b").contains("Symmetries for")
-  expect editor.app.design.symmetry == :kaleidoscope
+  expect editor.app.design().symmetry == :kaleidoscope
 
   expect not editor.press("m\x1b[A\r").contains("Symmetries for")
-  expect editor.app.design.symmetry == :quarter_turn and editor.app.design.strokes.is_empty()
+  expect editor.app.design().symmetry == :quarter_turn and editor.app.design().strokes.is_empty()
+}
+
+test "undo takes back paint, erasing and symmetries, and redo brings them again" {
+  var editor = Editor.new()
+  blank = editor.press("")
+  painted = editor.press(" ")
+  tried = editor.press("tt")
+  erased = editor.press("x")
+  expect editor.press("u") == tried and editor.press("uu") == painted and editor.press("u") == blank
+  expect editor.press("u").contains("There's nothing to undo.")
+  expect editor.press("rrrr") == erased
+  expect editor.press("r").contains("There's nothing to redo.") and editor.press("h") == erased
 }

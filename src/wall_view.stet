@@ -17,7 +17,7 @@ pub fn show(edit app: App) {
 }
 
 fn draw_tiles(edit frame: Frame, app: App) {
-  design = app.design
+  design = app.design()
   partners = design.symmetry.partners(design.block, app.cursor_cell())
   for y in app.corner.y..min(app.corner.y + frame.rows, design.wall.height) {
     for x in app.corner.x..min(app.corner.x + frame.columns / tile_columns, design.wall.width) {
@@ -31,13 +31,13 @@ fn draw_tiles(edit frame: Frame, app: App) {
 // Returns a tile's two characters, and their style.
 fn tile(app: App, spot: Spot, is_partner: Bool) -> (Text, Style) {
   color = app.pattern.color_at(spot)
-  shade = app.design.palette.shade(color)
+  shade = app.design().palette.shade(color)
   inked = ink_on(shade)
   if spot == app.cursor { return ("[]", Style { ..inked, bold: true, reverse: true }) }
 
   digit: Char? = if app.shows_digits and color != ground { Char(u8('0' + color)) } else { none }
   mark = digit else if is_partner { '•' } else { none }
-  face = match (outline_at(app.design.block, app.cursor, spot), mark) {
+  face = match (outline_at(app.design().block, app.cursor, spot), mark) {
     (none, none) => return (" ▕", grout_on(shade))
     (none, some(char)) => "{char} "
     (some((left, right)), none) => "{left}{right}"

@@ -1,0 +1,50 @@
+import ./grid { Block, Cell }
+import ./palette { Color }
+import ./symmetry
+
+// Few enough that steps often land on the same cell.
+type Small = Int where 0 <= it < 4
+
+type Step =
+  | paint(Small, Small, Color)
+  | erase(Small, Small)
+  | pick(u8)
+  | resize(Small, Small)
+  | undo
+  | redo
+
+test "undo and redo give the same designs as keeping a copy at every step" (steps: List<Step>) {
+  var history = History.new(Design.new()), copies: List<Design> = [Design.new()], at = 0
+  for step in steps {
+    offered = symmetry.fitting(history.design.block)
+    change: Change? = match step {
+      :paint(x, y, color) => :paint(Cell { x, y }, color)
+      :erase(x, y) => :erase(Cell { x, y })
+      :pick(choice) => :set_symmetry(offered[choice % offered.size])
+      :resize(x, y) => :set_block(Block { width: x + 1, height: y + 1 })
+      :undo => {
+        expect history.undo() == (at > 0)
+        at = max(at - 1, 0)
+        none
+      }
+      :redo => {
+        expect history.redo() == (at < copies.size - 1)
+        at = min(at + 1, copies.size - 1)
+        none
+      }
+    }
+
+    if change is some(made) {
+      history.apply(made)
+      var next = copy copies[at]
+      next.apply(made)
+      if next != copies[at] {
+        at += 1
+        copies.truncate(at)
+        copies.push(next)
+      }
+    }
+
+    expect history.design == copies[at]
+  }
+}
