@@ -1,5 +1,6 @@
 // The editor's state, and what the user can do to it. This module knows nothing about the screen.
 import ./design { Change, Design }
+import ./entry { Field }
 import ./grid { Cell, Spot }
 import ./history { History }
 import ./palette { Color }
@@ -7,7 +8,10 @@ import ./pattern { Pattern }
 import ./symmetry { Symmetry }
 import ./tally { Counts }
 
-pub type Dialog = symmetries(selected: Size)
+pub type Dialog = symmetries(selected: Size) | prompt(Prompt)
+
+// `problem` is why the last try was refused.
+pub data Prompt { field: Field, typed: Text = "", problem: Text = "" }
 
 pub type App {
   history: History,
@@ -66,6 +70,16 @@ pub fn App.hidden_count(self) -> Size {
     cell = stroke.cell
     not @design().block.has(cell) or @pattern.rows[cell.y][cell.x] != stroke.color
   })
+}
+
+// Fails with an `entry.Refusal` if the text isn't a value for that field.
+pub fn App.enter(edit self, field: Field, typed: Str) {
+  before = @design().symmetry
+  @change(field.read(typed, @design(), @brush))
+  if @design().symmetry != before {
+    @notice =
+      "{before.title} doesn't fit that block, so this is a plain repeat. Your paint is kept."
+  }
 }
 
 pub fn App.undo(edit self) {

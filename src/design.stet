@@ -2,7 +2,7 @@
 part proofs/design
 
 import ./grid { Block, Cell, Wall }
-import ./palette { Color, Palette, ground }
+import ./palette { Color, Name, Palette, Shade, ground }
 import ./pattern { Pattern, Stroke, color_shown }
 import ./symmetry { Symmetry, partners_form_families }
 import ./tally { Percent }
@@ -24,6 +24,9 @@ pub type Change =
   | set_symmetry(Symmetry)
   | set_block(Block)
   | set_wall(Wall)
+  | set_allowance(Percent)
+  | rename(Color, Name)
+  | set_shade(Color, Shade)
 
 pub fn Design.new() -> Design { Design {} }
 
@@ -43,6 +46,7 @@ pub fn Design.pattern(self) -> Pattern {
 pub fn Design.apply(edit self, change: Change) {
   // Only painting and erasing touch what was painted.
   claim change is :paint(..) | :erase(_) or @strokes == old @strokes
+  claim if change is :set_symmetry(chosen) { @symmetry == chosen }
 
   match change {
     :paint(cell, color) => @paint(cell, color)
@@ -50,6 +54,9 @@ pub fn Design.apply(edit self, change: Change) {
     :set_symmetry(symmetry) => @set_symmetry(symmetry)
     :set_block(block) => @set_block(block)
     :set_wall(wall) => @wall = wall
+    :set_allowance(allowance) => @allowance = allowance
+    :rename(color, name) => @palette.rename(color, name)
+    :set_shade(color, shade) => @palette.set_shade(color, shade)
   }
 }
 

@@ -1,7 +1,7 @@
 // The boxes that open over the wall. Each takes every key while it's open.
 import extra/term_ui as ui
 import extra/tui { Style }
-import ./app { App }
+import ./app { App, Prompt }
 import ./symmetry
 
 const quiet = Style { dim: true }
@@ -10,6 +10,7 @@ pub fn show(edit app: App) {
   match app.dialog {
     none => {}
     some(:symmetries(selected)) => symmetry_menu(edit app, selected)
+    some(:prompt(prompt)) => prompt_box(edit app, prompt)
   }
 }
 
@@ -40,4 +41,27 @@ fn symmetry_menu(edit app: App, selected: Size) {
       ui.key_help()
     },
   )
+}
+
+fn prompt_box(edit app: App, take prompt: Prompt) {
+  field = prompt.field
+  ui.dialog(field.name, field.title, width: :fixed(54), () => {
+    var next = copy prompt
+    ui.text(field.hint, style: quiet)
+    is_entered =
+      ui.text_input("value", edit next.typed, placeholder: field.current(app.design(), app.brush))
+    ui.text(prompt.problem, style: Style { color: :red, bold: true })
+    ui.label("Enter accept  Esc cancel", style: quiet)
+
+    // The empty input shows the current value, so Enter alone keeps that.
+    var is_done = ui.is_pressed(:escape) or (is_entered and next.typed.is_empty())
+    if is_entered and not is_done {
+      is_done = true
+      app.enter(field, next.typed) catch refusal {
+        (is_done, next.problem) = (false, refusal.message)
+      }
+    }
+
+    app.dialog = if is_done { none } else { :prompt(next) }
+  })
 }

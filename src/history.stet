@@ -13,6 +13,9 @@ pub fn History.new(design: Design) -> History { History { start: design, design 
 
 // A change that makes no difference isn't recorded, so it's never a step to undo.
 pub fn History.apply(edit self, change: Change) {
+  claim change is :paint(..) | :erase(_) or @design.strokes == old @design.strokes
+  claim if change is :set_symmetry(chosen) { @design.symmetry == chosen }
+
   before = copy @design
   @design.apply(change)
   if @design == before { return }

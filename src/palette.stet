@@ -1,5 +1,6 @@
 // A design's colors, which are known by the digit that chooses them.
 import colors
+import unicode
 
 pub const color_count = 10
 
@@ -8,10 +9,25 @@ pub type Color = Int where 0 <= it < color_count
 // The color of every tile that isn't painted.
 pub const ground: Color = 0
 
-// The shade is only for the screen. Tiles are ordered by name.
-pub data Swatch { name: Text, shade: colors.Color }
+pub type Name = Text where is_name(it), "must be one line, with no space at either end"
+pub type Shade = colors.Color where it.alpha() == 255, "must be a solid color"
 
-pub type Palette { swatches: List<Swatch> } where swatches.size == color_count
+fn is_name(text: Str) -> Bool {
+  not text.is_empty()
+    and unicode.trim(text) == text
+    and not text.char_list().any(char => char.is_unsafe_to_print())
+}
+
+// The shade is only for the screen. Tiles are ordered by name.
+pub data Swatch { name: Name, shade: Shade }
+
+pub type Palette { swatches: List<Swatch> }
+  where swatches.size == color_count and has_distinct_names(swatches),
+    "must have ten colors with different names"
+
+fn has_distinct_names(swatches: [Swatch]) -> Bool {
+  Set.of(swatches.map(swatch => unicode.name_key(swatch.name))).size == swatches.size
+}
 
 pub fn Palette.new() -> Palette {
   Palette {
@@ -33,3 +49,14 @@ pub fn Palette.new() -> Palette {
 pub fn Palette.name(self, color: Color) -> Str { @swatches[color].name }
 
 pub fn Palette.shade(self, color: Color) -> colors.Color { @swatches[color].shade }
+
+// Names that differ only in ways such as case count as the same.
+pub fn Palette.color_named(self, name: Str) -> Color? {
+  key = unicode.name_key(name)
+  @swatches.find_where(swatch => unicode.name_key(swatch.name) == key)
+}
+
+// No other color may have this name.
+pub fn Palette.rename(edit self, color: Color, take name: Name) { @swatches[color].name = name }
+
+pub fn Palette.set_shade(edit self, color: Color, shade: Shade) { @swatches[color].shade = shade }

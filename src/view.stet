@@ -1,8 +1,9 @@
 // The screen's layout, and what each key does.
 import extra/term_ui as ui
 import extra/tui { Key, Style }
-import ./app { App }
+import ./app { App, Prompt }
 import ./dialogs
+import ./entry { Field }
 import ./palette { color_count }
 import ./side_panel
 import ./wall_view
@@ -41,6 +42,10 @@ pub fn show(edit app: App) {
   movement_keys(edit app)
   painting_keys(edit app)
   symmetry_keys(edit app)
+  for field in Field.all {
+    if ui.is_pressed(:char(field.key)) { app.dialog = :prompt(Prompt { field }) }
+  }
+
   if ui.is_pressed(:char('q')) { ui.quit() }
   dialogs.show(edit app)
 }

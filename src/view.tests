@@ -154,3 +154,37 @@ test "undo takes back paint, erasing and symmetries, and redo brings them again"
   expect editor.press("rrrr") == erased
   expect editor.press("r").contains("There's nothing to redo.") and editor.press("h") == erased
 }
+
+test "the wall, the block, the allowance and a color's name can be set" {
+  var editor = Editor.new()
+  screen = editor.press("w10x7\rb3\ra50\rnLapis\rcnavy\rlj ")
+  expect screen.contains("Wall      10 × 7") and screen.contains("Block     3 × 3")
+  expect counts_of(screen, "Lapis") == "6 9" and counts_of(screen, "Ivory") == "64 96"
+  expect editor.press("c").contains("#000080")
+}
+
+test "a value that's refused can be corrected, and Escape or an empty one changes nothing" {
+  var editor = Editor.new()
+  before = editor.press("")
+  expect editor.press("w5\x1b") == before and editor.press("w\r") == before
+  expect editor.press("w5 0\r").contains("Type two whole numbers from 1 to 10000.")
+  expect editor.press("\x7f4\r").contains("Wall      5 × 4")
+}
+
+test "a smaller wall pulls the cursor in" {
+  var editor = Editor.new()
+  expect cursor_on(editor.press("LLLLJJw3 2\r")) == (2, 1)
+  expect cursor_on(editor.press("uLLLLJJr")) == (2, 1)
+}
+
+test "an odd oblong block is offered only what fits it" {
+  var editor = Editor.new()
+  screen = editor.press(" b5 3\r")
+  expect screen.contains("Kaleidoscope doesn't fit that block")
+    and screen.contains("1 of 5 that fit")
+  menu = editor.press("m")
+  expect menu.contains("Mirrors both ways")
+    and not menu.contains("Glides")
+    and not menu.contains("Quarter")
+  expect editor.press("\x1bu").contains("p4m, 19 of 20 that fit")
+}
