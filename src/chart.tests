@@ -1,0 +1,113 @@
+import ./design { Change }
+import ./grid { Block, Cell, Spot, Wall }
+import ./symmetry
+
+fn design_after(changes: [Change]) -> Design {
+  var design = Design.new()
+  for change in changes { design.apply(change) }
+  design
+}
+
+fn chart_of(design: Design) -> Text {
+  var bytes = List<u8>()
+  write(design, piece => bytes.extend(piece))
+  bytes.into_text() else panic("a chart is text")
+}
+
+test "a whole chart" {
+  design = design_after([
+    :set_wall(Wall { width: 7, height: 4 }),
+    :set_block(Block { width: 3, height: 3 }),
+    :paint(Cell { x: 1, y: 1 }, 4),
+    :rename(4, `No. 4, 1" gold`),
+  ])
+  expect chart_of(design) == """
+    SETTING CHART
+
+    Wall:      7 tiles across, 4 down
+    Block:     3 across, 3 down
+    Symmetry:  Kaleidoscope (p4m)
+    Breakage:  10%, rounded up for each color
+
+    TILES TO ORDER
+
+    Color              Need  Spare  Order
+    Ivory                26      3     29
+    "No. 4, 1"" gold"     2      1      3
+    Total                28      4     32
+
+    ROWS
+
+    Rows go from top to bottom, and each is set from left to right.
+    Set what's in [brackets] as many times as it says, and then the rest of the row.
+
+    Row 1: 7 Ivory
+    Row 2: 2 times [1 Ivory, 1 "No. 4, 1"" gold", 1 Ivory], then 1 Ivory
+    Row 3: 7 Ivory
+
+    Row 4: 7 Ivory
+
+    """
+}
+
+// Follows one row's instructions as a setter would, and returns the name of each tile set.
+fn follow(row: Str) -> List<Text> {
+  if row.cut_text(" times [") is (times, some(more)) {
+    (repeated, rest) = more.cut_text("], then ")
+    var tiles = List<Text>()
+    for _ in 0..number(times) { tiles += follow(repeated.trim_suffix("]")) }
+    return if rest is some(last) { tiles + follow(last) } else { tiles }
+  }
+
+  row.split(',').list().flat_map(run => {
+    [count, name] = run.words().list() else panic("`{run}` isn't a run of tiles")
+    List.filled(number(count), "{name}")
+  })
+}
+
+fn number(text: Str) -> Int { text.to_int() else panic("`{text}` isn't a number") }
+
+type Small = Int where 1 <= it <= 6
+type Medium = Int where 1 <= it <= 20
+
+test "following the chart sets the wall that's on the screen, with just the tiles that it lists" (
+  wall_size: (Medium, Medium),
+  block_size: (Small, Small),
+  choice: u8,
+  painted: List<(Small, Small, Color)>,
+) {
+  wall = Wall { width: wall_size.0, height: wall_size.1 }
+  block = Block { width: block_size.0, height: block_size.1 }
+  offered = symmetry.fitting(block)
+  var design = design_after([
+    :set_wall(wall),
+    :set_block(block),
+    :set_symmetry(offered[choice % offered.size]),
+  ])
+  for (x, y, color) in painted { design.apply(:paint(Cell { x: x - 1, y: y - 1 }, color)) }
+
+  (chart, pattern) = (chart_of(design), design.pattern())
+  rows = chart.lines().filter(line => line.starts_with("Row "))
+  expect rows.size == wall.height
+
+  var used = Map<Text, Int>()
+  for y, row in rows {
+    (label, some(steps)) = row.cut_text(": ") else panic("`{row}` has no colon")
+    tiles = follow(steps)
+    expect label.words().list() == ["Row", "{y + 1}"] and tiles.size == wall.width
+    for x, name in tiles {
+      expect name == design.palette.name(pattern.color_at(Spot { x, y }))
+      used.increment(name)
+    }
+  }
+
+  var listed = Map<Text, Int>()
+  for line in chart.lines() {
+    if line.words().list() is [name, needed, _, _]
+        and design.palette.color_named(name) is not none {
+      listed[name] = number(needed)
+    }
+  }
+
+  expect listed == used
+}
