@@ -8,13 +8,15 @@ import ./pattern { Pattern }
 import ./symmetry { Symmetry }
 import ./tally { Counts }
 
-pub type Dialog = symmetries(selected: Size) | prompt(Prompt)
+pub type Dialog = symmetries(selected: Size) | prompt(Prompt) | quit
 
 // `problem` is why the last try was refused.
 pub data Prompt { field: Field, typed: Text = "", problem: Text = "" }
 
 pub type App {
   history: History,
+  // The design as it was opened or last saved. After a save that failed, that isn't known.
+  pub saved: Design?,
   pub readonly pattern: Pattern,
   pub readonly counts: Counts,
   pub dialog: Dialog? = none,
@@ -33,10 +35,17 @@ pub type App {
 
 pub fn App.new(design: Design) -> App {
   pattern = design.pattern()
-  App { history: History.new(design), pattern, counts: tally.count(pattern, design.wall) }
+  App {
+    history: History.new(design),
+    saved: design,
+    pattern,
+    counts: tally.count(pattern, design.wall),
+  }
 }
 
 pub fn App.design(self) -> read Design { @history.design }
+
+pub fn App.has_unsaved_changes(self) -> Bool { @saved != @history.design }
 
 pub fn App.cursor_cell(self) -> Cell { @design().block.cell_at(@cursor) }
 

@@ -1,22 +1,26 @@
 // A design is what the user chose and painted. All that the wall shows is worked out from it.
 part proofs/design
 
+import json { Json }
 import ./grid { Block, Cell, Wall }
 import ./palette { Color, Name, Palette, Shade, ground }
 import ./pattern { Pattern, Stroke, color_shown }
 import ./symmetry { Symmetry, partners_form_families }
 import ./tally { Percent }
 
+// The fields have no defaults, so that a file that lacks one is refused and not guessed at.
 pub type Design {
-  pub readonly wall: Wall = Wall { width: 60, height: 36 },
-  pub readonly block: Block = Block { width: 12, height: 12 },
-  pub readonly symmetry: Symmetry = :kaleidoscope,
-  pub readonly palette: Palette = Palette.new(),
-  pub readonly allowance: Percent = 10,
+  pub readonly wall: Wall,
+  pub readonly block: Block,
+  pub readonly symmetry: Symmetry,
+  pub readonly palette: Palette,
+  pub readonly allowance: Percent,
   // Oldest first. A stroke is kept while a later one covers it, or the block is too small for it.
-  pub readonly strokes: List<Stroke> = [],
+  pub readonly strokes: List<Stroke>,
 }
   claim @symmetry.fits(@block), "the symmetry doesn't fit the block"
+
+pub Design is Json { is_saved = true }
 
 pub type Change =
   | paint(Cell, Color)
@@ -28,7 +32,16 @@ pub type Change =
   | rename(Color, Name)
   | set_shade(Color, Shade)
 
-pub fn Design.new() -> Design { Design {} }
+pub fn Design.new() -> Design {
+  Design {
+    wall: Wall { width: 60, height: 36 },
+    block: Block { width: 12, height: 12 },
+    symmetry: :kaleidoscope,
+    palette: Palette.new(),
+    allowance: 10,
+    strokes: [],
+  }
+}
 
 pub spec fn Design.shows(self, cell: Cell) -> Color {
   color_shown(@strokes, @symmetry, @block, cell)

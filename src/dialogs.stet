@@ -6,11 +6,12 @@ import ./symmetry
 
 const quiet = Style { dim: true }
 
-pub fn show(edit app: App) {
+pub fn show(edit app: App, save: fn(edit App)) {
   match app.dialog {
     none => {}
     some(:symmetries(selected)) => symmetry_menu(edit app, selected)
     some(:prompt(prompt)) => prompt_box(edit app, prompt)
+    some(:quit) => quit_box(edit app, save)
   }
 }
 
@@ -63,5 +64,20 @@ fn prompt_box(edit app: App, take prompt: Prompt) {
     }
 
     app.dialog = if is_done { none } else { :prompt(next) }
+  })
+}
+
+fn quit_box(edit app: App, save: fn(edit App)) {
+  ui.dialog("quit", "Save your changes?", width: :fixed(54), () => {
+    if ui.is_pressed(:char('s'), help: "save and quit") {
+      app.dialog = none
+      save(edit app)
+      if not app.has_unsaved_changes() { ui.quit() }
+    }
+
+    // A capital, so that a stray key can't throw the work away.
+    if ui.is_pressed(:char('D'), help: "discard") { ui.quit() }
+    if ui.is_pressed(:escape, help: "keep editing") { app.dialog = none }
+    ui.key_help()
   })
 }

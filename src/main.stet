@@ -1,4 +1,4 @@
-// mosaic
+// mosaic FOLDER
 //
 // A full-screen editor for mosaics that repeat under a symmetry.
 import cli
@@ -8,21 +8,27 @@ import terminal
 import extra/term_ui as ui
 import ./app { App }
 import ./design { Design }
+import ./folder
 import ./view
 
-// Designs a mosaic that repeats across a wall.
-data Options is cli.Cli {}
+// Designs a mosaic that repeats across a wall. The design and its setting chart are saved in
+// FOLDER, which is made if it's new.
+data Options { folder: cli.File }
+
+Options is cli.Cli { folder as "FOLDER" }
 
 // How long the program has to finish after a signal such as SIGTERM.
 const time_to_stop = 5s
 
 // Takes over the terminal, runs the view until it ends, and then puts the terminal back.
-fn run_on_screen(edit app: App) -> ui.Ending {
+fn run_on_screen(edit app: App, path: Path) -> ui.Ending {
   (ending, received) = terminal.full_screen(time_to_stop, screen => with ScreenIo = screen.io() {
     ui.run(
       edit app,
       ui.Options { uses_mouse: false, uses_alt: false },
-      (edit draft, edit provider) => with ui.View = edit provider { view.show(edit draft) },
+      (edit draft, edit provider) => with ui.View = edit provider {
+        view.show(edit draft, design => folder.save(path, design))
+      },
     )
   })
 
@@ -31,12 +37,19 @@ fn run_on_screen(edit app: App) -> ui.Ending {
   ending
 }
 
-fn main() -> u8 {
-  _ = cli.read<Options>("mosaic") catch e { return cli.report(e) }
-  var app = App.new(Design.new())
+fn edit_design(path: Path) -> ui.Ending {
+  _reservation = folder.reserve(path)
+  var app = App.new(folder.load(path) else Design.new())
   app.shows_digits = terminal.palette(:output) is :plain | :no_color | :ansi16
-  ending = run_on_screen(edit app) catch e {
-    return io.report(1, "mosaic: can't use the terminal: {e}")
+  run_on_screen(edit app, path) catch e {
+    fail folder.Failure { message: "can't use the terminal: {e}" }
+  }
+}
+
+fn main() -> u8 {
+  options = cli.read<Options>("mosaic") catch e { return cli.report(e) }
+  ending = edit_design(options.folder.path()) catch failure {
+    return io.report(1, "mosaic: {failure.message}")
   }
 
   match ending {

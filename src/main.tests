@@ -1,6 +1,8 @@
 // These tests run the real main on a simulated machine, so waiting takes no time.
 import extra/tui
-import server/scenarios { HostProcess, becomes_true, run_command, start_command }
+import server/scenarios {
+  HostProcess, becomes_true, main_host, read_file, run_command, start_command, write_file,
+}
 
 fn on_a_machine(scene: fn()) { scenarios.run(main, autostart: false, scene) }
 
@@ -17,7 +19,7 @@ fn press(editor: HostProcess, keys: Str, expected: Str) {
 }
 
 fn start_editor() -> HostProcess {
-  editor = start_command("", has_terminal: true)
+  editor = start_command("hall", has_terminal: true)
   press(editor, "", "Row 1, column 1")
   editor
 }
@@ -53,7 +55,82 @@ test "the terminal is put back after SIGTERM" with scenarios {
 
 test "it says so if there's no terminal" with scenarios {
   on_a_machine(() => {
-    result = run_command("")
+    result = run_command("hall")
     expect result.exit_code == 1 and result.stderr.contains("can't use the terminal")
+  })
+}
+
+// Ends the editor with these keys.
+fn finish(editor: HostProcess, keys: Str) {
+  editor.type_text(keys)
+  expect editor.wait_for_exit(1s) == 0
+}
+
+test "a saved design opens as it was, hidden paint and all, and has its chart" with scenarios {
+  on_a_machine(() => {
+    first = start_editor()
+    press(first, "w5 2\rb4 1\rnLapis\r lll2 ttHs", "Saved the design")
+    press(first, "h", "column 1: Turquoise")
+    before = screen(first)
+    expect before.contains("1 painted cell is hidden")
+    finish(first, "q")
+    chart = read_file("hall/setting-chart.txt") else panic("there's no chart")
+    expect chart.contains("Row 2: 1 Turquoise, 2 Ivory, 2 Turquoise\n")
+
+    second = start_editor()
+    press(second, "2", "▶ 2")
+    expect screen(second) == before
+    press(second, "TT", "column 1: Lapis")
+  })
+}
+
+test "discarded changes aren't saved" with scenarios {
+  on_a_machine(() => {
+    finish(start_editor(), " s2 qD")
+    press(start_editor(), "", "column 1: Cobalt")
+  })
+}
+
+test "a full disk doesn't end the editor, and the save can be tried again" with scenarios {
+  on_a_machine(() => {
+    editor = start_editor()
+    main_host().edit_disk(disk => disk.free_bytes = 0)
+    press(editor, " qs", "Not saved")
+    press(editor, "l", "(unsaved changes)")
+    main_host().edit_disk(disk => disk.free_bytes = 1_000_000)
+    finish(editor, "qs")
+    press(start_editor(), "", "column 1: Cobalt")
+  })
+}
+
+test "a second editor is kept out until the first has finished" with scenarios {
+  on_a_machine(() => {
+    first = start_editor()
+    second = start_command("hall", has_terminal: true)
+    expect second.wait_for_exit(1s) == 1
+    expect (second.stderr() + second.terminal_output()).contains("open in another editor")
+
+    finish(first, " sq")
+    press(start_editor(), "", "column 1: Cobalt")
+  })
+}
+
+test "a file that isn't a valid design is refused and left alone" with scenarios {
+  (from, to) = each(
+    (`"height":12`, `"height":11`),
+    (`"width":60`, `"width":0`),
+    (`"color":1`, `"color":10`),
+    (`"Gold"`, `"cobalt"`),
+    (`"allowance":10,`, ""),
+    (`"strokes"`, `"marks"`),
+    ("]}", ""),
+  )
+  on_a_machine(() => {
+    finish(start_editor(), " sq")
+    damaged = (read_file("hall/design.json") else panic("it wasn't saved")).replace(from, to)
+    write_file("hall/design.json", damaged)
+    result = run_command("hall")
+    expect result.exit_code == 1 and result.stderr.contains("isn't a valid design")
+    expect read_file("hall/design.json") == damaged
   })
 }

@@ -1,5 +1,6 @@
 // A design's colors, which are known by the digit that chooses them.
 import colors
+import json { Json }
 import unicode
 
 pub const color_count = 10
@@ -24,6 +25,8 @@ pub data Swatch { name: Name, shade: Shade }
 pub type Palette { swatches: List<Swatch> }
   where swatches.size == color_count and has_distinct_names(swatches),
     "must have ten colors with different names"
+
+pub Palette is Json
 
 fn has_distinct_names(swatches: [Swatch]) -> Bool {
   Set.of(swatches.map(swatch => unicode.name_key(swatch.name))).size == swatches.size

@@ -2,8 +2,10 @@
 import extra/term_ui as ui
 import extra/tui { Key, Style }
 import ./app { App, Prompt }
+import ./design { Design }
 import ./dialogs
 import ./entry { Field }
+import ./folder
 import ./palette { color_count }
 import ./side_panel
 import ./wall_view
@@ -16,7 +18,7 @@ table Direction | arrow: Key | letter: Char | dx: Int | dy: Int {
 }
 
 // This runs several times for each key, so only a key's handler may change the design.
-pub fn show(edit app: App) {
+pub fn show(edit app: App, write: fn(Design) fails folder.Failure) {
   // A notice lasts until the next key, which is then handled as usual.
   ui.intercept_keys(_ => {
     app.notice.clear()
@@ -34,10 +36,9 @@ pub fn show(edit app: App) {
     ui.text(app.notice, style: Style { bold: true })
   }
 
-  ui.label(
-    "arrows move  0-9 color  space paint  x erase  u undo  t try symmetry  q quit",
-    style: Style { dim: true },
-  )
+  ui.label("0-9 color  space paint  x erase  u undo  t try symmetry  s save  q quit", style: Style {
+    dim: true,
+  })
 
   movement_keys(edit app)
   painting_keys(edit app)
@@ -46,13 +47,29 @@ pub fn show(edit app: App) {
     if ui.is_pressed(:char(field.key)) { app.dialog = :prompt(Prompt { field }) }
   }
 
-  if ui.is_pressed(:char('q')) { ui.quit() }
-  dialogs.show(edit app)
+  if ui.is_pressed(:char('s')) { save(edit app, write) }
+  if ui.is_pressed(:char('q')) {
+    if app.has_unsaved_changes() { app.dialog = :quit } else { ui.quit() }
+  }
+
+  dialogs.show(edit app, save: (edit current) => save(edit current, write))
+}
+
+fn save(edit app: App, write: fn(Design) fails folder.Failure) {
+  app.saved = none
+  write(app.design()) catch failure {
+    app.notice = "{failure.message}"
+    return
+  }
+
+  app.saved = app.design()
+  app.notice = "Saved the design and its setting chart."
 }
 
 fn status(app: App) -> Text {
   color = app.design().palette.name(app.pattern.color_at(app.cursor))
-  "Row {app.cursor.y + 1}, column {app.cursor.x + 1}: {color}"
+  unsaved = if app.has_unsaved_changes() { "  (unsaved changes)" } else { "" }
+  "Row {app.cursor.y + 1}, column {app.cursor.x + 1}: {color}{unsaved}"
 }
 
 fn movement_keys(edit app: App) {

@@ -9,7 +9,9 @@ fn Editor.new(size: (Int, Int) = (80, 24)) -> Editor {
 }
 
 fn Editor.frame(edit self) -> Frame {
-  @session.render((edit provider) => with ui.View = edit provider { show(edit @app) })
+  @session.render((edit provider) => with ui.View = edit provider {
+    show(edit @app, _ => {})
+  })
 }
 
 // Types the keys, and returns the text that's then on the screen.
@@ -187,4 +189,14 @@ test "an odd oblong block is offered only what fits it" {
     and not menu.contains("Glides")
     and not menu.contains("Quarter")
   expect editor.press("\x1bu").contains("p4m, 19 of 20 that fit")
+}
+
+test "q asks first only if the design differs from what's saved" {
+  var editor = Editor.new()
+  _ = editor.press(each("q", " sq", " uq", " s2 uq", " qs", " qD"))
+  expect editor.session.has_quit()
+
+  editor = Editor.new()
+  expect editor.press(each(" q", " suq", "tq", " qqd")).contains("Save your changes?")
+  expect editor.press("\x1b").contains("(unsaved changes)") and not editor.session.has_quit()
 }

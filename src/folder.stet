@@ -1,0 +1,55 @@
+// The folder that holds one design and its chart. This is the only module that touches files.
+import io
+import json
+import ./chart
+import ./design { Design }
+
+pub data Failure { message: LogLine }
+
+fn design_file(folder: Path) -> Path { "{folder}/design.json" }
+
+fn chart_file(folder: Path) -> Path { "{folder}/setting-chart.txt" }
+
+// Makes the folder if it's new, and keeps other editors out until the result is dropped, so that
+// neither can save over the other's work.
+pub fn reserve(folder: Path) -> io.Lock {
+  {
+    io.make_folders(folder)
+    io.lock("{folder}/", 0s)
+  } catch e {
+    if e.reason is :busy {
+      fail Failure { message: "that design is open in another editor" }
+    }
+
+    fail Failure { message: "can't use the folder: {e}" }
+  }
+}
+
+// Returns none if nothing has been saved there yet.
+pub fn load(folder: Path) -> Design? { read_design(design_file(folder)) }
+
+fn read_design(file: Path) -> Design? {
+  bytes = io.read(file) catch e {
+    if e.reason is :missing { return none }
+    fail Failure { message: "can't read the design: {e}" }
+  }
+
+  json.decode_saved<Design>(bytes) catch e {
+    fail Failure { message: "{file.display()} isn't a valid design: {e}" }
+  }
+}
+
+// Tiles are ordered from the chart, so the old one is removed before the design changes. After a
+// crash the chart may be missing, but it's never that of another design.
+pub fn save(folder: Path, design: Design) {
+  {
+    io.remove(chart_file(folder))
+    io.save(design_file(folder), "{json.encode(design)}\n")
+  } catch e {
+    fail Failure { message: "Not saved: {e}" }
+  }
+
+  io.save_with(chart_file(folder), add => chart.write(design, add)) catch e {
+    fail Failure { message: "The design is saved, but its chart isn't: {e}" }
+  }
+}
