@@ -43,6 +43,8 @@ pub fn Design.new() -> Design {
   }
 }
 
+pub fn Design.to_json(self) -> Text { "{json.encode(self)}\n" }
+
 pub spec fn Design.shows(self, cell: Cell) -> Color {
   color_shown(@strokes, @symmetry, @block, cell)
 }

@@ -8,6 +8,9 @@ pub data Failure { message: LogLine }
 
 fn design_file(folder: Path) -> Path { "{folder}/design.json" }
 
+// Changes that were unsaved when the editor was interrupted.
+fn draft_file(folder: Path) -> Path { "{folder}/draft.json" }
+
 fn chart_file(folder: Path) -> Path { "{folder}/setting-chart.txt" }
 
 // Makes the folder if it's new, and keeps other editors out until the result is dropped, so that
@@ -28,6 +31,8 @@ pub fn reserve(folder: Path) -> io.Lock {
 // Returns none if nothing has been saved there yet.
 pub fn load(folder: Path) -> Design? { read_design(design_file(folder)) }
 
+pub fn load_draft(folder: Path) -> Design? { read_design(draft_file(folder)) }
+
 fn read_design(file: Path) -> Design? {
   bytes = io.read(file) catch e {
     if e.reason is :missing { return none }
@@ -41,10 +46,13 @@ fn read_design(file: Path) -> Design? {
 
 // Tiles are ordered from the chart, so the old one is removed before the design changes. After a
 // crash the chart may be missing, but it's never that of another design.
+//
+// The design is written as the draft and then renamed, so an older draft can't outlast a save.
 pub fn save(folder: Path, design: Design) {
   {
+    write_draft(folder, design)
     io.remove(chart_file(folder))
-    io.save(design_file(folder), "{json.encode(design)}\n")
+    io.rename(draft_file(folder), design_file(folder))
   } catch e {
     fail Failure { message: "Not saved: {e}" }
   }
@@ -52,4 +60,14 @@ pub fn save(folder: Path, design: Design) {
   io.save_with(chart_file(folder), add => chart.write(design, add)) catch e {
     fail Failure { message: "The design is saved, but its chart isn't: {e}" }
   }
+}
+
+pub fn keep_draft(folder: Path, design: Design) {
+  write_draft(folder, design) catch e { fail Failure { message: "can't keep your changes: {e}" } }
+}
+
+fn write_draft(folder: Path, design: Design) { io.save(draft_file(folder), design.to_json()) }
+
+pub fn drop_draft(folder: Path) {
+  io.remove(draft_file(folder)) catch e { fail Failure { message: "can't remove the draft: {e}" } }
 }

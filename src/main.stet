@@ -37,13 +37,41 @@ fn run_on_screen(edit app: App, path: Path) -> ui.Ending {
   ending
 }
 
+fn open_design(path: Path) -> App {
+  saved = folder.load(path) else Design.new()
+  draft = folder.load_draft(path) else return App.new(saved)
+  var app = App.new(draft)
+  app.saved = saved
+  app.notice = "These are the changes that you hadn't saved last time."
+  app
+}
+
+// Nobody was asked whether to save, so the changes are kept beside the saved design.
+fn keep_changes(app: App, path: Path) {
+  if not app.has_unsaved_changes() { return folder.drop_draft(path) }
+  folder.keep_draft(path, app.design()) catch failure {
+    Console.print(app.design().to_json())
+    fail folder.Failure { message: "{failure.message}. The design is printed above." }
+  }
+
+  Log.line("mosaic: your unsaved changes are kept, and will be there when you open it again")
+}
+
 fn edit_design(path: Path) -> ui.Ending {
   _reservation = folder.reserve(path)
-  var app = App.new(folder.load(path) else Design.new())
+  var app = open_design(path)
   app.shows_digits = terminal.palette(:output) is :plain | :no_color | :ansi16
-  run_on_screen(edit app, path) catch e {
+  ending = run_on_screen(edit app, path) catch e {
+    keep_changes(app, path)
     fail folder.Failure { message: "can't use the terminal: {e}" }
   }
+
+  match ending {
+    :quit => folder.drop_draft(path)
+    :interrupted => keep_changes(app, path)
+  }
+
+  ending
 }
 
 fn main() -> u8 {

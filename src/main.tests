@@ -1,4 +1,5 @@
 // These tests run the real main on a simulated machine, so waiting takes no time.
+import unix
 import extra/tui
 import server/scenarios {
   HostProcess, becomes_true, main_host, read_file, run_command, start_command, write_file,
@@ -132,5 +133,30 @@ test "a file that isn't a valid design is refused and left alone" with scenarios
     result = run_command("hall")
     expect result.exit_code == 1 and result.stderr.contains("isn't a valid design")
     expect read_file("hall/design.json") == damaged
+  })
+}
+
+test "changes outlast an interruption, without replacing the saved design" with scenarios {
+  signal = each(none, some(unix.SignalKind.term), some(unix.SignalKind.hup))
+  on_a_machine(() => {
+    first = start_editor()
+    press(first, " s2 ", "column 1: Turquoise")
+    if signal is some(kind) { first.signal(kind) } else { first.type_text("\x03") }
+    expect first.wait_for_exit(1s) is some(code) and code > 128
+
+    second = start_command("hall", has_terminal: true)
+    press(second, "", "the changes that you hadn't saved")
+    press(second, "h", "column 1: Turquoise  (unsaved changes)")
+    finish(second, "qD")
+    press(start_editor(), "", "column 1: Cobalt")
+  })
+}
+
+test "changes that can't be kept are printed" with scenarios {
+  on_a_machine(() => {
+    editor = start_editor()
+    main_host().edit_disk(disk => disk.free_bytes = 0)
+    editor.type_text(" \x03")
+    expect editor.wait_for_exit(1s) == 1 and editor.terminal_output().contains(`"strokes":[{`)
   })
 }

@@ -1,0 +1,86 @@
+import colors
+import sim
+import system { FakeDisk }
+import ./grid { Block, Cell, Wall }
+import ./palette { Name }
+import ./pattern { Stroke }
+import ./symmetry { Symmetry }
+import ./tally { Percent }
+
+with Fs, Disk, FileInfo, FileControl = FakeDisk.new()
+
+fn painted(color: Int) -> Design {
+  var design = Design.new()
+  design.apply(:paint(Cell { x: 1, y: 0 }, color))
+  design
+}
+
+fn chart_of(design: Design) -> List<u8> {
+  var bytes = List<u8>()
+  chart.write(design, piece => bytes.extend(piece))
+  bytes
+}
+
+test "any design that's saved loads as it was" (
+  wall: Wall,
+  block: Block,
+  chosen: Symmetry,
+  strokes: List<Stroke>,
+  name: Text,
+  shade: [u8; 3],
+  allowance: Percent,
+) {
+  var design = Design.new()
+  design.apply(:set_wall(wall))
+  design.apply(:set_block(block))
+  if chosen.fits(block) { design.apply(:set_symmetry(chosen)) }
+  for stroke in strokes { design.apply(:paint(stroke.cell, stroke.color)) }
+  if Name.of(name) is some(valid) and design.palette.color_named(valid) is none {
+    design.apply(:rename(3, valid))
+  }
+
+  design.apply(:set_shade(3, colors.rgb(shade[0], shade[1], shade[2])))
+  design.apply(:set_allowance(allowance))
+
+  io.make_folders("hall")
+  keep_draft("hall", design)
+  expect load_draft("hall") == design
+}
+
+test "whatever fails in a save, the design is the old one or the new, and any chart is its own" {
+  (before, draft, after) = (painted(1), painted(2), painted(3))
+  io.make_folders("hall")
+  save("hall", before)
+  keep_draft("hall", draft)
+
+  is_saved = simulate(() => sim.with_crashes(() => {
+    save("hall", after) catch _ { return false }
+    true
+  }))
+
+  Disk.restart(Sim.below(9))
+
+  found = load("hall") else panic("the design is gone")
+  expect found == after or (found == before and not is_saved)
+  expect if Fs.files.get("hall/setting-chart.txt") is some(text) {
+    text == chart_of(found)
+  } else {
+    not is_saved
+  }
+
+  // The editor opens the draft if there is one, so that must be the latest work.
+  kept = load_draft("hall")
+  expect if found == after { kept is none or kept == after } else { kept == draft or kept == after }
+}
+
+test "a power cut at any point of a save never leaves the chart of another design" {
+  io.make_folders("hall")
+  save("hall", painted(1))
+  Disk.power_loss_after = each(0..20)
+  save("hall", painted(2)) catch _ {}
+  Disk.restart(each(0..6))
+
+  found = load("hall") else panic("the design is gone")
+  expect found == painted(1) or found == painted(2)
+  if Fs.files.get("hall/setting-chart.txt") is some(text) { expect text == chart_of(found) }
+}
