@@ -8,7 +8,7 @@ import ./pattern { Pattern }
 import ./symmetry { Symmetry }
 import ./tally { Counts }
 
-pub type Dialog = symmetries(selected: Size) | prompt(Prompt) | quit
+pub type Dialog = symmetries(selected: Size) | prompt(Prompt) | quit | help
 
 // `problem` is why the last try was refused.
 pub data Prompt { field: Field, typed: Text = "", problem: Text = "" }

@@ -6,12 +6,33 @@ import ./symmetry
 
 const quiet = Style { dim: true }
 
+const key_guide = """
+  arrows, h j k l   Move one tile
+  with Shift        Move one block
+  0 to 9            Choose a color. 0 is the ground.
+  Space, Enter      Paint this cell and its partners
+  x, Delete         Erase this cell and its partners
+  u, r              Undo, redo
+  t, T              Try the next or previous symmetry
+  m                 Choose a symmetry from a menu
+  w, b              Set the size of the wall or block
+  n, c              Name the color, or change its shade
+  a                 Set the allowance for breakage
+  d                 Show or hide each tile's digit
+  s                 Save the design and its chart
+  q                 Quit
+
+  [] is the cursor, and • marks its partners.
+  The outline shows the block that repeats.
+  """
+
 pub fn show(edit app: App, save: fn(edit App)) {
   match app.dialog {
     none => {}
     some(:symmetries(selected)) => symmetry_menu(edit app, selected)
     some(:prompt(prompt)) => prompt_box(edit app, prompt)
     some(:quit) => quit_box(edit app, save)
+    some(:help) => help_box(edit app)
   }
 }
 
@@ -78,6 +99,14 @@ fn quit_box(edit app: App, save: fn(edit App)) {
     // A capital, so that a stray key can't throw the work away.
     if ui.is_pressed(:char('D'), help: "discard") { ui.quit() }
     if ui.is_pressed(:escape, help: "keep editing") { app.dialog = none }
+    ui.key_help()
+  })
+}
+
+fn help_box(edit app: App) {
+  ui.dialog("help", "Keys", width: :fixed(60), () => {
+    for line in key_guide.lines() { ui.label(line) }
+    if ui.is_pressed(:escape, help: "close") or ui.is_pressed(:char('?')) { app.dialog = none }
     ui.key_help()
   })
 }

@@ -36,9 +36,10 @@ pub fn show(edit app: App, write: fn(Design) fails folder.Failure) {
     ui.text(app.notice, style: Style { bold: true })
   }
 
-  ui.label("0-9 color  space paint  x erase  u undo  t try symmetry  s save  q quit", style: Style {
-    dim: true,
-  })
+  ui.label(
+    "? keys  0-9 color  space paint  x erase  u undo  t symmetry  s save  q quit",
+    style: Style { dim: true },
+  )
 
   movement_keys(edit app)
   painting_keys(edit app)
@@ -47,6 +48,7 @@ pub fn show(edit app: App, write: fn(Design) fails folder.Failure) {
     if ui.is_pressed(:char(field.key)) { app.dialog = :prompt(Prompt { field }) }
   }
 
+  if ui.is_pressed(:char('?')) { app.dialog = :help }
   if ui.is_pressed(:char('s')) { save(edit app, write) }
   if ui.is_pressed(:char('q')) {
     if app.has_unsaved_changes() { app.dialog = :quit } else { ui.quit() }

@@ -200,3 +200,11 @@ test "q asks first only if the design differs from what's saved" {
   expect editor.press(each(" q", " suq", "tq", " qqd")).contains("Save your changes?")
   expect editor.press("\x1b").contains("(unsaved changes)") and not editor.session.has_quit()
 }
+
+test "? lists the keys, which do nothing until the list is closed" {
+  var editor = Editor.new()
+  before = editor.press("")
+  help = editor.press("?")
+  expect help.contains("Move one tile") and help.contains("the block that repeats")
+  expect editor.press(" t\x1b") == before
+}
