@@ -51,7 +51,14 @@ pub fn App.cursor_cell(self) -> Cell { @design().block.cell_at(@cursor) }
 
 pub fn App.paint(edit self) { @change(:paint(@cursor_cell(), @brush)) }
 
-pub fn App.erase(edit self) { @change(:erase(@cursor_cell())) }
+pub fn App.erase(edit self) {
+  before = @design().strokes.size
+  @change(:erase(@cursor_cell()))
+  erased = before - @design().strokes.size
+  if erased > 1 {
+    @notice = "Erased {erased} painted cells that are partners here. u undoes that."
+  }
+}
 
 pub fn App.set_symmetry(edit self, chosen: Symmetry) {
   require chosen.fits(@design().block)

@@ -89,7 +89,7 @@ fn prompt_box(edit app: App, take prompt: Prompt) {
 }
 
 fn quit_box(edit app: App, save: fn(edit App)) {
-  ui.dialog("quit", "Save your changes?", width: :fixed(54), () => {
+  ui.dialog("quit", "Save your changes?", width: :fixed(60), () => {
     if ui.is_pressed(:char('s'), help: "save and quit") {
       app.dialog = none
       save(edit app)

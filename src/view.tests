@@ -76,17 +76,16 @@ test "the outline follows the cursor into the next repeat" {
     == ["                        ┌─────", "  •                 •   │ []  "]
 }
 
-// The background of each tile in the screen's top row.
-fn top_row_shades(frame: Frame) -> List<tui.Color> {
-  columns =
-    frame.runs()[0].flat_map(run => List.filled(run.text.char_count(), run.style.background))
+// The background of each tile in a row of the screen.
+fn tile_shades(runs: [tui.Run]) -> List<tui.Color> {
+  columns = runs.flat_map(run => List.filled(run.text.char_count(), run.style.background))
   columns.chunks(2).map(pair => pair[0])
 }
 
 test "a painted cell appears in every repeat, and erasing any partner removes it" {
   var editor = Editor.new()
   expect editor.press("l4 ").contains("column 2: Gold")
-  shades = top_row_shades(editor.frame())
+  shades = tile_shades(editor.frame().runs()[0])
   for x in 0..24 {
     expect (shades[x] == :rgb(230, 178, 48)) == [1, 10, 13, 22].has(x)
   }
@@ -207,4 +206,47 @@ test "? lists the keys, which do nothing until the list is closed" {
   help = editor.press("?")
   expect help.contains("Move one tile") and help.contains("the block that repeats")
   expect editor.press(" t\x1b") == before
+}
+
+test "erasing says so when it also removes paint that was hidden" {
+  var editor = Editor.new()
+  expect editor.press("l hj2 x").contains("Erased 2 painted cells")
+  expect editor.press("u").contains("1 painted cell is hidden")
+}
+
+test "the largest counts are shown in full, however long a name is" {
+  var editor = Editor.new()
+  screen = editor.press("w10000\ra100\r0nCarrara white, honed and tumbled\r")
+  expect counts_of(screen, "Carrara") == "100,000,000 200,000,000"
+}
+
+const any_keys = [
+  "h", "j", "k", "l", "L", "J", "0", "1", "2", " ", " ", "x", "u", "r", "t", "T", "d", "m\x1b[A\r",
+  "b3\r", "b4\r", "b4 3\r", "b1 2\r", "w7 5\r", "w2 9\r", "a15\r", "?\x1b",
+]
+
+test "after any keys, the panel's counts are those of the tiles on the screen" (choices: List<u8>) {
+  var editor = Editor.new()
+  _ = editor.press("w11 10\rb4\r")
+  for choice in choices { _ = editor.press(any_keys[choice % any_keys.size]) }
+
+  frame = editor.frame()
+  design = editor.app.design()
+  shades = frame.runs()
+    .first_items(design.wall.height)
+    .flat_map(runs => { tile_shades(runs).first_items(design.wall.width) })
+  panel = frame.text().lines().first_items(18).join("\n")
+  for color in 0..10 {
+    shade = design.palette.shade(color)
+    seen = shades.count(it => it == :rgb(shade.red(), shade.green(), shade.blue()))
+    ordered = (seen * (100 + design.allowance) + 99) / 100
+    expect counts_of(panel, design.palette.name(color)) == "{seen} {ordered}"
+  }
+}
+
+test "a tiny terminal doesn't break it" {
+  var editor = Editor.new((each(1, 2, 30, 33), each(1, 3, 10)))
+  for keys in any_keys[..] + ["m", "\x1bw", "\x1b?", "\x1b q"] { _ = editor.press(keys) }
+  editor.session.resize((80, 24))
+  expect cursor_on(editor.press("\x1b")) is not none
 }
