@@ -19,8 +19,6 @@ pub data Block { width: BlockSide, height: BlockSide }
 // A place in the block, which stands for one spot in each repeat.
 pub data Cell { x: BlockIndex, y: BlockIndex }
 
-pub fn Wall.tile_count(self) -> Int { @width * @height }
-
 // Returns the spot on the wall that's closest to this position.
 pub fn Wall.nearest_spot(self, x: Int, y: Int) -> Spot {
   Spot { x: x.clamp(0, @width - 1), y: y.clamp(0, @height - 1) }

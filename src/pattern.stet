@@ -54,6 +54,8 @@ fn fill(edit rows: List<List<Color>>, cells: [Cell], color: Color, block: Block)
 }
 
 pub fn Pattern.color_at(self, spot: Spot) -> Color {
+  claim result == @rows[spot.y % @block.height][spot.x % @block.width]
+
   cell = @block.cell_at(spot)
   @rows[cell.y][cell.x]
 }

@@ -1,8 +1,7 @@
 // How many tiles of each color the wall takes, and how many to order.
 part proofs/tally
 
-import arrays
-import ./grid { BlockSide, Wall, WallSide }
+import ./grid { Wall, WallSide }
 import ./palette { Color, color_count }
 import ./pattern { Pattern }
 
@@ -21,6 +20,14 @@ pub spec fn tiles_on_wall(pattern: Pattern, wall: Wall, color: Int) -> Int {
 
 spec fn tiles_in_row(row: [Color], width: Int, color: Int) -> Int {
   range_list(0, width).count(x => row.size > 0 and row[x % row.size] == color)
+}
+
+// No tile is left out of the counts, and none is counted twice.
+pub proof fn counts_cover_the_wall(pattern: Pattern, wall: Wall) {
+  claim range_list(0, color_count).sum(color => tiles_on_wall(pattern, wall, color))
+    == wall.width * wall.height
+
+  rows_add_up(pattern, wall.width, wall.height)
 }
 
 // This visits only the block, so its time doesn't depend on the wall's size.
@@ -88,7 +95,9 @@ pub fn to_order(counts: Counts, allowance: Percent) -> Counts {
     result[color] * 100 >= counts[color] * (100 + allowance) > (result[color] - 1) * 100
   }
 
-  arrays.map(counts, needed => with_allowance(needed, allowance))
+  var orders = copy counts
+  for edit tiles in orders { tiles = with_allowance(tiles, allowance) }
+  orders
 }
 
 // Rounds up, since part of a spare tile is no use.

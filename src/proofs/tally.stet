@@ -31,3 +31,33 @@ proof fn sum_of_repeats<T: Exact>(items: [T], length: Int, term: fn(T) -> Int) {
     )
   }
 }
+
+proof fn row_adds_up(row: [Color], width: Int) {
+  require row.size > 0, width >= 0
+  decreases width
+  claim range_list(0, color_count).sum(color => tiles_in_row(row, width, color)) == width
+
+  if width > 0 {
+    row_adds_up(row, width - 1)
+    sum_differs_at(
+      range_list(0, color_count),
+      row[(width - 1) % row.size],
+      color => tiles_in_row(row, width, color),
+      color => tiles_in_row(row, width - 1, color),
+    )
+  }
+}
+
+proof fn rows_add_up(pattern: Pattern, width: Int, height: Int) {
+  require width >= 0, height >= 0
+  decreases height
+  claim range_list(0, color_count).sum(color => {
+    range_list(0, height)
+      .sum(y => tiles_in_row(pattern.rows[y % pattern.block.height], width, color))
+  }) == width * height
+
+  if height > 0 {
+    rows_add_up(pattern, width, height - 1)
+    row_adds_up(pattern.rows[(height - 1) % pattern.block.height], width)
+  }
+}
