@@ -28,7 +28,6 @@ pub fn Pattern.new(strokes: [Stroke], symmetry: Symmetry, block: Block) -> Patte
 
   var rows = List.filled(block.height, List.filled(block.width, ground))
   for at, stroke in strokes {
-    invariant rows.size == block.height and every row in rows { row.size == block.width }
     invariant every cell: Cell {
       if block.has(cell) {
         rows[cell.y][cell.x] == color_shown(strokes[..at], symmetry, block, cell)

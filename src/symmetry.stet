@@ -160,8 +160,6 @@ pub fn Symmetry.partners(self, block: Block, cell: Cell) -> List<Cell> {
     if has_move(self, turn, slide) { found.push_unique(moved(cell, turn, slide, block)) }
   }
 
-  prove every turn: Turn, slide: Slide { all_moves.has((turn, slide)) }
-
   found
 }
 

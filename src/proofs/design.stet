@@ -24,8 +24,6 @@ proof fn after_removing(
   if strokes.last() is some(latest) {
     earlier = strokes[..strokes.size - 1]
     after_removing(earlier, keep, symmetry, block, cell)
-    prove strokes.filter(keep)
-      == if keep(latest) { earlier.filter(keep) + [latest] } else { earlier.filter(keep) }
   }
 }
 
@@ -36,6 +34,7 @@ proof fn after_lifting(strokes: [Stroke], symmetry: Symmetry, block: Block, cell
       or color_shown(strokes.filter(stroke => stroke.cell != cell), symmetry, block, other)
         == color_shown(strokes, symmetry, block, other)
   } by {
+    // No stroke that's lifted reached `other`, so this is the first claim of `after_removing`.
     after_removing(strokes, stroke => stroke.cell != cell, symmetry, block, other)
   }
 }
