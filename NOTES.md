@@ -12,3 +12,19 @@
 5. Trying another symmetry never destroys what I painted.
 6. Undo gives me back exactly the design that I had.
 7. What I save is what I get back, and the chart beside it sets that same wall.
+
+## Other rules
+- Repeats start at the wall's top left, so they're cut off at the right and the bottom. A block may be larger than the wall.
+- Mirrors and turns are centered on the block, or a quarter of it away. So a mirror runs through a line of tiles where the block's side is odd, and between two where it's even.
+- Painting a cell replaces only that cell's own paint. What was painted on its partners stays underneath, and the panel says how many painted cells are hidden.
+- Erasing removes the paint from the cell and from all of its partners, including hidden paint. Painting with the ground's color only covers it.
+- Paint outside a block that has shrunk is kept and saved, and comes back when the block grows.
+- If the symmetry doesn't fit a new block, the design becomes a plain repeat, and the editor says so.
+- The allowance is a whole percentage from 0 to 100. It's rounded up for each color separately, and the ground is counted like any other color.
+- There are always ten colors, and no two have the same name, even in another case. The chart leaves out unused ones, and quotes a name that has more than letters, spaces and hyphens.
+- Undo goes back as far as when the design was opened, even past a save. A new change ends what can be redone.
+- Quitting with unsaved changes asks first. After Ctrl-C, a closed terminal or a signal that can be caught, they're kept in the folder's `draft.json`, and opened next time. A kill or a power cut loses them.
+- A save that's cut short may leave no chart, but never the chart of another design. Saving again writes it.
+- A design or draft file that's damaged is refused, and left as it is.
+- Only one editor at a time can have a folder open.
+- On a terminal with 16 colors or none, tiles show their digits from the start.
