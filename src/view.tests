@@ -34,6 +34,7 @@ test "arrows and letters move the cursor, which stops at the wall's edges" {
   expect cursor_on(editor.press("\x1b[C\x1b[C\x1b[B")) == (2, 1)
   expect editor.press("ljjk").contains("Row 3, column 4")
   expect editor.press("hhhhhhkkkk").contains("Row 1, column 1")
+  expect editor.press("\x1b[1;2C\x1b[1;2B").contains("Row 13, column 13")
   expect editor.press("l".repeat(70) + "j".repeat(40)).contains("Row 36, column 60")
 }
 
@@ -226,6 +227,7 @@ const any_keys = [
 ]
 
 test "after any keys, the panel's counts are those of the tiles on the screen" (choices: List<u8>) {
+  set_time_limit(120s)
   var editor = Editor.new()
   _ = editor.press("w11 10\rb4\r")
   for choice in choices { _ = editor.press(any_keys[choice % any_keys.size]) }
