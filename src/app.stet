@@ -3,10 +3,10 @@ import ./design { Change, Design }
 import ./entry { Field }
 import ./grid { Cell, Spot }
 import ./history { History }
-import ./palette { Color }
+import ./palette { Color, color_count }
 import ./pattern { Pattern }
 import ./symmetry { Symmetry }
-import ./tally { Counts }
+import ./tally { Counts, is_just_enough }
 
 pub type Dialog = symmetries(selected: Size) | prompt(Prompt) | quit | help
 
@@ -46,6 +46,15 @@ pub fn App.new(design: Design) -> App {
 pub fn App.design(self) -> read Design { @history.design }
 
 pub fn App.has_unsaved_changes(self) -> Bool { @saved != @history.design }
+
+// How many tiles of each color to order.
+pub fn App.orders(self) -> Counts {
+  claim every color in 0..color_count {
+    is_just_enough(result[color], @counts[color], @design().allowance)
+  }
+
+  tally.to_order(@counts, @design().allowance)
+}
 
 pub fn App.cursor_cell(self) -> Cell { @design().block.cell_at(@cursor) }
 

@@ -3,7 +3,8 @@ import unicode
 import ./design { Design }
 import ./grid { WallSide }
 import ./palette { Color, Palette, color_count }
-import ./tally { Counts }
+import ./pattern { Pattern }
+import ./tally { is_just_enough, tiles_on_wall }
 
 const instructions = """
   Rows go from top to bottom, and each is set from left to right.
@@ -14,7 +15,7 @@ const instructions = """
 pub fn write<E>(design: Design, add: fn([u8]) fails E) {
   pattern = design.pattern()
   add("SETTING CHART\n\n{summary(design)}\n")
-  add("TILES TO ORDER\n\n{order_table(design, tally.count(pattern, design.wall))}\n")
+  add("TILES TO ORDER\n\n{order_table(orders_for(design, pattern), design.palette)}\n")
   add("ROWS\n\n{instructions}\n")
 
   rows = pattern.rows.map(row => describe_row(row, design.wall.width, design.palette))
@@ -32,16 +33,40 @@ fn summary(design: Design) -> Text {
     + "Breakage:  {design.allowance}%, rounded up for each color\n"
 }
 
-fn order_table(design: Design, counts: Counts) -> Text {
-  orders = tally.to_order(counts, design.allowance)
-  var lines: List<List<Text>> = [["Color", "Need", "Spare", "Order"]]
+data Order { color: Color, needed: Int, ordered: Int }
+
+fn orders_for(design: Design, pattern: Pattern) -> List<Order> {
+  proved require pattern == design.pattern()
+
+  // Each color that's on the wall is listed once, and no other is.
+  claim result.map(order => Int(order.color))
+    == range_list(0, color_count).filter(color => tiles_on_wall(pattern, design.wall, color) > 0)
+  claim every order in result {
+    order.needed == tiles_on_wall(pattern, design.wall, order.color)
+      and is_just_enough(order.ordered, order.needed, design.allowance)
+  }
+
+  counts = tally.count(pattern, design.wall)
+  ordered = tally.to_order(counts, design.allowance)
+  var orders = List<Order>()
   for color in 0..color_count {
     if counts[color] > 0 {
-      lines.push(order_line(written_name(design.palette, color), counts[color], orders[color]))
+      orders.push(Order { color, needed: counts[color], ordered: ordered[color] })
     }
   }
 
-  lines.push(order_line("Total", counts.sum(), orders.sum()))
+  orders
+}
+
+fn order_table(orders: [Order], colors: Palette) -> Text {
+  var lines: List<List<Text>> = [["Color", "Need", "Spare", "Order"]]
+  for order in orders {
+    lines.push(order_line(written_name(colors, order.color), order.needed, order.ordered))
+  }
+
+  lines.push(
+    order_line("Total", orders.sum(order => order.needed), orders.sum(order => order.ordered))
+  )
   unicode.format_table(lines, [:left, :right, :right, :right])
 }
 

@@ -1,6 +1,7 @@
 import ./design { Change }
 import ./grid { Block, Cell, Spot, Wall }
 import ./symmetry
+import ./tally { Percent }
 
 fn design_after(changes: [Change]) -> Design {
   var design = Design.new()
@@ -50,6 +51,19 @@ test "a whole chart" {
     """
 }
 
+// Returns what's needed, spare and ordered on the line of the order table that has this name.
+fn listed_for(chart: Str, name: Str) -> List<Int>? {
+  line = try chart.lines().first_where(line => line.starts_with("{name} "))
+  line.words().list().last_items(3).map(word => number(word.replace(",", "")))
+}
+
+test "the order uses the design's own allowance" {
+  (allowance, spare) = each((0, 0), (1, 22), (25, 540), (100, 2160))
+  chart = chart_of(design_after([:set_allowance(allowance)]))
+  expect chart.contains("Breakage:  {allowance}%")
+  expect listed_for(chart, each("Ivory", "Total")) == [2160, spare, 2160 + spare]
+}
+
 // Follows one row's instructions as a setter would, and returns the name of each tile set.
 fn follow(row: Str) -> List<Text> {
   if row.cut_text(" times [") is (times, some(more)) {
@@ -74,6 +88,7 @@ test "following the chart sets the wall that's on the screen, with just the tile
   wall_size: (Medium, Medium),
   block_size: (Small, Small),
   choice: u8,
+  allowance: Percent,
   painted: List<(Small, Small, Color)>,
 ) {
   wall = Wall { width: wall_size.0, height: wall_size.1 }
@@ -82,6 +97,7 @@ test "following the chart sets the wall that's on the screen, with just the tile
   var design = design_after([
     :set_wall(wall),
     :set_block(block),
+    :set_allowance(allowance),
     :set_symmetry(offered[choice % offered.size]),
   ])
   for (x, y, color) in painted { design.apply(:paint(Cell { x: x - 1, y: y - 1 }, color)) }
@@ -101,13 +117,23 @@ test "following the chart sets the wall that's on the screen, with just the tile
     }
   }
 
-  var listed = Map<Text, Int>()
+  var listed = Map<Text, Int>(), all_spare = 0
   for line in chart.lines() {
     if line.words().list() is [name, needed, _, _]
         and design.palette.color_named(name) is not none {
+      expect not listed.has(name)
       listed[name] = number(needed)
     }
   }
 
   expect listed == used
+
+  for name, needed in used {
+    spare = (needed * allowance + 99) / 100
+    expect listed_for(chart, name) == [needed, spare, needed + spare]
+    all_spare += spare
+  }
+
+  area = wall.width * wall.height
+  expect listed_for(chart, "Total") == [area, all_spare, area + all_spare]
 }

@@ -4,7 +4,6 @@ import extra/tui { Style }
 import ./app { App }
 import ./palette { color_count }
 import ./symmetry
-import ./tally
 import ./wall_view
 
 // The brush's arrow, the color's digit on its shade, and ten columns of its name.
@@ -15,7 +14,7 @@ const quiet = Style { dim: true }
 
 pub fn show(app: App) {
   design = app.design()
-  orders = tally.to_order(app.counts, design.allowance)
+  orders = app.orders()
 
   // The panel widens for large numbers, so that it's a name that gets cut short and never a count.
   number_columns = max(orders.sum().with_commas().size, "Order".size) + 1

@@ -90,10 +90,13 @@ fn copies(at: Size, side: Size, length: WallSide) -> Int {
   length / side + if at < length % side { 1 } else { 0 }
 }
 
+// Whether this order covers what's needed and the allowance, and one tile fewer wouldn't.
+pub spec fn is_just_enough(ordered: Int, needed: Int, allowance: Int) -> Bool {
+  ordered * 100 >= needed * (100 + allowance) > (ordered - 1) * 100
+}
+
 pub fn to_order(counts: Counts, allowance: Percent) -> Counts {
-  claim every color in 0..color_count {
-    result[color] * 100 >= counts[color] * (100 + allowance) > (result[color] - 1) * 100
-  }
+  claim every color in 0..color_count { is_just_enough(result[color], counts[color], allowance) }
 
   var orders = copy counts
   for edit tiles in orders { tiles = with_allowance(tiles, allowance) }
