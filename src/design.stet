@@ -3,7 +3,7 @@ part proofs/design
 
 import json { Json }
 import ./grid { Block, Cell, Wall }
-import ./palette { Color, Name, Palette, Shade, ground }
+import ./palette { Color, Name, Palette, Shade, color_count, ground }
 import ./pattern { Pattern, Stroke, color_shown }
 import ./symmetry { Symmetry, partners_form_families }
 import ./tally { Percent }
@@ -58,10 +58,67 @@ pub fn Design.pattern(self) -> Pattern {
   Pattern.new(@strokes, @symmetry, @block)
 }
 
+// The cell and its partners now show this color, and every other cell shows what it did.
+pub spec fn fills_partners(before: Design, after: Design, cell: Cell, color: Color) -> Bool {
+  every other: Cell {
+    after.shows(other)
+      == if before.symmetry.pairs(before.block, cell, other) { color } else { before.shows(other) }
+  }
+}
+
+// Only the cell's own paint is replaced. The rest is kept, whether or not it shows, and so is its
+// order, which decides what another symmetry would show.
+pub spec fn is_painted(before: Design, after: Design, cell: Cell, color: Color) -> Bool {
+  fills_partners(before, after, cell, color)
+    and after.strokes
+      == before.strokes.filter(stroke => stroke.cell != cell) + [Stroke { cell, color }]
+}
+
+// Only the paint on the cell and its partners is removed. The rest is kept in its order, even if
+// it's covered or outside the block.
+pub spec fn is_erased(before: Design, after: Design, cell: Cell) -> Bool {
+  fills_partners(before, after, cell, ground)
+    and after.strokes
+      == before.strokes.filter(stroke => not before.symmetry.pairs(before.block, cell, stroke.cell))
+}
+
 pub fn Design.apply(edit self, change: Change) {
+  claim if change is :paint(cell, color) { is_painted(old self, self, cell, color) }
+  claim if change is :erase(cell) { is_erased(old self, self, cell) }
+
   // Only painting and erasing touch what was painted.
   claim change is :paint(..) | :erase(_) or @strokes == old @strokes
-  claim if change is :set_symmetry(chosen) { @symmetry == chosen }
+
+  // Nothing that's done within the block loses the paint that's outside it.
+  claim every stroke in old @strokes {
+    (old @block).has(stroke.cell)
+      or @strokes.has(stroke)
+      or (change is :paint(cell, _) and cell == stroke.cell)
+  }
+
+  // A setting changes when it's set, and at no other time, unless the symmetry no longer fits.
+  claim @wall == if change is :set_wall(wall) { wall } else { old @wall }
+  claim @block == if change is :set_block(block) { block } else { old @block }
+  claim @allowance == if change is :set_allowance(allowance) { allowance } else { old @allowance }
+  claim @symmetry == match change {
+    :set_symmetry(chosen) => chosen
+    :set_block(block) if not (old @symmetry).fits(block) => :plain
+    else => old @symmetry
+  }
+
+  claim every color in 0..color_count {
+    @palette.name(color) == match change {
+      :rename(chosen, name) if chosen == color => name
+      else => (old @palette).name(color)
+    }
+  }
+
+  claim every color in 0..color_count {
+    @palette.shade(color) == match change {
+      :set_shade(chosen, shade) if chosen == color => shade
+      else => (old @palette).shade(color)
+    }
+  }
 
   match change {
     :paint(cell, color) => @paint(cell, color)
@@ -76,10 +133,7 @@ pub fn Design.apply(edit self, change: Change) {
 }
 
 fn Design.paint(edit self, cell: Cell, color: Color) {
-  claim every other: Cell {
-    @shows(other)
-      == if @symmetry.pairs(@block, cell, other) { color } else { (old self).shows(other) }
-  }
+  claim is_painted(old self, self, cell, color)
 
   // Paint on the cell's partners is covered, but not lost.
   claim every stroke in old @strokes { stroke.cell == cell or @strokes.has(stroke) }
@@ -91,10 +145,7 @@ fn Design.paint(edit self, cell: Cell, color: Color) {
 
 // Removes the paint from the cell and from all of its partners, since any of it would show here.
 fn Design.erase(edit self, cell: Cell) {
-  claim every other: Cell {
-    @shows(other)
-      == if @symmetry.pairs(@block, cell, other) { ground } else { (old self).shows(other) }
-  }
+  claim is_erased(old self, self, cell)
 
   partners = @symmetry.partners(@block, cell)
   proof after_erasing(@strokes, @symmetry, @block, cell, partners)

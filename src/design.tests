@@ -53,3 +53,19 @@ test "a block keeps its symmetry only if that still fits" {
   expect design_after([block(5, 5)]).symmetry == :kaleidoscope
   expect design_after([block(5, 4)]).symmetry == :plain
 }
+
+test "painting and erasing keep the paint that's outside the block" {
+  change = each(paint(0, 0, 3), Change.erase(Cell { x: 0, y: 0 }))
+  design = design_after([paint(5, 5, 1), paint(0, 0, 2), block(4, 4), change, block(12, 12)])
+  expect design.pattern().rows[5][5] == 1
+}
+
+test "erasing keeps the paint that's covered on other cells, and which is on top" {
+  var design = design_after([block(4, 1), paint(0, 0, 1), paint(1, 0, 3), paint(3, 0, 2)])
+  design.apply(:set_symmetry(:mirror_left_right))
+  design.apply(:erase(Cell { x: 2, y: 0 }))
+  expect design.picture() == "2002"
+
+  design.apply(:set_symmetry(:plain))
+  expect design.picture() == "1002"
+}
