@@ -1,12 +1,12 @@
 // The editor's state, and what the user can do to it. This module knows nothing about the screen.
-import ./design { Change, Design }
+import ./design { Change, Design, is_changed }
 import ./entry { Field }
 import ./grid { Cell, Spot }
 import ./history { History }
-import ./palette { Color, color_count }
+import ./palette { Color, color_count, ground }
 import ./pattern { Pattern }
 import ./symmetry { Symmetry }
-import ./tally { Counts, is_just_enough }
+import ./tally { Counts, is_just_enough, tiles_on_wall }
 
 pub type Dialog = symmetries(selected: Size) | prompt(Prompt) | quit | help
 
@@ -30,8 +30,10 @@ pub type App {
   pub readonly corner: Spot = Spot { x: 0, y: 0 },
 }
   // The tiles and the counts on the screen are never out of date.
-  claim @pattern == @history.design.pattern()
-  claim @counts == tally.count(@pattern, @history.design.wall)
+  claim @history.design.is_shown_by(@pattern)
+  claim every color in 0..color_count {
+    @counts[color] == tiles_on_wall(@pattern, @history.design.wall, color)
+  }
 
 pub fn App.new(design: Design) -> App {
   pattern = design.pattern()
@@ -50,7 +52,11 @@ pub fn App.has_unsaved_changes(self) -> Bool { @saved != @history.design }
 // How many tiles of each color to order.
 pub fn App.orders(self) -> Counts {
   claim every color in 0..color_count {
-    is_just_enough(result[color], @counts[color], @design().allowance)
+    is_just_enough(
+      result[color],
+      tiles_on_wall(@pattern, @design().wall, color),
+      @design().allowance,
+    )
   }
 
   tally.to_order(@counts, @design().allowance)
@@ -58,9 +64,29 @@ pub fn App.orders(self) -> Counts {
 
 pub fn App.cursor_cell(self) -> Cell { @design().block.cell_at(@cursor) }
 
-pub fn App.paint(edit self) { @change(:paint(@cursor_cell(), @brush)) }
+// Every spot on the wall that's a partner of the one under the cursor now has this color, and every
+// other spot has the color that it had.
+spec fn fills_wall(before: App, after: App, color: Color) -> Bool {
+  (block, chosen) = (before.design().block, before.design().symmetry)
+  cell = Cell { x: before.cursor.x % block.width, y: before.cursor.y % block.height }
+  every spot: Spot {
+    other = Cell { x: spot.x % block.width, y: spot.y % block.height }
+    after.pattern.color_at(spot)
+      == if chosen.pairs(block, cell, other) { color } else { before.pattern.color_at(spot) }
+  }
+}
+
+pub fn App.paint(edit self) {
+  claim fills_wall(old self, self, old @brush)
+  claim is_changed(old @design(), @design(), :paint(old @cursor_cell(), old @brush))
+
+  @change(:paint(@cursor_cell(), @brush))
+}
 
 pub fn App.erase(edit self) {
+  claim fills_wall(old self, self, ground)
+  claim is_changed(old @design(), @design(), :erase(old @cursor_cell()))
+
   before = @design().strokes.size
   @change(:erase(@cursor_cell()))
   erased = before - @design().strokes.size
@@ -118,6 +144,8 @@ pub fn App.redo(edit self) {
 }
 
 fn App.change(edit self, change: Change) {
+  claim is_changed(old @design(), @design(), change)
+
   @history.apply(change)
   (@pattern, @counts, @cursor) = derived(@history.design, @cursor)
 }

@@ -3,7 +3,7 @@ part proofs/design
 
 import json { Json }
 import ./grid { Block, Cell, Wall }
-import ./palette { Color, Name, Palette, Shade, color_count, ground }
+import ./palette { Color, Name, Palette, Shade, ground }
 import ./pattern { Pattern, Stroke, color_shown }
 import ./symmetry { Symmetry, partners_form_families }
 import ./tally { Percent }
@@ -49,17 +49,20 @@ pub spec fn Design.shows(self, cell: Cell) -> Color {
   color_shown(@strokes, @symmetry, @block, cell)
 }
 
-pub fn Design.pattern(self) -> Pattern {
-  claim result.block == @block
-  claim every cell: Cell {
-    if @block.has(cell) { result.rows[cell.y][cell.x] == @shows(cell) }
+pub spec fn Design.is_shown_by(self, pattern: Pattern) -> Bool {
+  pattern.block == @block and every cell: Cell {
+    if @block.has(cell) { pattern.rows[cell.y][cell.x] == @shows(cell) }
   }
+}
+
+pub fn Design.pattern(self) -> Pattern {
+  claim @is_shown_by(result)
 
   Pattern.new(@strokes, @symmetry, @block)
 }
 
 // The cell and its partners now show this color, and every other cell shows what it did.
-pub spec fn fills_partners(before: Design, after: Design, cell: Cell, color: Color) -> Bool {
+spec fn fills_partners(before: Design, after: Design, cell: Cell, color: Color) -> Bool {
   every other: Cell {
     after.shows(other)
       == if before.symmetry.pairs(before.block, cell, other) { color } else { before.shows(other) }
@@ -68,7 +71,7 @@ pub spec fn fills_partners(before: Design, after: Design, cell: Cell, color: Col
 
 // Only the cell's own paint is replaced. The rest is kept, whether or not it shows, and so is its
 // order, which decides what another symmetry would show.
-pub spec fn is_painted(before: Design, after: Design, cell: Cell, color: Color) -> Bool {
+spec fn is_painted(before: Design, after: Design, cell: Cell, color: Color) -> Bool {
   fills_partners(before, after, cell, color)
     and after.strokes
       == before.strokes.filter(stroke => stroke.cell != cell) + [Stroke { cell, color }]
@@ -76,48 +79,47 @@ pub spec fn is_painted(before: Design, after: Design, cell: Cell, color: Color) 
 
 // Only the paint on the cell and its partners is removed. The rest is kept in its order, even if
 // it's covered or outside the block.
-pub spec fn is_erased(before: Design, after: Design, cell: Cell) -> Bool {
+spec fn is_erased(before: Design, after: Design, cell: Cell) -> Bool {
   fills_partners(before, after, cell, ground)
     and after.strokes
       == before.strokes.filter(stroke => not before.symmetry.pairs(before.block, cell, stroke.cell))
 }
 
+// A setting changes when it's set, and at no other time, unless the symmetry no longer fits.
+spec fn has_settings_after(before: Design, after: Design, change: Change) -> Bool {
+  wall = if change is :set_wall(chosen) { chosen } else { before.wall }
+  block = if change is :set_block(chosen) { chosen } else { before.block }
+  allowance = if change is :set_allowance(chosen) { chosen } else { before.allowance }
+  symmetry = match change {
+    :set_symmetry(chosen) => chosen
+    else => if before.symmetry.fits(block) { before.symmetry } else { :plain }
+  }
+
+  (after.wall, after.block, after.allowance, after.symmetry) == (wall, block, allowance, symmetry)
+    and match change {
+      :rename(color, name) => after.palette.is_renamed(before.palette, color, name)
+      :set_shade(color, shade) => after.palette.is_reshaded(before.palette, color, shade)
+      else => after.palette == before.palette
+    }
+}
+
+// All that a change does. Each function between a key and `Design.apply` claims this.
+pub spec fn is_changed(before: Design, after: Design, change: Change) -> Bool {
+  has_settings_after(before, after, change) and match change {
+    :paint(cell, color) => is_painted(before, after, cell, color)
+    :erase(cell) => is_erased(before, after, cell)
+    else => after.strokes == before.strokes
+  }
+}
+
 pub fn Design.apply(edit self, change: Change) {
-  claim if change is :paint(cell, color) { is_painted(old self, self, cell, color) }
-  claim if change is :erase(cell) { is_erased(old self, self, cell) }
+  claim is_changed(old self, self, change)
 
-  // Only painting and erasing touch what was painted.
-  claim change is :paint(..) | :erase(_) or @strokes == old @strokes
-
-  // Nothing that's done within the block loses the paint that's outside it.
+  // Paint that's outside the block is never lost by anything that's done inside it.
   claim every stroke in old @strokes {
     (old @block).has(stroke.cell)
       or @strokes.has(stroke)
       or (change is :paint(cell, _) and cell == stroke.cell)
-  }
-
-  // A setting changes when it's set, and at no other time, unless the symmetry no longer fits.
-  claim @wall == if change is :set_wall(wall) { wall } else { old @wall }
-  claim @block == if change is :set_block(block) { block } else { old @block }
-  claim @allowance == if change is :set_allowance(allowance) { allowance } else { old @allowance }
-  claim @symmetry == match change {
-    :set_symmetry(chosen) => chosen
-    :set_block(block) if not (old @symmetry).fits(block) => :plain
-    else => old @symmetry
-  }
-
-  claim every color in 0..color_count {
-    @palette.name(color) == match change {
-      :rename(chosen, name) if chosen == color => name
-      else => (old @palette).name(color)
-    }
-  }
-
-  claim every color in 0..color_count {
-    @palette.shade(color) == match change {
-      :set_shade(chosen, shade) if chosen == color => shade
-      else => (old @palette).shade(color)
-    }
   }
 
   match change {

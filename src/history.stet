@@ -1,6 +1,6 @@
 // Undo and redo. It keeps the changes and replays them, since a copy of the design for each step
 // would take memory in proportion to the square of the cells painted.
-import ./design { Change, Design }
+import ./design { Change, Design, is_changed }
 
 pub type History {
   start: Design,
@@ -13,8 +13,7 @@ pub fn History.new(design: Design) -> History { History { start: design, design 
 
 // A change that makes no difference isn't recorded, so it's never a step to undo.
 pub fn History.apply(edit self, change: Change) {
-  claim change is :paint(..) | :erase(_) or @design.strokes == old @design.strokes
-  claim if change is :set_symmetry(chosen) { @design.symmetry == chosen }
+  claim is_changed(old @design, @design, change)
 
   before = copy @design
   @design.apply(change)

@@ -63,3 +63,19 @@ pub fn Palette.color_named(self, name: Str) -> Color? {
 pub fn Palette.rename(edit self, color: Color, take name: Name) { @swatches[color].name = name }
 
 pub fn Palette.set_shade(edit self, color: Color, shade: Shade) { @swatches[color].shade = shade }
+
+// This color has the name, and all else is as it was before.
+pub spec fn Palette.is_renamed(self, before: Palette, color: Color, name: Name) -> Bool {
+  every other in 0..color_count {
+    (now, was) = (@swatches[other], before.swatches[other])
+    now.shade == was.shade and now.name == if other == color { name } else { was.name }
+  }
+}
+
+// This color has the shade, and all else is as it was before.
+pub spec fn Palette.is_reshaded(self, before: Palette, color: Color, shade: Shade) -> Bool {
+  every other in 0..color_count {
+    (now, was) = (@swatches[other], before.swatches[other])
+    now.name == was.name and now.shade == if other == color { shade } else { was.shade }
+  }
+}
