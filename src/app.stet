@@ -2,7 +2,7 @@
 import ./design { Change, Design, is_changed }
 import ./entry { Field }
 import ./grid { Cell, Spot }
-import ./history { History }
+import ./history { History, is_recorded, is_redone, is_undone }
 import ./palette { Color, color_count, ground }
 import ./pattern { Pattern }
 import ./symmetry { Symmetry }
@@ -34,6 +34,8 @@ pub type App {
   claim every color in 0..color_count {
     @counts[color] == tiles_on_wall(@pattern, @history.design.wall, color)
   }
+  // Whatever the user does to the design is a step that undo takes back.
+  claim every method except [undo, redo] { is_recorded(old @history, @history) }
 
 pub fn App.new(design: Design) -> App {
   pattern = design.pattern()
@@ -134,11 +136,15 @@ pub fn App.enter(edit self, field: Field, typed: Str) {
 }
 
 pub fn App.undo(edit self) {
+  claim is_undone(old @history, @history)
+
   if not @history.undo() { @notice = "There's nothing to undo." }
   (@pattern, @counts, @cursor) = derived(@history.design, @cursor)
 }
 
 pub fn App.redo(edit self) {
+  claim is_redone(old @history, @history)
+
   if not @history.redo() { @notice = "There's nothing to redo." }
   (@pattern, @counts, @cursor) = derived(@history.design, @cursor)
 }

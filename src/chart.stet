@@ -36,7 +36,7 @@ fn summary(design: Design) -> Text {
 data Order { color: Color, needed: Int, ordered: Int }
 
 fn orders_for(design: Design, pattern: Pattern) -> List<Order> {
-  proved require pattern == design.pattern()
+  proved require design.is_shown_by(pattern)
 
   // Each color that's on the wall is listed once, and no other is.
   claim result.map(order => Int(order.color))

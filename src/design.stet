@@ -165,6 +165,12 @@ fn Design.set_block(edit self, block: Block) {
   @block = block
 }
 
+// A change to a design has only one result, so replaying it gives the same design again.
+pub proof fn one_result(before: Design, change: Change, first: Design, second: Design) {
+  require is_changed(before, first, change), is_changed(before, second, change)
+  claim first == second
+}
+
 // Trying a symmetry and going back gives exactly the design that there was.
 pub fn survives_trying(design: Design, symmetry: Symmetry) -> Bool {
   claim result

@@ -1,6 +1,8 @@
-import ./grid { Block, Cell }
+import colors
+import ./grid { Block, Cell, Wall }
 import ./palette { Color }
 import ./symmetry
+import ./tally { Percent }
 
 // Few enough that steps often land on the same cell.
 type Small = Int where 0 <= it < 4
@@ -10,6 +12,10 @@ type Step =
   | erase(Small, Small)
   | pick(u8)
   | resize(Small, Small)
+  | set_wall(Wall)
+  | set_allowance(Percent)
+  | rename(Color, Small)
+  | set_shade(Color, u8)
   | undo
   | redo
 
@@ -22,6 +28,10 @@ test "undo and redo give the same designs as keeping a copy at every step" (step
       :erase(x, y) => :erase(Cell { x, y })
       :pick(choice) => :set_symmetry(offered[choice % offered.size])
       :resize(x, y) => :set_block(Block { width: x + 1, height: y + 1 })
+      :set_wall(wall) => :set_wall(wall)
+      :set_allowance(allowance) => :set_allowance(allowance)
+      :rename(color, batch) => :rename(color, "Color {color}, batch {batch}")
+      :set_shade(color, red) => :set_shade(color, colors.rgb(red, 0, 0))
       :undo => {
         expect history.undo() == (at > 0)
         at = max(at - 1, 0)

@@ -157,6 +157,14 @@ test "undo takes back paint, erasing and symmetries, and redo brings them again"
   expect editor.press("r").contains("There's nothing to redo.") and editor.press("h") == erased
 }
 
+test "undo keeps a setting that was made before the step that it takes back" {
+  var editor = Editor.new()
+  _ = editor.press(each("nNavy\r", "cnavy\r", "a25\r", "w9 7\r", "b5\r", "t") + " l")
+  before = copy editor.app.design()
+  _ = editor.press(" u")
+  expect editor.app.design() == before
+}
+
 test "the wall, the block, the allowance and a color's name can be set" {
   var editor = Editor.new()
   screen = editor.press("w10x7\rb3\ra50\rnLapis\rcnavy\rlj ")
