@@ -36,8 +36,16 @@ pub type App {
   }
   // Whatever the user does to the design is a step that undo takes back.
   claim every method except [undo, redo] { is_recorded(old @history, @history) }
+  // The cursor never leaves the wall.
+  claim @cursor.x < @history.design.wall.width and @cursor.y < @history.design.wall.height
+  // No other action, such as trying a symmetry or typing a setting, touches what was painted.
+  claim every method except [paint, erase, undo, redo, change] {
+    @history.design.strokes == old @history.design.strokes
+  }
 
 pub fn App.new(design: Design) -> App {
+  claim result.design() == design
+
   pattern = design.pattern()
   App {
     history: History.new(design),
@@ -99,14 +107,14 @@ pub fn App.erase(edit self) {
 
 pub fn App.set_symmetry(edit self, chosen: Symmetry) {
   require chosen.fits(@design().block)
-  claim @design().symmetry == chosen and @design().strokes == old @design().strokes
+  claim is_changed(old @design(), @design(), :set_symmetry(chosen))
 
   @change(:set_symmetry(chosen))
 }
 
 // Steps forward or back through the symmetries that fit the block, going round at the ends.
 pub fn App.try_symmetry(edit self, step: Int) {
-  claim @design().strokes == old @design().strokes
+  claim is_changed(old @design(), @design(), :set_symmetry(@design().symmetry))
 
   offered = symmetry.fitting(@design().block)
   @set_symmetry(offered[(@symmetry_position() + step).floor_mod(offered.size)])
@@ -127,6 +135,8 @@ pub fn App.hidden_count(self) -> Size {
 
 // Fails with an `entry.Refusal` if the text isn't a value for that field.
 pub fn App.enter(edit self, field: Field, typed: Str) {
+  claim if fails { @design() == old @design() }
+
   before = @design().symmetry
   @change(field.read(typed, @design(), @brush))
   if @design().symmetry != before {
@@ -169,6 +179,9 @@ pub fn App.move_by(edit self, dx: Int, dy: Int) {
 
 // Scrolls as little as it takes to show the cursor, on a screen with room for this many tiles.
 pub fn App.scroll_to_cursor(edit self, across: Size, down: Size) {
+  claim if across > 0 { @corner.x <= @cursor.x < @corner.x + across }
+  claim if down > 0 { @corner.y <= @cursor.y < @corner.y + down }
+
   @corner = @design().wall.nearest_spot(
     first_shown(@corner.x, @cursor.x, across, @design().wall.width),
     first_shown(@corner.y, @cursor.y, down, @design().wall.height),

@@ -199,6 +199,20 @@ test "an odd oblong block is offered only what fits it" {
   expect editor.press("\x1bu").contains("p4m, 19 of 20 that fit")
 }
 
+test "t, T and the menu each reach every symmetry that fits the block, and no other" {
+  (sides, fitting_count) = each(("3 2", 7), ("2 3", 7), ("3 3", 10), ("4 2", 14))
+  next = each("t", "T", "m")
+  var editor = Editor.new(), reached = Set<Text>()
+  _ = editor.press("b1 2\rb{sides}\r")
+  for at in 0..fitting_count {
+    _ = editor.press(if next == "m" { "m{if at == 0 { "" } else { "\x1b[B" }}\r" } else { next })
+    reached.add(editor.app.design().symmetry.name)
+  }
+
+  expect reached.size == fitting_count
+  expect editor.press("").contains("of {fitting_count} that fit")
+}
+
 test "q asks first only if the design differs from what's saved" {
   var editor = Editor.new()
   _ = editor.press(each("q", " sq", " uq", " s2 uq", " qs", " qD"))
