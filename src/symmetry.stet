@@ -130,6 +130,10 @@ fn moved(cell: Cell, turn: Turn, slide: Slide, block: Block) -> Cell {
 fn moved_along(at: BlockIndex, flips: Bool, slides: Bool, side: BlockSide) -> BlockIndex {
   require at < side
 
+  // A tile's center is at + 1/2, so its image in the block's edge is -(at + 1).
+  claim result
+    == ((if flips { -(at + 1) } else { at }) + if slides { side / 2 } else { 0 }).floor_mod(side)
+
   flipped = if flips { side - 1 - at } else { at }
   slid = if slides { flipped + side / 2 } else { flipped }
   if slid < side { slid } else { slid - side }

@@ -103,6 +103,19 @@ test "partners are those that the plane's mirrors, glides and turns reach, each 
   }
 }
 
+test "partners match the plane's in large blocks too, up to the largest" {
+  (width, height) = each((12, 12), (101, 101), (256, 30), (999, 1000), (1000, 999), (1000, 1000))
+  block = Block { width, height }
+  expect fitting(block)
+    == Symmetry.all.filter(symmetry => generators(symmetry, block).all(it => it.fits(block)))
+  for symmetry in fitting(block) {
+    for (x, y) in [(0, 1), (width / 2, height / 3), (width / 2 - 1, height / 2), (width - 1, 7)] {
+      cell = Cell { x, y }
+      expect Set.of(symmetry.partners(block, cell)) == model_partners(symmetry, block, cell)
+    }
+  }
+}
+
 // Draws the partners of one cell, with a slash between rows.
 fn picture(symmetry: Symmetry, block: Block, cell: Cell) -> Text {
   partners = symmetry.partners(block, cell)
