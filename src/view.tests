@@ -95,6 +95,26 @@ test "a painted cell appears in every repeat, and erasing any partner removes it
   expect editor.press("x").contains("column 11: Ivory") and editor.app.design().strokes.is_empty()
 }
 
+test "a scrolled wall shows its paint, digits, dots and outline in their places on the wall" {
+  var editor = Editor.new()
+
+  // The screen has room for 25 tiles by 22, so this scrolls by 3 and 4.
+  screen = editor.press(" " + "l".repeat(27) + "j".repeat(25) + "d")
+  expect screen.contains("Row 26, column 28") and cursor_on(screen) == (24, 21)
+  for row, runs in editor.frame().runs().first_items(22) {
+    for column, shade in tile_shades(runs).first_items(25) {
+      is_painted = [8, 9, 20, 21].has(column) and [7, 8, 19, 20].has(row)
+      expect shade == if is_painted { :rgb(30, 70, 160) } else { :rgb(236, 228, 208) }
+    }
+  }
+
+  expect corner_of(screen, 25, 22)[19..] == [
+    "                1 1                     1 1       ",
+    "                1 1                     1 ┌1──────",
+    "•         •             •         •       │     []",
+  ]
+}
+
 test "d shows each painted tile's digit" {
   var editor = Editor.new()
   expect corner_of(editor.press("lj7 ld"), 15, 2)[1] == "│ 7 []            • 7  │  7 • "

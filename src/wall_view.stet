@@ -16,7 +16,20 @@ pub fn show(edit app: App) {
   })
 }
 
+// The background of the tile at this position on the wall.
+spec fn is_shade_of(background: tui.Color, app: App, x: Int, y: Int) -> Bool {
+  block = app.pattern.block
+  shade = app.design().palette
+    .shade(app.pattern.rows[y.floor_mod(block.height)][x.floor_mod(block.width)])
+  background == :rgb(shade.red(), shade.green(), shade.blue())
+}
+
 fn draw_tiles(edit frame: Frame, app: App) {
+  // However far the wall has scrolled, a tile has the shade of its place on the wall.
+  claim before Frame.put(_, column, row, _, style) {
+    is_shade_of(style.background, app, app.corner.x + column / tile_columns, app.corner.y + row)
+  }
+
   design = app.design()
   partners = design.symmetry.partners(design.block, app.cursor_cell())
   for y in app.corner.y..min(app.corner.y + frame.rows, design.wall.height) {
@@ -30,6 +43,8 @@ fn draw_tiles(edit frame: Frame, app: App) {
 
 // Returns a tile's two characters, and their style.
 fn tile(app: App, spot: Spot, is_partner: Bool) -> (Text, Style) {
+  claim is_shade_of(result.1.background, app, spot.x, spot.y)
+
   color = app.pattern.color_at(spot)
   shade = app.design().palette.shade(color)
   inked = ink_on(shade)
