@@ -18,7 +18,8 @@ pub fn show(app: App) {
 
   // The panel widens for large numbers, so that it's a name that gets cut short and never a count.
   number_columns = max(orders.sum().with_commas().size, "Order".size) + 1
-  ui.column(width: :fixed(min_label_columns + 2 * number_columns + 2), padding: (1, 0), () => {
+  ui.label(" ", width: :fixed(1))
+  ui.column(width: :fixed(min_label_columns + 2 * number_columns + 1), () => {
     ui.label(design.symmetry.title, style: heading)
     ui.label(
       "{design.symmetry.group}, {app.symmetry_position() + 1} of {symmetry.fitting(design.block).size} that fit",
@@ -56,13 +57,14 @@ pub fn show(app: App) {
   })
 }
 
+// The line ends in a blank, because a panel that's cut off has an ellipsis put in its last column.
 fn count_line(needed: Str, ordered: Str, number_columns: Size, style: Style, label: fn()) {
   ui.row(() => {
     label()
     ui.label(
       needed.pad_start(number_columns) + ordered.pad_start(number_columns),
       style: style,
-      width: :fixed(2 * number_columns),
+      width: :fixed(2 * number_columns + 1),
     )
   })
 }

@@ -263,6 +263,16 @@ test "the largest counts are shown in full, however long a name is" {
   expect counts_of(screen, "Carrara") == "100,000,000 200,000,000"
 }
 
+test "a terminal that's too short for the panel doesn't cut a digit off its last line" {
+  (rows, name, counts) =
+    each((10, "Ivory", "667 734"), (19, "Plum", "0 0"), (20, "Total", "667 734"))
+  var editor = Editor.new((80, rows))
+
+  // The ground's color covers the first paint, so the panel has a note below its total.
+  screen = editor.press("w23 29\rl hj0 ")
+  expect screen.contains("…") and counts_of(screen.replace("…", ""), name) == counts
+}
+
 const any_keys = [
   "h", "j", "k", "l", "L", "J", "0", "1", "2", " ", " ", "x", "u", "r", "t", "T", "d", "m\x1b[A\r",
   "b3\r", "b4\r", "b4 3\r", "b1 2\r", "w7 5\r", "w2 9\r", "a15\r", "?\x1b",
