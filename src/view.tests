@@ -1,6 +1,7 @@
 // A Session runs the view with no terminal.
 import extra/tui { Frame }
 import ./design { Design }
+import ./model { Action, Model }
 
 type Editor { app: App, session: ui.Session }
 
@@ -296,6 +297,71 @@ test "after any keys, the panel's counts are those of the tiles on the screen" (
     ordered = (seen * (100 + design.allowance) + 99) / 100
     expect counts_of(panel, design.palette.name(color)) == "{seen} {ordered}"
   }
+}
+
+// The wall's tiles, the status line and the panel's numbers are all the model's.
+fn expect_to_show(edit editor: Editor, model: Model) {
+  // Choosing a color clears any notice, which could cover the status line.
+  // An ellipsis says that the note below the panel's total has no room.
+  screen = editor.press("0").replace("…", " ")
+  (sketch, tiles) = (model.sketch, model.sketch.tiles())
+  here = sketch.names[tiles[model.y][model.x]]
+  expect screen.contains("Row {model.y + 1}, column {model.x + 1}: {here}")
+  expect screen.contains("(unsaved changes)") == (sketch != Model {}.sketch)
+
+  // The panel is at the right of the wall's tiles, and its first line is the symmetry's title.
+  (wall_text, some(_)) = screen.cut_text(" {sketch.symmetry.title}") else panic("no title")
+  (across, down) = (wall_text.char_count() / 2, screen.lines().size - 2)
+  (cursor_column, cursor_row) = cursor_on(screen) else panic("the cursor is out of sight")
+  for row, runs in editor.frame().runs().first_items(down) {
+    for column, shown in tile_shades(runs).first_items(across) {
+      color = tiles.get(model.y - cursor_row + row)?.get(model.x - cursor_column + column)
+      shade = color.map(it => editor.app.design().palette.shade(it))
+      expect shown == (shade.map(it => tui.Color.rgb(it.red(), it.green(), it.blue())) else :usual)
+    }
+  }
+
+  var all_ordered = 0
+  for color, name in sketch.names {
+    needed = tiles.sum(row => row.count(it => it == color))
+    ordered = (needed * (100 + sketch.allowance) + 99) / 100
+    expect counts_of(screen, name) == "{needed.with_commas()} {ordered.with_commas()}"
+    all_ordered += ordered
+  }
+
+  area = sketch.width * sketch.height
+  expect counts_of(screen, "Total") == "{area.with_commas()} {all_ordered.with_commas()}"
+}
+
+type Actions = List<Action> where it.size <= 10
+
+// This leaves paint that's covered and paint that's outside the block, on a wall that has scrolled.
+const opening: List<Action> = [
+  :set_wall(23, 29),
+  :paint(1),
+  :move(:right, 1),
+  :paint(2),
+  :jump(:down, 3),
+  :paint(3),
+  :jump(:right, 2),
+  :paint(4),
+  :set_block(4, 4),
+  :paint(5),
+]
+
+test "after any keys, the screen shows what a plain model of the editor has" (actions: Actions) {
+  set_time_limit(120s)
+  var editor = Editor.new((48, 20)), model = Model {}
+  for action in opening { model.act(action) }
+  _ = editor.press(opening.map(action => action.keys()).join(""))
+  for action in actions {
+    _ = editor.press(action.keys())
+    model.act(action)
+    expect_to_show(edit editor, model)
+  }
+
+  // Paint that's hidden has been kept too.
+  expect editor.app.design().strokes.map(it => (it.cell, it.color)) == model.sketch.paint
 }
 
 test "a tiny terminal doesn't break it" {
