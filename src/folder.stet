@@ -49,6 +49,22 @@ fn read_design(file: Path) -> Design? {
 //
 // The design is written as the draft and then renamed, so an older draft can't outlast a save.
 pub fn save(folder: Path, design: Design) {
+  // The design file is only replaced by this whole design, and only once the old chart is gone.
+  claim before io.rename(from, to, _) {
+    from == draft_file(folder)
+      and to == design_file(folder)
+      and last io.save(from, bytes, _) returned _
+      and bytes == design.to_json().bytes
+      and io.remove(chart_file(folder), _) returned _
+  }
+
+  // The chart is that of the design that's now in the file.
+  claim before chart.write(charted, _) { charted == design and io.rename returned _ }
+  claim before io.save_with(path, _, _) { path == chart_file(folder) }
+
+  // It reports success only if both were written.
+  claim if succeeds { io.rename returned _ and io.save_with returned _ }
+
   {
     write_draft(folder, design)
     io.remove(chart_file(folder))

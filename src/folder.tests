@@ -47,6 +47,19 @@ test "any design that's saved loads as it was" (
   expect load_draft("hall") == design
 }
 
+test "a save keeps the paint that's covered or outside the block, in its order" {
+  var design = Design.new()
+  for (x, color) in [(11, 1), (3, 2), (0, 3), (1, 0)] {
+    design.apply(:paint(Cell { x, y: 0 }, color))
+  }
+
+  design.apply(:set_block(Block { width: 4, height: 4 }))
+
+  io.make_folders("hall")
+  save("hall", design)
+  expect load("hall") == design and load_draft("hall") is none
+}
+
 test "whatever fails in a save, the design is the old one or the new, and any chart is its own" {
   (before, draft, after) = (painted(1), painted(2), painted(3))
   io.make_folders("hall")

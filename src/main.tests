@@ -116,6 +116,15 @@ test "a second editor is kept out until the first has finished" with scenarios {
   })
 }
 
+test "of editors that start at the same time, just one gets the folder" with scenarios {
+  on_a_machine(() => {
+    editors = List.filled_by(3, _ => start_command("hall", has_terminal: true))
+    exit_codes = editors.map(editor => editor.wait_for_exit(1s))
+    expect exit_codes.count(code => code == 1) == 2
+    expect editors.count(editor => screen(editor).contains("Row 1, column 1")) == 1
+  })
+}
+
 test "a file that isn't a valid design is refused and left alone" with scenarios {
   (from, to) = each(
     (`"height":12`, `"height":11`),
@@ -133,6 +142,82 @@ test "a file that isn't a valid design is refused and left alone" with scenarios
     result = run_command("hall")
     expect result.exit_code == 1 and result.stderr.contains("isn't a valid design")
     expect read_file("hall/design.json") == damaged
+  })
+}
+
+test "a damaged draft is refused, and both it and the design are left alone" with scenarios {
+  on_a_machine(() => {
+    finish(start_editor(), " sq")
+    saved = read_file("hall/design.json") else panic("it wasn't saved")
+    write_file("hall/draft.json", saved[..saved.size / 2])
+    result = run_command("hall")
+    expect result.exit_code == 1 and result.stderr.contains(`draft.json" isn't a valid design`)
+    expect read_file("hall/draft.json") == saved[..saved.size / 2]
+    expect read_file("hall/design.json") == saved
+  })
+}
+
+test "a design that can't be read isn't taken for a new one" with scenarios {
+  on_a_machine(() => {
+    finish(start_editor(), " sq")
+    main_host().edit_disk(disk => disk.denied = ["hall/design.json"])
+    result = run_command("hall")
+    expect result.exit_code == 1 and result.stderr.contains("can't read the design")
+  })
+}
+
+test "a save that leaves no chart says so, and isn't finished until it's tried again"
+    with scenarios {
+  on_a_machine(() => {
+    editor = start_editor()
+    press(editor, "w60 999\r s", "Saved the design")
+
+    // There's room for the design, but not for its chart.
+    main_host().edit_disk(disk => disk.max_file_size = 5000)
+    press(editor, "2 s", "The design is saved, but its chart isn't")
+    expect read_file("hall/setting-chart.txt") is none
+
+    // This is the design that was last saved in full, but it's no longer the one in the file.
+    press(editor, "uq", "Save your changes?")
+    main_host().edit_disk(disk => disk.max_file_size = 1_000_000)
+    finish(editor, "s")
+    chart = read_file("hall/setting-chart.txt") else panic("there's no chart")
+    expect chart.contains("Row   1: 5 times [1 Cobalt, 10 Ivory, 1 Cobalt]\n")
+    press(start_editor(), "", "column 1: Cobalt")
+  })
+}
+
+test "a draft outlasts runs that end before it's saved or discarded" with scenarios {
+  on_a_machine(() => {
+    first = start_editor()
+    first.type_text(" \x03")
+    expect first.wait_for_exit(1s) == 130
+    draft = read_file("hall/draft.json") else panic("there's no draft")
+
+    expect run_command("hall").exit_code == 1
+    for signal in [unix.SignalKind.term, unix.SignalKind.kill] {
+      editor = start_command("hall", has_terminal: true)
+      press(editor, "", "the changes that you hadn't saved")
+      editor.signal(signal)
+      expect editor.wait_for_exit(1s) is not none and read_file("hall/draft.json") == draft
+    }
+
+    last = start_command("hall", has_terminal: true)
+    press(last, "s", "Saved the design")
+    expect read_file("hall/design.json") == draft and read_file("hall/draft.json") is none
+  })
+}
+
+test "a draft doesn't come back once its changes have been taken out" with scenarios {
+  on_a_machine(() => {
+    for keys in [" \x03", "x\x03"] {
+      editor = start_command("hall", has_terminal: true)
+      press(editor, "", "Kaleidoscope")
+      editor.type_text(keys)
+      expect editor.wait_for_exit(1s) == 130
+    }
+
+    press(start_editor(), "", "column 1: Ivory")
   })
 }
 
