@@ -51,6 +51,22 @@ test "a whole chart" {
     """
 }
 
+test "a name is quoted if it could be read as a count, another run or a repeat" {
+  (name, written) = each(
+    ("Bleu pétrole", "Bleu pétrole"),
+    ("Off-white", "Off-white"),
+    ("2 Gold", `"2 Gold"`),
+    ("Red, matte", `"Red, matte"`),
+    ("times [Sky]", `"times [Sky]"`),
+    (`Half "inch"`, `"Half ""inch"""`),
+  )
+  one_color = chart_of(design_after([:rename(0, name)]))
+  expect one_color.contains("\n{written} ") and one_color.contains("Row  1: 60 {written}\n")
+
+  two_colors = chart_of(design_after([:rename(0, name), :paint(Cell { x: 0, y: 0 }, 1)]))
+  expect two_colors.contains("Row  1: 5 times [1 Cobalt, 10 {written}, 1 Cobalt]\n")
+}
+
 // Returns what's needed, spare and ordered on the line of the order table that has this name.
 fn listed_for(chart: Str, name: Str) -> List<Int>? {
   line = try chart.lines().first_where(line => line.starts_with("{name} "))

@@ -61,6 +61,21 @@ test "it says so if there's no terminal" with scenarios {
   })
 }
 
+test "tiles show their digits from the start only if the terminal has few colors" with scenarios {
+  (variables, has_digits) = each(
+    ("TERM=xterm", true),
+    ("TERM=xterm-256color NO_COLOR=1", true),
+    ("TERM=xterm-256color", false),
+    ("TERM=xterm COLORTERM=truecolor", false),
+  )
+  on_a_machine(() => {
+    editor = start_command("{variables} hall", has_terminal: true)
+    press(editor, "", "Row 1, column 1")
+    press(editor, "lj7 l", "Row 2, column 3")
+    expect screen(editor).lines()[1].starts_with("│ 7 []") == has_digits
+  })
+}
+
 // Ends the editor with these keys.
 fn finish(editor: HostProcess, keys: Str) {
   editor.type_text(keys)

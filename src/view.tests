@@ -156,6 +156,27 @@ test "the panel says when a symmetry hides some paint" {
   expect counts_of(editor.press("tt"), "Cobalt") == "15 17"
 }
 
+test "the panel says when a smaller block hides some paint" {
+  var editor = Editor.new()
+  expect editor.press("lllll j b4\r").contains("2 painted cells are hidden")
+  expect not editor.press("b12\r").contains("hidden")
+}
+
+test "a name or a shade goes to the chosen color alone" {
+  var editor = Editor.new()
+  _ = editor.press("4nOchre\rcnavy\r ")
+  expect tile_shades(editor.frame().runs()[0])[11] == :rgb(0, 0, 128)
+  screen = editor.press("1 ")
+  expect screen.contains("4  Ochre") and screen.contains("1  Cobalt")
+  expect tile_shades(editor.frame().runs()[0])[11] == :rgb(30, 70, 160)
+}
+
+test "Enter paints and Delete erases, as Space and x do" {
+  var editor = Editor.new()
+  expect editor.press("\r").contains("column 1: Cobalt")
+  expect editor.press("\x1b[3~").contains("column 1: Ivory")
+}
+
 test "the menu chooses a symmetry at Enter, and not at Escape" {
   var editor = Editor.new()
   expect editor.press("m").contains("Symmetries for 12 × 12")
