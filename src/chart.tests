@@ -70,7 +70,7 @@ test "a name is quoted if it could be read as a count, another run or a repeat" 
 // Returns what's needed, spare and ordered on the line of the order table that has this name.
 fn listed_for(chart: Str, name: Str) -> List<Int>? {
   line = try chart.lines().first_where(line => line.starts_with("{name} "))
-  line.words().list().last_items(3).map(word => number(word.replace(",", "")))
+  line.words().list().last_items(3).map(word => number(word))
 }
 
 test "the order uses the design's own allowance" {
@@ -95,7 +95,9 @@ fn follow(row: Str) -> List<Text> {
   })
 }
 
-fn number(text: Str) -> Int { text.to_int() else panic("`{text}` isn't a number") }
+fn number(text: Str) -> Int {
+  text.replace(",", "").to_int() else panic("`{text}` isn't a number")
+}
 
 type Small = Int where 1 <= it <= 6
 type Medium = Int where 1 <= it <= 20
@@ -118,6 +120,26 @@ test "following the chart sets the wall that's on the screen, with just the tile
   ])
   for (x, y, color) in painted { design.apply(:paint(Cell { x: x - 1, y: y - 1 }, color)) }
 
+  expect_chart_to_set(design)
+}
+
+test "following the chart sets a larger wall too, with no two rows of the block alike" {
+  block = Block { width: 23, height: 17 }
+  (width, height) = each((22, 16), (23, 17), (45, 33), (46, 34), (68, 101))
+  var design = design_after([:set_block(block), :set_wall(Wall { width, height })])
+  for y in 0..block.height {
+    for x in 0..block.width {
+      design.apply(:paint(Cell { x, y }, (x * x / (y + 2) + y) % 10))
+    }
+  }
+
+  expect Set.of(design.pattern().rows).size == block.height
+  expect chart_of(design).contains("Block:     23 across, 17 down")
+  expect_chart_to_set(design)
+}
+
+fn expect_chart_to_set(design: Design) {
+  (wall, allowance) = (design.wall, design.allowance)
   (chart, pattern) = (chart_of(design), design.pattern())
   rows = chart.lines().filter(line => line.starts_with("Row "))
   expect rows.size == wall.height

@@ -78,6 +78,19 @@ test "the outline follows the cursor into the next repeat" {
     == ["                        ┌─────", "  •                 •   │ []  "]
 }
 
+test "an oblong block is outlined, and Shift moves by its width or its height" {
+  var editor = Editor.new()
+  screen = editor.press("b5 3\ra25\rLJ")
+  expect screen.contains("Row 4, column 6")
+  expect screen.contains("Block     5 × 3") and screen.contains("Breakage  25%")
+  expect corner_of(screen, 11, 7)[3..] == [
+    "•         []───────┐• ",
+    "          │        │  ",
+    "          └────────┘  ",
+    "•         •         • ",
+  ]
+}
+
 // The background of each tile in a row of the screen.
 fn tile_shades(runs: [tui.Run]) -> List<tui.Color> {
   columns = runs.flat_map(run => List.filled(run.text.char_count(), run.style.background))
@@ -171,6 +184,15 @@ test "a name or a shade goes to the chosen color alone" {
   expect tile_shades(editor.frame().runs()[0])[11] == :rgb(30, 70, 160)
 }
 
+test "the panel shows each color's digit on the shade that it paints" {
+  color = each(0..10)
+  var editor = Editor.new()
+  runs = editor.frame().runs()[7 + color]
+  swatch = runs.first_where(run => run.text == " {color} ") else panic("{color} isn't listed")
+  _ = editor.press("{color} ")
+  expect swatch.style.background == tile_shades(editor.frame().runs()[0])[11]
+}
+
 test "Enter paints and Delete erases, as Space and x do" {
   var editor = Editor.new()
   expect editor.press("\r").contains("column 1: Cobalt")
@@ -242,7 +264,7 @@ test "an odd oblong block is offered only what fits it" {
 }
 
 test "t, T and the menu each reach every symmetry that fits the block, and no other" {
-  (sides, fitting_count) = each(("3 2", 7), ("2 3", 7), ("3 3", 10), ("4 2", 14))
+  (sides, fitting_count) = each(("3 2", 7), ("2 3", 7), ("3 3", 10), ("4 2", 14), ("2 2", 20))
   next = each("t", "T", "m")
   var editor = Editor.new(), reached = Set<Text>()
   _ = editor.press("b1 2\rb{sides}\r")
