@@ -136,6 +136,9 @@ pub fn App.hidden_count(self) -> Size {
 // Fails with an `entry.Refusal` if the text isn't a value for that field.
 pub fn App.enter(edit self, field: Field, typed: Str) {
   claim if fails { @design() == old @design() }
+  claim if succeeds {
+    is_changed(old @design(), @design(), field.read(typed, old @design(), old @brush))
+  }
 
   before = @design().symmetry
   @change(field.read(typed, @design(), @brush))
