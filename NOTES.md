@@ -28,3 +28,4 @@
 - A design or draft file that's damaged is refused, and left as it is.
 - Only one editor at a time can have a folder open.
 - On a terminal with 16 colors or none, tiles show their digits from the start.
+- On a terminal that's too short for the panel, its last lines are left out. An ellipsis in the margin says so, and never covers a count's digit.
