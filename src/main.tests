@@ -1,4 +1,5 @@
 // These tests run the real main on a simulated machine, so waiting takes no time.
+import tasks
 import unix
 import extra/tui
 import server/scenarios {
@@ -258,5 +259,58 @@ test "changes that can't be kept are printed" with scenarios {
     main_host().edit_disk(disk => disk.free_bytes = 0)
     editor.type_text(" \x03")
     expect editor.wait_for_exit(1s) == 1 and editor.terminal_output().contains(`"strokes":[{`)
+  })
+}
+
+// While the disk is stalled, whatever the editor does in its folder has to wait.
+fn set_stalled(is_stalled: Bool) {
+  main_host().edit_disk(disk => {
+    _ = disk.stall(if is_stalled { "hall" } else { none })
+  })
+}
+
+// The first cell has this color when the folder is next opened.
+fn expect_to_reopen_with(color: Str) {
+  press(start_command("hall", has_terminal: true), "h", "column 1: {color}")
+}
+
+test "a second Ctrl-C doesn't stop the changes from being kept" with scenarios {
+  on_a_machine(() => {
+    editor = start_editor()
+    press(editor, " ", "column 1: Cobalt")
+    set_stalled(true)
+    editor.type_text("\x03")
+    expect becomes_true(1s, () => has_left_the_screen(editor))
+
+    // The terminal is back to normal, so it turns the key into a signal.
+    editor.signal(:int)
+    set_stalled(false)
+    expect editor.wait_for_exit(1s) == 130
+    expect_to_reopen_with("Cobalt")
+  })
+}
+
+test "an editor that's busy when its terminal closes still keeps the changes" with scenarios {
+  on_a_machine(() => {
+    editor = start_editor()
+    press(editor, " ", "column 1: Cobalt")
+    set_stalled(true)
+    editor.type_text("s")
+    _ = tasks.sleep(1s)
+    editor.signal(:hup)
+    _ = tasks.sleep(12s)
+    set_stalled(false)
+    expect editor.wait_for_exit(1s) == 129
+    expect_to_reopen_with("Cobalt")
+  })
+}
+
+test "the warning of a power failure doesn't lose the changes" with scenarios {
+  on_a_machine(() => {
+    editor = start_editor()
+    press(editor, " ", "column 1: Cobalt")
+    editor.signal(:pwr)
+    expect editor.wait_for_exit(1s) is some(code) and code > 128
+    expect_to_reopen_with("Cobalt")
   })
 }
