@@ -242,7 +242,7 @@ test "changes outlast an interruption, without replacing the saved design" with 
   on_a_machine(() => {
     first = start_editor()
     press(first, " s2 ", "column 1: Turquoise")
-    if signal is some(kind) { first.signal(kind) } else { first.type_text("\x03") }
+    interrupt(first, signal)
     expect first.wait_for_exit(1s) is some(code) and code > 128
 
     second = start_command("hall", has_terminal: true)
@@ -310,6 +310,53 @@ test "the warning of a power failure doesn't lose the changes" with scenarios {
     editor = start_editor()
     press(editor, " ", "column 1: Cobalt")
     editor.signal(:pwr)
+    expect editor.wait_for_exit(1s) is some(code) and code > 128
+    expect_to_reopen_with("Cobalt")
+  })
+}
+
+// By default these do nothing, or only suspend a program.
+const harmless_signals: List<unix.SignalKind> = [:winch, :chld, :cont, :urg, :tstp]
+
+// Presses Ctrl-C if there's no signal.
+fn interrupt(editor: HostProcess, signal: unix.SignalKind?) {
+  if signal is some(kind) { editor.signal(kind) } else { editor.type_text("\x03") }
+}
+
+test "the changes are kept after every signal that can be caught" with scenarios {
+  signal =
+    each(unix.SignalKind.all.filter(it => it.can_be_received and not harmless_signals.has(it)))
+  on_a_machine(() => {
+    editor = start_editor()
+    press(editor, " ", "column 1: Cobalt")
+    editor.signal(signal)
+    expect editor.wait_for_exit(1s) is some(code) and code > 128 and has_left_the_screen(editor)
+    expect_to_reopen_with("Cobalt")
+  })
+}
+
+test "a signal that wouldn't end another program doesn't end the editor" with scenarios {
+  signal = each(harmless_signals.filter(it => it != :tstp))
+  on_a_machine(() => {
+    editor = start_editor()
+    editor.signal(signal)
+    expect editor.wait_for_exit(1s) is none
+    press(editor, "l", "Row 1, column 2")
+  })
+}
+
+test "the changes are kept after any two interruptions, even on a very slow disk" with scenarios {
+  first: unix.SignalKind? = each(none, some(:int), some(:term), some(:hup), some(:pwr))
+  second: unix.SignalKind = each(:int, :term, :hup, :quit, :xcpu, :usr1)
+  on_a_machine(() => {
+    editor = start_editor()
+    press(editor, " ", "column 1: Cobalt")
+    set_stalled(true)
+    interrupt(editor, first)
+    _ = tasks.sleep(1s)
+    editor.signal(second)
+    _ = tasks.sleep(5m)
+    set_stalled(false)
     expect editor.wait_for_exit(1s) is some(code) and code > 128
     expect_to_reopen_with("Cobalt")
   })
