@@ -23,7 +23,7 @@
 - The allowance is a whole percentage from 0 to 100. It's rounded up for each color separately, and the ground is counted like any other color.
 - There are always ten colors, and no two have the same name, even in another case. The chart leaves out unused ones, and quotes a name that has more than letters, spaces and hyphens.
 - Undo goes back as far as when the design was opened, even past a save. A new change ends what can be redone.
-- Quitting with unsaved changes asks first. After Ctrl-C, a closed terminal or a signal that can be caught, they're kept in the folder's `draft.json`, and opened next time. A kill or a power cut loses them.
+- Quitting with unsaved changes asks first. After Ctrl-C, a closed terminal or a signal that can be caught, they're kept in the folder's `draft.json`, and opened next time. An editor that's busy has ten minutes to do that. A kill or a power cut loses them, and so does a second `kill -INT` while the editor is still on the screen.
 - A save that's cut short may leave no chart, but never the chart of another design. Saving again writes it.
 - A design or draft file that's damaged is refused, and left as it is.
 - Only one editor at a time can have a folder open.

@@ -4,7 +4,10 @@
 import cli
 import io
 import screen_io { ScreenIo }
+import sockets
+import tasks
 import terminal
+import unix
 import extra/term_ui as ui
 import ./app { App }
 import ./design { Design }
@@ -17,24 +20,35 @@ data Options { folder: cli.File }
 
 Options is cli.Cli { folder as "FOLDER" }
 
-// How long the program has to finish after a signal such as SIGTERM.
-const time_to_stop = 5s
+// How long the program has to finish after a signal such as SIGTERM. It may first have to catch up
+// with the keys, or wait for the disk, and the unsaved changes are lost if the time runs out.
+const time_to_stop = 10m
 
-// Takes over the terminal, runs the view until it ends, and then puts the terminal back.
-fn run_on_screen(edit app: App, path: Path) -> ui.Ending {
+// The signals that can be caught, and would otherwise end the program.
+const ending_signals: List<unix.SignalKind> = unix.SignalKind.all.filter(signal => {
+  signal.can_be_received and signal is not (:winch | :chld | :cont | :urg | :tstp)
+})
+
+// Takes over the terminal, runs the view until it ends or a signal arrives, and then puts the
+// terminal back.
+fn run_on_screen(edit app: App, path: Path, signals: sockets.SignalQueue) -> ui.Ending {
   (ending, received) = terminal.full_screen(time_to_stop, screen => with ScreenIo = screen.io() {
-    ui.run(
-      edit app,
-      ui.Options { uses_mouse: false, uses_alt: false },
-      (edit draft, edit provider) => with ui.View = edit provider {
-        view.show(edit draft, design => folder.save(path, design))
-      },
-    )
+    tasks.cancel_when(() => run_view(edit app, path), () => { _ = signals.next() })
   })
 
   // If a signal stopped the program, it exits by that signal once main has returned.
   if received is some(signal) { Signals.exit_with_signal(signal) }
   ending
+}
+
+fn run_view(edit app: App, path: Path) -> ui.Ending {
+  ui.run(
+    edit app,
+    ui.Options { uses_mouse: false, uses_alt: false },
+    (edit draft, edit provider) => with ui.View = edit provider {
+      view.show(edit draft, design => folder.save(path, design))
+    },
+  )
 }
 
 fn open_design(path: Path) -> App {
@@ -61,17 +75,21 @@ fn edit_design(path: Path) -> ui.Ending {
   _reservation = folder.reserve(path)
   var app = open_design(path)
   app.shows_digits = terminal.palette(:output) is :plain | :no_color | :ansi16
-  ending = run_on_screen(edit app, path) catch e {
-    keep_changes(app, path)
-    fail folder.Failure { message: "can't use the terminal: {e}" }
-  }
 
-  match ending {
-    :quit => folder.drop_draft(path)
-    :interrupted => keep_changes(app, path)
-  }
+  // Signals are caught until the changes are safe, so a second Ctrl-C can't cut that short.
+  sockets.receive_signals(ending_signals, signals => {
+    ending = run_on_screen(edit app, path, signals) catch e {
+      keep_changes(app, path)
+      fail folder.Failure { message: "can't use the terminal: {e}" }
+    }
 
-  ending
+    match ending {
+      :quit => folder.drop_draft(path)
+      :interrupted => keep_changes(app, path)
+    }
+
+    ending
+  })
 }
 
 fn main() -> u8 {
