@@ -1,4 +1,5 @@
 // These tests run the real main on a simulated machine, so waiting takes no time.
+import io
 import tasks
 import unix
 import extra/tui
@@ -359,5 +360,20 @@ test "the changes are kept after any two interruptions, even on a very slow disk
     set_stalled(false)
     expect editor.wait_for_exit(1s) is some(code) and code > 128
     expect_to_reopen_with("Cobalt")
+  })
+}
+
+test "an editor whose folder was renamed doesn't save over a new design of that name"
+    with scenarios {
+  on_a_machine(() => {
+    first = start_editor()
+    press(first, " s", "Saved the design")
+    io.rename("hall", "old-hall")
+    finish(start_editor(), "4 sq")
+
+    press(first, "2 s", "Not saved")
+    first.type_text("qD")
+    expect first.wait_for_exit(1s) is not none
+    expect_to_reopen_with("Gold")
   })
 }
