@@ -377,3 +377,85 @@ test "an editor whose folder was renamed doesn't save over a new design of that 
     expect_to_reopen_with("Gold")
   })
 }
+
+fn take_folder_away(is_renamed: Bool) {
+  if is_renamed { io.rename("hall", "old-hall") } else { io.remove_tree("hall") }
+}
+
+fn files_in_hall() -> List<(Text, Text?)> {
+  io.list_names("hall").map(name => (name, read_file("hall/{name}")))
+}
+
+// Each way that an editor comes to write or remove a file, and then ends.
+const last_keys = ["q", "sqD", "2 sqD", "2 qD", "2 \x03", "\x03"]
+
+test "however an editor ends, it leaves the work that another has put in its folder"
+    with scenarios {
+  (is_renamed, others_keys, keys) = (each(true, false), each("4 sq", "4 \x03"), each(last_keys))
+  on_a_machine(() => {
+    first = start_editor()
+    press(first, " s", "Saved the design")
+    take_folder_away(is_renamed)
+    second = start_editor()
+    second.type_text(others_keys)
+    expect second.wait_for_exit(1s) is not none
+    others_files = files_in_hall()
+
+    first.type_text(keys)
+    expect first.wait_for_exit(1s) is not none
+    expect not others_files.is_empty() and others_files.all(file => files_in_hall().has(file))
+  })
+}
+
+test "an editor writes nothing in a folder that another has open" with scenarios {
+  (is_renamed, keys) = (each(true, false), each(last_keys))
+  on_a_machine(() => {
+    first = start_editor()
+    take_folder_away(is_renamed)
+    second = start_editor()
+    first.type_text(keys)
+    expect first.wait_for_exit(1s) is not none and files_in_hall().is_empty()
+    finish(second, " sq")
+  })
+}
+
+test "a file that's replaced while it's open is kept, and moving it away lets me save"
+    with scenarios {
+  name = each("design.json", "draft.json")
+  on_a_machine(() => {
+    editor = start_editor()
+    press(editor, "4 s", "Saved the design")
+    backup = read_file("hall/design.json") else panic("it wasn't saved")
+    press(editor, "2 ", "unsaved")
+    press(editor, "s", "Saved the design")
+    write_file("hall/{name}", backup)
+    before = files_in_hall()
+    press(editor, " 1 s", "Not saved")
+    expect files_in_hall() == before
+
+    io.rename("hall/{name}", "kept.json")
+    finish(editor, "sq")
+    expect_to_reopen_with("Cobalt")
+  })
+}
+
+test "a save still works if the folder is gone or is a copy, and keeps others out" with scenarios {
+  (is_renamed, is_copied_back) = (each(true, false), each(true, false))
+  on_a_machine(() => {
+    editor = start_editor()
+    press(editor, " s", "Saved the design")
+    files = files_in_hall()
+    take_folder_away(is_renamed)
+    if is_copied_back {
+      for (name, text) in files {
+        write_file("hall/{name}", text else panic("{name} isn't text"))
+      }
+    }
+
+    press(editor, "4 ", "unsaved")
+    press(editor, "s", "Saved the design")
+    expect run_command("hall").stderr.contains("open in another editor")
+    finish(editor, "q")
+    expect_to_reopen_with("Gold")
+  })
+}
