@@ -26,6 +26,8 @@
 - Quitting with unsaved changes asks first. After Ctrl-C, a closed terminal or a signal that can be caught, they're kept in the folder's `draft.json`, and opened next time. An editor that's busy has ten minutes to do that. A kill or a power cut loses them, and so does a second `kill -INT` while the editor is still on the screen.
 - A save that's cut short may leave no chart, but never the chart of another design. Saving again writes it.
 - A design or draft file that's damaged is refused, and left as it is.
-- Only one editor at a time can have a folder open.
+- Only one editor at a time can have a folder open. If that folder is renamed or removed, the editor takes the one that then has its name when it next writes, or makes a new one. It writes nothing there if another editor has it.
+- The editor never replaces or removes a design or draft that something else put there while it was open. The save is refused until that file is moved away.
+- Changes that can't be kept as a draft are printed on the terminal.
 - On a terminal with 16 colors or none, tiles show their digits from the start.
 - On a terminal that's too short for the panel, its last lines are left out. An ellipsis in the margin says so, and never covers a count's digit.

@@ -6,6 +6,10 @@ import ./design { Design }
 
 pub data Failure { message: LogLine }
 
+pub Failure is Shown {
+  fn text(self) -> LogLine { @message }
+}
+
 fn design_file(folder: Path) -> Path { "{folder}/design.json" }
 
 // Changes that were unsaved when the editor was interrupted.
@@ -13,12 +17,39 @@ fn draft_file(folder: Path) -> Path { "{folder}/draft.json" }
 
 fn chart_file(folder: Path) -> Path { "{folder}/setting-chart.txt" }
 
+// Keeps other editors out of one folder until it's dropped. It follows that folder, and not its
+// name.
+type Lock { held: io.Lock, folder: io.Stat }
+
+// What this editor may write. The folder, or a file in it, can be replaced while it's open, so this
+// is consulted before each write.
+pub type Reservation {
+  lock: Lock,
+  // What this editor has read or written since its last save. Anything else is somebody's work.
+  own_contents: Set<List<u8>> = Set(),
+}
+
+// A port, because saves are made in the view's task and drafts outside it.
+pub shared port Reserved = Reservation { covers, move_to, owns, add_own, own_only }
+
+fn Reservation.covers(self, folder: io.Stat) -> Bool { @lock.folder.is_same_file(folder) }
+
+fn Reservation.move_to(edit self, take lock: Lock) { @lock = lock }
+
+fn Reservation.owns(self, contents: [u8]) -> Bool { @own_contents.has(contents) }
+
+fn Reservation.add_own(edit self, contents: [u8]) { @own_contents.add(contents) }
+
+fn Reservation.own_only(edit self, contents: [u8]) { @own_contents = Set.of([copy contents]) }
+
 // Makes the folder if it's new, and keeps other editors out until the result is dropped, so that
 // neither can save over the other's work.
-pub fn reserve(folder: Path) -> io.Lock {
+pub fn reserve(folder: Path) -> Reservation { Reservation { lock: lock_folder(folder) } }
+
+fn lock_folder(folder: Path) -> Lock {
   {
-    io.make_folders(folder)
-    io.lock("{folder}/", 0s)
+    opened = io.Folder.open_or_create(folder)
+    Lock { held: opened.lock(0s), folder: opened.stat() else fail opened.error("", :missing) }
   } catch e {
     if e.reason is :busy {
       fail Failure { message: "that design is open in another editor" }
@@ -28,17 +59,33 @@ pub fn reserve(folder: Path) -> io.Lock {
   }
 }
 
+// Reserves the folder that now has this name, if that's no longer the one that was reserved.
+fn renew_reservation(folder: Path) {
+  if io.stat(folder) is some(found) and Reserved.covers(found) { return }
+  Reserved.move_to(lock_folder(folder))
+}
+
+// Fails if writing this file could destroy somebody else's work.
+fn check_may_replace(folder: Path, file: Path) {
+  renew_reservation(folder)
+  if read_if_present(file) is some(contents) and not Reserved.owns(contents) {
+    fail Failure { message: "{file.display()} was changed by something else. Move it away first" }
+  }
+}
+
+fn read_if_present(file: Path) -> List<u8>? {
+  io.read(file) catch io.Error { reason: :missing, .. } { none }
+}
+
 // Returns none if nothing has been saved there yet.
 pub fn load(folder: Path) -> Design? { read_design(design_file(folder)) }
 
 pub fn load_draft(folder: Path) -> Design? { read_design(draft_file(folder)) }
 
 fn read_design(file: Path) -> Design? {
-  bytes = io.read(file) catch e {
-    if e.reason is :missing { return none }
-    fail Failure { message: "can't read the design: {e}" }
-  }
-
+  found = read_if_present(file) catch e { fail Failure { message: "can't read the design: {e}" } }
+  bytes = try found
+  Reserved.add_own(bytes)
   json.decode_saved<Design>(bytes) catch e {
     fail Failure { message: "{file.display()} isn't a valid design: {e}" }
   }
@@ -65,25 +112,42 @@ pub fn save(folder: Path, design: Design) {
   // It reports success only if both were written.
   claim if succeeds { io.rename returned _ and io.save_with returned _ }
 
+  contents = design.to_json()
   {
-    write_draft(folder, design)
+    check_may_replace(folder, design_file(folder))
+    write_draft(folder, contents.bytes)
     io.remove(chart_file(folder))
     io.rename(draft_file(folder), design_file(folder))
   } catch e {
     fail Failure { message: "Not saved: {e}" }
   }
 
+  Reserved.own_only(contents.bytes)
   io.save_with(chart_file(folder), add => chart.write(design, add)) catch e {
     fail Failure { message: "The design is saved, but its chart isn't: {e}" }
   }
 }
 
 pub fn keep_draft(folder: Path, design: Design) {
-  write_draft(folder, design) catch e { fail Failure { message: "can't keep your changes: {e}" } }
+  write_draft(folder, design.to_json().bytes) catch e {
+    fail Failure { message: "can't keep your changes: {e}" }
+  }
 }
 
-fn write_draft(folder: Path, design: Design) { io.save(draft_file(folder), design.to_json()) }
+fn write_draft(folder: Path, contents: [u8]) {
+  check_may_replace(folder, draft_file(folder))
+  Reserved.add_own(contents)  // This comes first, since a write that fails may have been made.
+  io.save(draft_file(folder), contents)
+}
 
+// Somebody else's draft is left where it is.
 pub fn drop_draft(folder: Path) {
-  io.remove(draft_file(folder)) catch e { fail Failure { message: "can't remove the draft: {e}" } }
+  {
+    if read_if_present(draft_file(folder)) is some(contents) and Reserved.owns(contents) {
+      renew_reservation(folder)
+      io.remove(draft_file(folder))
+    }
+  } catch e {
+    fail Failure { message: "can't remove the draft: {e}" }
+  }
 }

@@ -7,7 +7,7 @@ import ./pattern { Stroke }
 import ./symmetry { Symmetry }
 import ./tally { Percent }
 
-with Fs, Disk, FileInfo, FileControl = FakeDisk.new()
+with Fs, Disk, FileInfo, FileControl = FakeDisk.new(), Reserved = reserve("hall")
 
 fn painted(color: Int) -> Design {
   var design = Design.new()
@@ -42,7 +42,6 @@ test "any design that's saved loads as it was" (
   design.apply(:set_shade(3, colors.rgb(shade[0], shade[1], shade[2])))
   design.apply(:set_allowance(allowance))
 
-  io.make_folders("hall")
   keep_draft("hall", design)
   expect load_draft("hall") == design
 }
@@ -55,14 +54,12 @@ test "a save keeps the paint that's covered or outside the block, in its order" 
 
   design.apply(:set_block(Block { width: 4, height: 4 }))
 
-  io.make_folders("hall")
   save("hall", design)
   expect load("hall") == design and load_draft("hall") is none
 }
 
 test "whatever fails in a save, the design is the old one or the new, and any chart is its own" {
   (before, draft, after) = (painted(1), painted(2), painted(3))
-  io.make_folders("hall")
   save("hall", before)
   keep_draft("hall", draft)
 
@@ -87,7 +84,6 @@ test "whatever fails in a save, the design is the old one or the new, and any ch
 }
 
 test "a power cut at any point of a save never leaves the chart of another design" {
-  io.make_folders("hall")
   save("hall", painted(1))
   Disk.power_loss_after = each(0..20)
   save("hall", painted(2)) catch _ {}

@@ -72,7 +72,6 @@ fn keep_changes(app: App, path: Path) {
 }
 
 fn edit_design(path: Path) -> ui.Ending {
-  _reservation = folder.reserve(path)
   var app = open_design(path)
   app.shows_digits = terminal.palette(:output) is :plain | :no_color | :ansi16
 
@@ -94,7 +93,8 @@ fn edit_design(path: Path) -> ui.Ending {
 
 fn main() -> u8 {
   options = cli.read<Options>("mosaic") catch e { return cli.report(e) }
-  ending = edit_design(options.folder.path()) catch failure {
+  path = options.folder.path()
+  ending = with folder.Reserved = folder.reserve(path) { edit_design(path) } catch failure {
     return io.report(1, "mosaic: {failure.message}")
   }
 

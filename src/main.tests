@@ -358,7 +358,9 @@ test "the changes are kept after any two interruptions, even on a very slow disk
     editor.signal(second)
     _ = tasks.sleep(5m)
     set_stalled(false)
-    expect editor.wait_for_exit(1s) is some(code) and code > 128
+
+    // The simulator can take a second to resume a call that blocks.
+    expect editor.wait_for_exit(2s) is some(code) and code > 128
     expect_to_reopen_with("Cobalt")
   })
 }
