@@ -1,4 +1,5 @@
 import colors
+import file_details
 import sim
 import system { FakeDisk }
 import ./grid { Block, Cell, Wall }
@@ -92,4 +93,13 @@ test "a power cut at any point of a save never leaves the chart of another desig
   found = load("hall") else panic("the design is gone")
   expect found == painted(1) or found == painted(2)
   if Fs.files.get("hall/setting-chart.txt") is some(text) { expect text == chart_of(found) }
+}
+
+fn mode_of(file: Path) -> Int? { file_details.metadata(file, follow: true)?.mode }
+
+test "a private design is still private after a save" {
+  save("hall", painted(1))
+  file_details.chmod("hall/design.json", 0o600)
+  save("hall", painted(2))
+  expect mode_of("hall/design.json") == 0o600
 }
