@@ -103,3 +103,37 @@ test "a private design is still private after a save" {
   save("hall", painted(2))
   expect mode_of("hall/design.json") == 0o600
 }
+
+const modes = [0o600, 0o640, 0o664, 0o644, 0o444]
+
+test "a save keeps each file's permissions, and a new draft or chart gets the design's" {
+  (design_mode, chart_mode, has_draft) = (each(modes), each(modes), each(false, true))
+  save("hall", painted(1))
+  if has_draft { keep_draft("hall", painted(2)) }
+  file_details.chmod("hall/design.json", design_mode)
+  file_details.chmod("hall/setting-chart.txt", chart_mode)
+
+  save("hall", painted(3))
+  expect load("hall") == painted(3) and io.read("hall/setting-chart.txt") == chart_of(painted(3))
+  expect mode_of("hall/design.json") == design_mode
+  expect mode_of("hall/setting-chart.txt") == chart_mode
+
+  keep_draft("hall", painted(4))
+  expect mode_of("hall/draft.json") == design_mode
+
+  io.remove("hall/setting-chart.txt")
+  save("hall", painted(4))
+  expect mode_of("hall/setting-chart.txt") == design_mode
+  expect io.list_names("hall") == ["design.json", "setting-chart.txt"]
+}
+
+test "whatever fails in a save, nothing in a private design's folder can be read by others" {
+  save("hall", painted(1))
+  for name in io.list_names("hall") { file_details.chmod("hall/{name}", 0o600) }
+  simulate(() => sim.with_crashes(() => {
+    save("hall", painted(2)) catch _ {}
+  }))
+
+  Disk.restart(Sim.below(9))
+  for name in io.list_names("hall") { expect mode_of("hall/{name}") == 0o600 }
+}
