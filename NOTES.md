@@ -25,6 +25,7 @@
 - Undo goes back as far as when the design was opened, even past a save. A new change ends what can be redone.
 - Quitting with unsaved changes asks first. After Ctrl-C, a closed terminal or a signal that can be caught, they're kept in the folder's `draft.json`, and opened next time. An editor that's busy has ten minutes to do that. A kill or a power cut loses them, and so does a second `kill -INT` while the editor is still on the screen.
 - A save that's cut short may leave no chart, but never the chart of another design. Saving again writes it.
+- A save keeps the permissions of the design and the chart, and replaces them even if they're read-only. A draft, and a chart that was missing, get the design's permissions.
 - A design or draft file that's damaged is refused, and left as it is.
 - Only one editor at a time can have a folder open. If that folder is renamed or removed, the editor takes the one that then has its name when it next writes, or makes a new one. It writes nothing there if another editor has it.
 - The editor never replaces or removes a design or draft that something else put there while it was open. The save is refused until that file is moved away.

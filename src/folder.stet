@@ -17,6 +17,11 @@ fn draft_file(folder: Path) -> Path { "{folder}/draft.json" }
 
 fn chart_file(folder: Path) -> Path { "{folder}/setting-chart.txt" }
 
+// Where the draft and the chart are written, before they're renamed into place.
+fn staged_draft(folder: Path) -> Path { "{folder}/.draft.staged" }
+
+fn staged_chart(folder: Path) -> Path { "{folder}/.chart.staged" }
+
 // Keeps other editors out of one folder until it's dropped. It follows that folder, and not its
 // name.
 type Lock { held: io.Lock, folder: io.Stat }
@@ -96,26 +101,39 @@ fn read_design(file: Path) -> Design? {
 //
 // The design is written as the draft and then renamed, so an older draft can't outlast a save.
 pub fn save(folder: Path, design: Design) {
-  // The design file is only replaced by this whole design, and only once the old chart is gone.
+  // The design file is only replaced by this whole design, and only once the old chart is gone. The
+  // chart is only put in place after that, once it's written in full.
   claim before io.rename(from, to, _) {
-    from == draft_file(folder)
-      and to == design_file(folder)
-      and last io.save(from, bytes, _) returned _
-      and bytes == design.to_json().bytes
-      and io.remove(chart_file(folder), _) returned _
+    (from == staged_draft(folder)
+        and to == draft_file(folder)
+        and last io.stage(_, bytes, from, _) returned _
+        and bytes == design.to_json().bytes)
+      or (from == draft_file(folder)
+        and to == design_file(folder)
+        and io.rename(staged_draft(folder), from, _) returned _
+        and io.remove(chart_file(folder), _) returned _)
+      or (from == staged_chart(folder)
+        and to == chart_file(folder)
+        and io.rename(draft_file(folder), design_file(folder), _) returned _
+        and io.stage_with(at: from) returned _)
   }
 
-  // The chart is that of the design that's now in the file.
-  claim before chart.write(charted, _) { charted == design and io.rename returned _ }
-  claim before io.save_with(path, _, _) { path == chart_file(folder) }
+  claim before chart.write(charted, _) { charted == design }
 
-  // It reports success only if both were written.
-  claim if succeeds { io.rename returned _ and io.save_with returned _ }
+  // It reports success only if both are in place.
+  claim if succeeds {
+    io.rename(draft_file(folder), design_file(folder), _) returned _
+      and io.rename(staged_chart(folder), chart_file(folder), _) returned _
+  }
 
   contents = design.to_json()
+  var chart_failure: io.Error? = none
   {
     check_may_replace(folder, design_file(folder))
     write_draft(folder, contents.bytes)
+
+    // The design is saved even if there's no room for its chart.
+    stage_chart(folder, design) catch e { chart_failure = e }
     io.remove(chart_file(folder))
     io.rename(draft_file(folder), design_file(folder))
   } catch e {
@@ -123,9 +141,19 @@ pub fn save(folder: Path, design: Design) {
   }
 
   Reserved.own_only(contents.bytes)
-  io.save_with(chart_file(folder), add => chart.write(design, add)) catch e {
+  {
+    if chart_failure is some(e) { fail e }
+    io.rename(staged_chart(folder), chart_file(folder))
+  } catch e {
     fail Failure { message: "The design is saved, but its chart isn't: {e}" }
   }
+}
+
+// The new chart gets the permissions of the old one, or of the design if there's none.
+fn stage_chart(folder: Path, design: Design) {
+  like = if io.exists(chart_file(folder)) { chart_file(folder) } else { draft_file(folder) }
+  io.remove(staged_chart(folder))
+  io.stage_with(like, at: staged_chart(folder), add => chart.write(design, add))
 }
 
 pub fn keep_draft(folder: Path, design: Design) {
@@ -134,10 +162,14 @@ pub fn keep_draft(folder: Path, design: Design) {
   }
 }
 
+// The draft gets the design's permissions, since a save makes it the design.
 fn write_draft(folder: Path, contents: [u8]) {
   check_may_replace(folder, draft_file(folder))
   Reserved.add_own(contents)  // This comes first, since a write that fails may have been made.
-  io.save(draft_file(folder), contents)
+  like = if io.exists(design_file(folder)) { design_file(folder) } else { draft_file(folder) }
+  io.remove(staged_draft(folder))
+  io.stage(like, contents, at: staged_draft(folder))
+  io.rename(staged_draft(folder), draft_file(folder))
 }
 
 // Somebody else's draft is left where it is.

@@ -130,6 +130,7 @@ test "a save keeps each file's permissions, and a new draft or chart gets the de
 test "whatever fails in a save, nothing in a private design's folder can be read by others" {
   save("hall", painted(1))
   for name in io.list_names("hall") { file_details.chmod("hall/{name}", 0o600) }
+  io.sync_tree("hall")  // Or the power cut could undo that.
   simulate(() => sim.with_crashes(() => {
     save("hall", painted(2)) catch _ {}
   }))
