@@ -120,6 +120,23 @@ pub fn save(folder: Path, design: Design) {
 
   claim before chart.write(charted, _) { charted == design }
 
+  // Nothing else writes or removes the design, and it's only replaced if it's this editor's own.
+  claim never uses files except [
+    files.read,
+    lock_folder,
+    io.stage,
+    io.stage_with,
+    io.rename,
+    io.remove,
+  ]
+  claim before io.remove(file, _) {
+    file == chart_file(folder) or file == staged_chart(folder) or file == staged_draft(folder)
+  }
+
+  claim before io.rename(from, to, _) {
+    from == staged_chart(folder) or check_may_replace(folder, to) returned _
+  }
+
   // It reports success only if both are in place.
   claim if succeeds {
     io.rename(draft_file(folder), design_file(folder), _) returned _
