@@ -175,3 +175,8 @@ fn expect_chart_to_set(design: Design) {
   area = wall.width * wall.height
   expect listed_for(chart, "Total") == [area, all_spare, area + all_spare]
 }
+
+test "a color named Total doesn't look like the total" {
+  chart = chart_of(design_after([:rename(1, "Total"), :paint(Cell { x: 0, y: 0 }, 1)]))
+  expect listed_for(chart, "Total") == [2160, 216, 2376]
+}
