@@ -180,3 +180,15 @@ test "a color named Total doesn't look like the total" {
   chart = chart_of(design_after([:rename(1, "Total"), :paint(Cell { x: 0, y: 0 }, 1)]))
   expect listed_for(chart, "Total") == [2160, 216, 2376]
 }
+
+test "no two lines of the order have one label, whichever of the chart's words names a color" {
+  painted = design_after([:paint(Cell { x: 0, y: 0 }, 1)])
+  word = each(Set.of(chart_of(painted).words().map(it => "{it}")).keys())
+  name = each(word, word.lower_ascii(), word.upper_ascii())
+  if painted.palette.color_named(name) is not none { return }
+
+  var design = copy painted
+  design.apply(:rename(1, name))
+  labels = chart_of(design).split_text("\n\n").list()[3].lines().map(line => line.cut(' ').0)
+  expect labels.size == 4 and Set.of(labels.map(label => label.lower_ascii())).size == 4
+}
