@@ -21,7 +21,7 @@
 - Paint outside a block that has shrunk is kept and saved, and comes back when the block grows.
 - If the symmetry doesn't fit a new block, the design becomes a plain repeat, and the editor says so.
 - The allowance is a whole percentage from 0 to 100. It's rounded up for each color separately, and the ground is counted like any other color.
-- There are always ten colors, and no two have the same name, even in another case. The chart leaves out unused ones, and quotes a name that has more than letters, spaces and hyphens.
+- There are always ten colors, and no two have the same name, even in another case. The chart leaves out unused ones, and quotes a name that has more than letters, spaces and hyphens, or is Color or Total.
 - Undo goes back as far as when the design was opened, even past a save. A new change ends what can be redone.
 - Quitting with unsaved changes asks first. After Ctrl-C, a closed terminal or a signal that can be caught, they're kept in the folder's `draft.json`, and opened next time. An editor that's busy has ten minutes to do that. A kill or a power cut loses them, and so does a second `kill -INT` while the editor is still on the screen.
 - A save that's cut short may leave no chart, but never the chart of another design. Saving again writes it.

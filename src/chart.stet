@@ -11,6 +11,10 @@ const instructions = """
   Set what's in [brackets] as many times as it says, and then the rest of the row.
   """
 
+// The first and last lines of the order, which have a label where the others have a color's name.
+const heading_label = "Color"
+const total_label = "Total"
+
 // The chart of a large wall is long, so it's passed to `add` a piece at a time.
 pub fn write<E>(design: Design, add: fn([u8]) fails E) {
   pattern = design.pattern()
@@ -59,13 +63,13 @@ fn orders_for(design: Design, pattern: Pattern) -> List<Order> {
 }
 
 fn order_table(orders: [Order], colors: Palette) -> Text {
-  var lines: List<List<Text>> = [["Color", "Need", "Spare", "Order"]]
+  var lines: List<List<Text>> = [[heading_label, "Need", "Spare", "Order"]]
   for order in orders {
     lines.push(order_line(written_name(colors, order.color), order.needed, order.ordered))
   }
 
   lines.push(
-    order_line("Total", orders.sum(order => order.needed), orders.sum(order => order.ordered))
+    order_line(total_label, orders.sum(order => order.needed), orders.sum(order => order.ordered))
   )
   unicode.format_table(lines, [:left, :right, :right, :right])
 }
@@ -91,9 +95,12 @@ fn describe_runs(tiles: [Color], colors: Palette) -> Text {
   tiles.chunks_by(color => color).map(run => "{run.size} {written_name(colors, run[0])}").join(", ")
 }
 
-// A name such as `No. 4, matte` is quoted, so that it can't be read as more tiles.
+// A name such as `No. 4, matte` is quoted, so that it can't be read as more tiles. So is one that
+// could be read as a label.
 fn written_name(colors: Palette, color: Color) -> Text {
   name = colors.name(color)
   is_plain = name.char_list().all(char => unicode.is_letter(char) or char is ' ' | '-')
+    and not name.equals_no_case_ascii(heading_label)
+    and not name.equals_no_case_ascii(total_label)
   if is_plain { name } else { "\"{name.replace("\"", "\"\"")}\"" }
 }
