@@ -166,9 +166,10 @@ pub fn save(folder: Path, design: Design) {
   }
 }
 
-// The new chart gets the permissions of the old one, or of the design if there's none.
+// The new chart gets the permissions of the old one, or of the design if that's missing or a link.
 fn stage_chart(folder: Path, design: Design) {
-  like = if io.exists(chart_file(folder)) { chart_file(folder) } else { draft_file(folder) }
+  has_chart = io.stat_no_follow(chart_file(folder))?.kind == :file
+  like = if has_chart { chart_file(folder) } else { draft_file(folder) }
   io.remove(staged_chart(folder))
   io.stage_with(like, at: staged_chart(folder), add => chart.write(design, add))
 }

@@ -138,3 +138,11 @@ test "whatever fails in a save, nothing in a private design's folder can be read
   Disk.restart(Sim.below(9))
   for name in io.list_names("hall") { expect mode_of("hall/{name}") == 0o600 }
 }
+
+test "a chart that's a link to somewhere out of reach is replaced like any other" {
+  Fs.files["elsewhere/chart.txt"] = []
+  file_details.make_symlink("../elsewhere/chart.txt", "hall/setting-chart.txt")
+  file_details.chmod("elsewhere", 0)
+  save("hall", painted(1))
+  expect io.read("hall/setting-chart.txt") == chart_of(painted(1))
+}
