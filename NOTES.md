@@ -3,6 +3,10 @@
 ## Open questions
 - The spec gives no largest size, but the block is held in memory and the chart has a line for each row. So a wall's sides go up to 10,000 tiles (100 m of 1 cm tiles), and a block's up to 1,000. Is that enough?
 - Another symmetry can make partners of two cells that were painted in different colors. The one painted later shows, and the other is kept underneath. Is that the one you'd want to see?
+- While you're trying a symmetry, erasing a cell also removes what you painted on its partners under another one, even if that's hidden. The editor says so, and undo brings it back. Should it erase only the paint that shows? Hidden paint would then appear in its place.
+- If `design.json` is replaced while the editor is closed, as from a backup or another computer, the old chart stays until you save. And a leftover draft opens instead of that design, so saving replaces it unseen. Should the editor check both when it opens, and ask?
+- Should a read-only `design.json` stop a save? And if it's a link to another file in the folder, should a save go to that file? Today a save replaces it in both cases, and leaves the link's target as it was. A link out of the folder is refused.
+- A kill or a power cut loses all changes since the last save. Should the editor write a draft as you work?
 
 ## Rules that must always hold
 1. When I paint a cell, all of its partners take that color, all over the wall, and no other cell changes.
@@ -19,6 +23,7 @@
 - Painting a cell replaces only that cell's own paint. What was painted on its partners stays underneath, and the panel says how many painted cells are hidden.
 - Erasing removes the paint from the cell and from all of its partners, including hidden paint. Painting with the ground's color only covers it.
 - Paint outside a block that has shrunk is kept and saved, and comes back when the block grows.
+- Paint that's in the block but beyond the wall's edge is kept too, and the panel doesn't count it as hidden.
 - If the symmetry doesn't fit a new block, the design becomes a plain repeat, and the editor says so.
 - The allowance is a whole percentage from 0 to 100. It's rounded up for each color separately, and the ground is counted like any other color.
 - There are always ten colors, and no two have the same name, even in another case. The chart leaves out unused ones, and quotes a name that has more than letters, spaces and hyphens, or is Color or Total.
