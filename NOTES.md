@@ -1,12 +1,8 @@
 # Notes
 
 ## Open questions
-- The spec gives no largest size, but the block is held in memory and the chart has a line for each row. So a wall's sides go up to 10,000 tiles (100 m of 1 cm tiles), and a block's up to 1,000. Is that enough?
-- Another symmetry can make partners of two cells that were painted in different colors. The one painted later shows, and the other is kept underneath. Is that the one you'd want to see?
-- While you're trying a symmetry, erasing a cell also removes what you painted on its partners under another one, even if that's hidden. The editor says so, and undo brings it back. Should it erase only the paint that shows? Hidden paint would then appear in its place.
 - If `design.json` is replaced while the editor is closed, as from a backup or another computer, the old chart stays until you save. And a leftover draft opens instead of that design, so saving replaces it unseen. Should the editor check both when it opens, and ask?
-- Should a read-only `design.json` stop a save? And if it's a link to another file in the folder, should a save go to that file? Today a save replaces it in both cases, and leaves the link's target as it was. A link out of the folder is refused.
-- A kill or a power cut loses all changes since the last save. Should the editor write a draft as you work?
+- Should a read-only `design.json` stop a save? Today a save replaces it.
 
 ## Rules that must always hold
 1. When I paint a cell, all of its partners take that color, all over the wall, and no other cell changes.
@@ -18,9 +14,11 @@
 7. What I save is what I get back, and the chart beside it sets that same wall.
 
 ## Other rules
+- A wall's sides go up to 10,000 tiles, and a block's up to 1,000.
 - Repeats start at the wall's top left, so they're cut off at the right and the bottom. A block may be larger than the wall.
 - Mirrors and turns are centered on the block, or a quarter of it away. So a mirror runs through a line of tiles where the block's side is odd, and between two where it's even.
 - Painting a cell replaces only that cell's own paint. What was painted on its partners stays underneath, and the panel says how many painted cells are hidden.
+- Where partners were painted in different colors, the later paint shows.
 - Erasing removes the paint from the cell and from all of its partners, including hidden paint. Painting with the ground's color only covers it.
 - Paint outside a block that has shrunk is kept and saved, and comes back when the block grows.
 - Paint that's in the block but beyond the wall's edge is kept too, and the panel doesn't count it as hidden.
@@ -31,6 +29,7 @@
 - Quitting with unsaved changes asks first. After Ctrl-C, a closed terminal or a signal that can be caught, they're kept in the folder's `draft.json`, and opened next time. An editor that's busy has ten minutes to do that. A kill or a power cut loses them, and so does a second `kill -INT` while the editor is still on the screen.
 - A save that's cut short may leave no chart, but never the chart of another design. Saving again writes it.
 - A save keeps the permissions of the design and the chart, and replaces them even if they're read-only. A draft, and a chart that was missing, get the design's permissions.
+- If `design.json` is a link to another file in the folder, a save replaces the link and leaves that file as it was. A link out of the folder is refused.
 - A design or draft file that's damaged is refused, and left as it is.
 - Only one editor at a time can have a folder open. If that folder is renamed or removed, the editor takes the one that then has its name when it next writes, or makes a new one. It writes nothing there if another editor has it.
 - The editor never replaces or removes a design or draft that something else put there while it was open. The save is refused until that file is moved away.
