@@ -4,7 +4,8 @@ import tasks
 import unix
 import extra/tui
 import server/scenarios {
-  HostProcess, becomes_true, main_host, read_file, run_command, start_command, write_file,
+  HostProcess, becomes_true, main_host, read_file, read_file_bytes, run_command, start_command,
+  write_file,
 }
 
 fn on_a_machine(scene: fn()) { scenarios.run(main, autostart: false, scene) }
@@ -459,5 +460,97 @@ test "a save still works if the folder is gone or is a copy, and keeps others ou
     expect run_command("hall").stderr.contains("open in another editor")
     finish(editor, "q")
     expect_to_reopen_with("Gold")
+  })
+}
+
+// Presses the keys, the last of which end the editor, and returns its exit code.
+fn edit_in(name: Str, keys: Str) -> Int? {
+  editor = open_editor(name)
+  editor.type_text(keys)
+  editor.wait_for_exit(1s)
+}
+
+fn open_editor(name: Str) -> HostProcess {
+  editor = start_command(name, has_terminal: true)
+  press(editor, "", "Kaleidoscope")
+  editor
+}
+
+// `hall` has a saved design and a draft. `other` has a saved design of a larger wall.
+fn make_hall_and_other() {
+  expect edit_in("hall", " sl3 \x03") == 130 and edit_in("other", "w120 x 48\rjj4 sq") == 0
+}
+
+fn copy_file(from: Str, to: Str) {
+  write_file(to, read_file_bytes(from) else panic("{from} is missing"))
+}
+
+// The colors that the panel has a count for, each with the number under Need.
+fn needs(editor: HostProcess) -> Text {
+  rows = screen(editor).lines()[7..17].map(line => line.words().list().last_items(3).join(" "))
+  rows.filter(row => not row.ends_with(" 0 0")).map(row => row.cut_last(' ').0).join(", ")
+}
+
+fn expect_hall_to_be_refused() {
+  before = files_in_hall()
+  editor = start_command("hall", has_terminal: true)
+  expect editor.wait_for_exit(1s) == 1 and files_in_hall() == before
+  message = editor.stderr() + editor.terminal_output()
+  expect ["design.json", "draft.json", "Move one of them away"].all(it => message.contains(it))
+}
+
+test "a draft doesn't open beside a design from elsewhere, and each opens by itself"
+    with scenarios {
+  on_a_machine(() => {
+    make_hall_and_other()
+    copy_file("other/design.json", "hall/design.json")
+    expect_hall_to_be_refused()
+
+    io.make_folders("mine")
+    io.rename("hall/draft.json", "mine/draft.json")
+    mine = open_editor("mine")
+    press(mine, "l", "(unsaved changes)")
+    expect needs(mine) == "Ivory 1,980, Cobalt 60, Terracotta 120"
+    expect needs(open_editor("hall")) == "Ivory 5,440, Gold 320"
+  })
+}
+
+test "a copy of a folder opens with its draft, even if the design is then the later file"
+    with scenarios {
+  on_a_machine(() => {
+    make_hall_and_other()
+    for name in ["draft.json", "setting-chart.txt", "design.json"] {
+      main_host().edit_disk(disk => disk.time += 60_000_000_000)
+      copy_file("hall/{name}", "copy/{name}")
+    }
+
+    editor = open_editor("copy")
+    press(editor, "l", "(unsaved changes)")
+    expect needs(editor) == "Ivory 1,980, Cobalt 60, Terracotta 120"
+  })
+}
+
+test "a draft of a design that was never saved doesn't open beside a saved one" with scenarios {
+  on_a_machine(() => {
+    expect edit_in("hall", "3 \x03") == 130 and edit_in("other", "w120 x 48\rjj4 sq") == 0
+    copy_file("other/design.json", "hall/design.json")
+    expect_hall_to_be_refused()
+
+    io.rename("hall/design.json", "kept.json")
+    expect needs(open_editor("hall")) == "Ivory 2,100, Terracotta 60"
+  })
+}
+
+test "a draft doesn't belong to a design that was put there while its editor was open"
+    with scenarios {
+  on_a_machine(() => {
+    make_hall_and_other()
+    editor = open_editor("hall")
+    copy_file("other/design.json", "hall/design.json")
+    press(editor, "s", "Not saved")
+    editor.type_text("\x03")
+    expect editor.wait_for_exit(1s) == 130
+    expect_hall_to_be_refused()
+    expect read_file("hall/design.json") == read_file("other/design.json")
   })
 }
