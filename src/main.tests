@@ -554,3 +554,98 @@ test "a draft doesn't belong to a design that was put there while its editor was
     expect read_file("hall/design.json") == read_file("other/design.json")
   })
 }
+
+// In these tests a design is known by its allowance. There are few, so that they often coincide.
+type Version = Int where 10 <= it <= 12
+
+fn design_with(allowance: Version) -> Design {
+  var design = Design.new()
+  design.apply(:set_allowance(allowance))
+  design
+}
+
+// Opens `hall`, sets an allowance and saves it if there's one to save, and then is interrupted.
+data Visit { saves: Version?, leaves: Version }
+
+type Event = visit(Visit) | copy_in(Version) | move_design_away | reformat_design
+type Events = List<Event> where it.size <= 8
+
+test "whatever has happened to a folder, a draft opens only if it can't replace unseen work" (
+  events: Events,
+) with scenarios {
+  set_time_limit(120s)
+  on_a_machine(() => {
+    var saved: Version? = none, draft: Version? = none, made_from: Version? = none
+    for event in events + [:visit(Visit { saves: none, leaves: 10 })] {
+      match event {
+        :copy_in(version) => {
+          write_file("hall/design.json", design_with(version).to_json())
+          saved = version
+        }
+        :move_design_away => if saved.take() is not none {
+          io.rename("hall/design.json", "kept.json")
+        }
+        :reformat_design => if read_file("hall/design.json") is some(text) {
+          write_file("hall/design.json", text.replace(",", ",\r\n"))
+        }
+        :visit(_)
+          if draft is not none and saved is not none and saved != draft and saved != made_from =>
+            expect_hall_to_be_refused()
+        :visit(visit) => {
+          editor = open_editor("hall")
+          expect screen(editor).contains("Breakage  {draft else saved else 10}%")
+          if visit.saves is some(version) {
+            press(editor, "a{version}\rs", "Saved the design")
+            saved = version
+          }
+
+          editor.type_text("a{visit.leaves}\r\x03")
+          expect editor.wait_for_exit(1s) == 130
+          draft = if visit.leaves == (saved else 10) { none } else { visit.leaves }
+          made_from = saved
+        }
+      }
+    }
+  })
+}
+
+// More than the changes that a save makes to the disk.
+const changes_in_a_save = 30
+
+// What's left in `hall` before a save: nothing, a design, a draft, or both.
+const earlier_visits = ["q", "a20\rsq", "a21\r\x03", "a20\rsa21\r\x03"]
+
+test "a draft that a failed save leaves opens beside its own design, and beside no other"
+    with scenarios {
+  set_time_limit(120s)
+  (earlier, failing) = (each(earlier_visits), each(0..=changes_in_a_save))
+  ending = each("power cut", "kill", "another change")
+  on_a_machine(() => {
+    expect edit_in("hall", earlier) is not none
+    editor = open_editor("hall")
+    main_host().edit_disk(disk => {
+      if ending == "power cut" {
+        disk.power_loss_after = failing
+      } else {
+        disk.failing_changes = [failing]
+      }
+    })
+
+    press(editor, "a22\rs", if failing == changes_in_a_save { "Saved the design" } else { "aved" })
+    main_host().edit_disk(disk => disk.failing_changes = [])
+    match ending {
+      "power cut" => main_host().power_loss()
+      "kill" => editor.signal(:kill)
+      else => editor.type_text("a23\r\x03")
+    }
+
+    expect editor.wait_for_exit(1s) is not none
+    reopened = open_editor("hall")
+    if ending == "another change" { expect screen(reopened).contains("Breakage  23%") }
+    reopened.signal(:kill)
+    expect reopened.wait_for_exit(1s) is not none
+
+    write_file("hall/design.json", design_with(11).to_json())
+    if read_file("hall/draft.json") is not none { expect_hall_to_be_refused() }
+  })
+}
