@@ -1,7 +1,7 @@
 # Notes
 
 ## Open questions
-- If `design.json` is replaced while the editor is closed, as from a backup or another computer, the old chart stays until you save. And a leftover draft opens instead of that design, so saving replaces it unseen. Should the editor check both when it opens, and ask?
+- If `design.json` is replaced while the editor is closed, as from a backup or another computer, the old chart stays until you save. Should the editor check it when it opens?
 - Should a read-only `design.json` stop a save? Today a save replaces it.
 
 ## Rules that must always hold
@@ -12,6 +12,7 @@
 5. Trying another symmetry never destroys what I painted.
 6. Undo gives me back exactly the design that I had.
 7. What I save is what I get back, and the chart beside it sets that same wall.
+8. A draft that says what it was made from never leads me to save over any other design.
 
 ## Other rules
 - A wall's sides go up to 10,000 tiles, and a block's up to 1,000.
@@ -27,7 +28,9 @@
 - There are always ten colors, and no two have the same name, even in another case. The chart leaves out unused ones, and quotes a name that has more than letters, spaces and hyphens, or is Color or Total.
 - Undo goes back as far as when the design was opened, even past a save. A new change ends what can be redone.
 - Quitting with unsaved changes asks first. After Ctrl-C, a closed terminal or a signal that can be caught, they're kept in the folder's `draft.json`, and opened next time. An editor that's busy has ten minutes to do that. A kill or a power cut loses them, and so does a second `kill -INT` while the editor is still on the screen.
-- A save that's cut short may leave no chart, but never the chart of another design. Saving again writes it.
+- A draft belongs to the saved design that its editor had last opened or saved, or to none if there wasn't one. After a save that failed as it replaced the design, it belongs to both the old one and the new. Designs are compared by what they hold, and not by their files' dates or layout.
+- A draft that's renamed to `design.json` opens as the saved design.
+- A save that's cut short never makes the folder refuse to open. It may leave no chart, but never the chart of another design. Saving again writes it.
 - A save keeps the permissions of the design and the chart, and replaces them even if they're read-only. A draft, and a chart that was missing, get the design's permissions.
 - If `design.json` is a link to another file in the folder, a save replaces the link and leaves that file as it was. A link out of the folder is refused.
 - A design or draft file that's damaged is refused, and left as it is.

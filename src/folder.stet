@@ -3,6 +3,7 @@ import io
 import json
 import ./chart
 import ./design { Design }
+import ./draft { Draft, Fingerprint, fingerprint }
 
 pub data Failure { message: LogLine }
 
@@ -17,7 +18,9 @@ fn draft_file(folder: Path) -> Path { "{folder}/draft.json" }
 
 fn chart_file(folder: Path) -> Path { "{folder}/setting-chart.txt" }
 
-// Where the draft and the chart are written, before they're renamed into place.
+// Where each file is written, before it's renamed into place.
+fn staged_design(folder: Path) -> Path { "{folder}/.design.staged" }
+
 fn staged_draft(folder: Path) -> Path { "{folder}/.draft.staged" }
 
 fn staged_chart(folder: Path) -> Path { "{folder}/.chart.staged" }
@@ -32,10 +35,20 @@ pub type Reservation {
   lock: Lock,
   // What this editor has read or written since its last save. Anything else is somebody's work.
   own_contents: Set<List<u8>> = Set(),
+  // The saved designs that this editor's drafts belong to, as a `Draft` lists them.
+  made_from: List<Fingerprint> = [],
 }
 
 // A port, because saves are made in the view's task and drafts outside it.
-pub shared port Reserved = Reservation { covers, move_to, owns, add_own, own_only }
+pub shared port Reserved = Reservation {
+  covers,
+  move_to,
+  owns,
+  add_own,
+  add_origin,
+  origins,
+  start_from,
+}
 
 fn Reservation.covers(self, folder: io.Stat) -> Bool { @lock.folder.is_same_file(folder) }
 
@@ -45,7 +58,14 @@ fn Reservation.owns(self, contents: [u8]) -> Bool { @own_contents.has(contents) 
 
 fn Reservation.add_own(edit self, contents: [u8]) { @own_contents.add(contents) }
 
-fn Reservation.own_only(edit self, contents: [u8]) { @own_contents = Set.of([copy contents]) }
+fn Reservation.add_origin(edit self, design: Design) { @made_from.push_unique(fingerprint(design)) }
+
+fn Reservation.origins(self) -> List<Fingerprint> { @made_from }
+
+// The design has been saved, and is in these files. What came before is no longer this editor's.
+fn Reservation.start_from(edit self, design: Design, files: [List<u8>]) {
+  (@own_contents, @made_from) = (Set.of(files), [fingerprint(design)])
+}
 
 // Makes the folder if it's new, and keeps other editors out until the result is dropped, so that
 // neither can save over the other's work.
@@ -82,16 +102,32 @@ fn read_if_present(file: Path) -> List<u8>? {
   io.read(file) catch io.Error { reason: :missing, .. } { none }
 }
 
-// Returns none if nothing has been saved there yet.
-pub fn load(folder: Path) -> Design? { read_design(design_file(folder)) }
+// `saved` is none if nothing has been saved there yet.
+pub data Contents { saved: Design?, draft: Design? }
 
-pub fn load_draft(folder: Path) -> Design? { read_design(draft_file(folder)) }
+// Fails if there's a draft of another design, since only the user knows which of the two to keep.
+pub fn load(folder: Path) -> Contents {
+  saved = read_design(design_file(folder))?.design.value
+  unsaved = read_design(draft_file(folder))
+  if saved is some(design) {
+    if unsaved is some(changes) and not changes.belongs_to(design) {
+      fail Failure {
+        message: "the changes in {draft_file(folder).display()} weren't made from the design in {design_file(folder).display()}. Move one of them away",
+      }
+    }
 
-fn read_design(file: Path) -> Design? {
+    Reserved.add_origin(design)
+  }
+
+  Contents { saved, draft: unsaved?.design.value }
+}
+
+// Both files are read as drafts, so that a draft can be renamed to design.json.
+fn read_design(file: Path) -> Draft? {
   found = read_if_present(file) catch e { fail Failure { message: "can't read the design: {e}" } }
   bytes = try found
   Reserved.add_own(bytes)
-  json.decode_saved<Design>(bytes) catch e {
+  json.decode_saved<Draft>(bytes) catch e {
     fail Failure { message: "{file.display()} isn't a valid design: {e}" }
   }
 }
@@ -99,22 +135,26 @@ fn read_design(file: Path) -> Design? {
 // Tiles are ordered from the chart, so the old one is removed before the design changes. After a
 // crash the chart may be missing, but it's never that of another design.
 //
-// The design is written as the draft and then renamed, so an older draft can't outlast a save.
+// The design is written as the draft first, so an older draft can't outlast a save, and one that a
+// crash leaves either belongs to the old design or is the same as the new one.
 pub fn save(folder: Path, design: Design) {
   // The design file is only replaced by this whole design, and only once the old chart is gone. The
   // chart is only put in place after that, once it's written in full.
   claim before io.rename(from, to, _) {
     (from == staged_draft(folder)
         and to == draft_file(folder)
+        and last Reserved.origins returned origins
         and last io.stage(_, bytes, from, _) returned _
-        and bytes == design.to_json().bytes)
-      or (from == draft_file(folder)
+        and bytes == draft.to_json(design, origins).bytes)
+      or (from == staged_design(folder)
         and to == design_file(folder)
-        and io.rename(staged_draft(folder), from, _) returned _
+        and last io.stage(_, staged, from, _) returned _
+        and staged == design.to_json().bytes
+        and io.rename(staged_draft(folder), draft_file(folder), _) returned _
         and io.remove(chart_file(folder), _) returned _)
       or (from == staged_chart(folder)
         and to == chart_file(folder)
-        and io.rename(draft_file(folder), design_file(folder), _) returned _
+        and io.rename(staged_design(folder), design_file(folder), _) returned _
         and io.stage_with(at: from) returned _)
   }
 
@@ -130,7 +170,12 @@ pub fn save(folder: Path, design: Design) {
     io.remove,
   ]
   claim before io.remove(file, _) {
-    file == chart_file(folder) or file == staged_chart(folder) or file == staged_draft(folder)
+    file == chart_file(folder)
+      or file == staged_chart(folder)
+      or file == staged_draft(folder)
+      or file == staged_design(folder)
+      or (file == draft_file(folder)
+        and io.rename(staged_design(folder), design_file(folder), _) returned _)
   }
 
   claim before io.rename(from, to, _) {
@@ -139,26 +184,34 @@ pub fn save(folder: Path, design: Design) {
 
   // It reports success only if both are in place.
   claim if succeeds {
-    io.rename(draft_file(folder), design_file(folder), _) returned _
+    io.rename(staged_design(folder), design_file(folder), _) returned _
       and io.rename(staged_chart(folder), chart_file(folder), _) returned _
   }
 
-  contents = design.to_json()
+  contents = design.to_json().into_bytes()
+  draft_contents = draft.to_json(design, Reserved.origins()).into_bytes()
   var chart_failure: io.Error? = none
   {
     check_may_replace(folder, design_file(folder))
-    write_draft(folder, contents.bytes)
+    write_draft(folder, draft_contents)
+    io.remove(staged_design(folder))
+    io.stage(draft_file(folder), contents, at: staged_design(folder))
 
     // The design is saved even if there's no room for its chart.
     stage_chart(folder, design) catch e { chart_failure = e }
     io.remove(chart_file(folder))
-    io.rename(draft_file(folder), design_file(folder))
+
+    // These come first, since a rename that fails may have been made.
+    Reserved.add_own(contents)
+    Reserved.add_origin(design)
+    io.rename(staged_design(folder), design_file(folder))
   } catch e {
     fail Failure { message: "Not saved: {e}" }
   }
 
-  Reserved.own_only(contents.bytes)
+  Reserved.start_from(design, [contents, draft_contents])
   {
+    io.remove(draft_file(folder))
     if chart_failure is some(e) { fail e }
     io.rename(staged_chart(folder), chart_file(folder))
   } catch e {
@@ -175,12 +228,12 @@ fn stage_chart(folder: Path, design: Design) {
 }
 
 pub fn keep_draft(folder: Path, design: Design) {
-  write_draft(folder, design.to_json().bytes) catch e {
+  write_draft(folder, draft.to_json(design, Reserved.origins()).bytes) catch e {
     fail Failure { message: "can't keep your changes: {e}" }
   }
 }
 
-// The draft gets the design's permissions, since a save makes it the design.
+// The draft gets the design's permissions, and a save passes them on to the new design.
 fn write_draft(folder: Path, contents: [u8]) {
   check_may_replace(folder, draft_file(folder))
   Reserved.add_own(contents)  // This comes first, since a write that fails may have been made.

@@ -44,7 +44,7 @@ test "any design that's saved loads as it was" (
   design.apply(:set_allowance(allowance))
 
   keep_draft("hall", design)
-  expect load_draft("hall") == design
+  expect load("hall").draft == design
 }
 
 test "a save keeps the paint that's covered or outside the block, in its order" {
@@ -56,7 +56,7 @@ test "a save keeps the paint that's covered or outside the block, in its order" 
   design.apply(:set_block(Block { width: 4, height: 4 }))
 
   save("hall", design)
-  expect load("hall") == design and load_draft("hall") is none
+  expect load("hall").saved == design and load("hall").draft is none
 }
 
 test "whatever fails in a save, the design is the old one or the new, and any chart is its own" {
@@ -71,7 +71,7 @@ test "whatever fails in a save, the design is the old one or the new, and any ch
 
   Disk.restart(Sim.below(9))
 
-  found = load("hall") else panic("the design is gone")
+  found = load("hall").saved else panic("the design is gone")
   expect found == after or (found == before and not is_saved)
   expect if Fs.files.get("hall/setting-chart.txt") is some(text) {
     text == chart_of(found)
@@ -80,7 +80,7 @@ test "whatever fails in a save, the design is the old one or the new, and any ch
   }
 
   // The editor opens the draft if there is one, so that must be the latest work.
-  kept = load_draft("hall")
+  kept = load("hall").draft
   expect if found == after { kept is none or kept == after } else { kept == draft or kept == after }
 }
 
@@ -90,7 +90,7 @@ test "a power cut at any point of a save never leaves the chart of another desig
   save("hall", painted(2)) catch _ {}
   Disk.restart(each(0..6))
 
-  found = load("hall") else panic("the design is gone")
+  found = load("hall").saved else panic("the design is gone")
   expect found == painted(1) or found == painted(2)
   if Fs.files.get("hall/setting-chart.txt") is some(text) { expect text == chart_of(found) }
 }
@@ -114,7 +114,8 @@ test "a save keeps each file's permissions, and a new draft or chart gets the de
   file_details.chmod("hall/setting-chart.txt", chart_mode)
 
   save("hall", painted(3))
-  expect load("hall") == painted(3) and io.read("hall/setting-chart.txt") == chart_of(painted(3))
+  expect load("hall").saved == painted(3)
+    and io.read("hall/setting-chart.txt") == chart_of(painted(3))
   expect mode_of("hall/design.json") == design_mode
   expect mode_of("hall/setting-chart.txt") == chart_mode
 

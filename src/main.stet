@@ -52,8 +52,9 @@ fn run_view(edit app: App, path: Path) -> ui.Ending {
 }
 
 fn open_design(path: Path) -> App {
-  saved = folder.load(path) else Design.new()
-  draft = folder.load_draft(path) else return App.new(saved)
+  found = folder.load(path)
+  saved = found.saved else Design.new()
+  draft = found.draft else return App.new(saved)
   var app = App.new(draft)
   app.saved = saved
   app.notice = "These are the changes that you hadn't saved last time."

@@ -222,7 +222,8 @@ test "a draft outlasts runs that end before it's saved or discarded" with scenar
 
     last = start_command("hall", has_terminal: true)
     press(last, "s", "Saved the design")
-    expect read_file("hall/design.json") == draft and read_file("hall/draft.json") is none
+    expect read_file("hall/design.json") == draft.replace(`"made_from":[],`, "")
+    expect read_file("hall/draft.json") is none
   })
 }
 
@@ -555,6 +556,26 @@ test "a draft doesn't belong to a design that was put there while its editor was
   })
 }
 
+test "a draft that doesn't say what it was made from opens beside any design" with scenarios {
+  on_a_machine(() => {
+    make_hall_and_other()
+    copy_file("other/design.json", "hall/draft.json")
+    editor = open_editor("hall")
+    press(editor, "", "the changes that you hadn't saved")
+    expect needs(editor) == "Ivory 5,440, Gold 320"
+  })
+}
+
+test "a draft that's renamed to design.json opens as the saved design" with scenarios {
+  on_a_machine(() => {
+    make_hall_and_other()
+    io.rename("hall/draft.json", "hall/design.json")
+    editor = open_editor("hall")
+    expect needs(editor) == "Ivory 1,980, Cobalt 60, Terracotta 120"
+    finish(editor, "q")
+  })
+}
+
 // In these tests a design is known by its allowance. There are few, so that they often coincide.
 type Version = Int where 10 <= it <= 12
 
@@ -610,7 +631,7 @@ test "whatever has happened to a folder, a draft opens only if it can't replace 
 }
 
 // More than the changes that a save makes to the disk.
-const changes_in_a_save = 30
+const changes_in_a_save = 40
 
 // What's left in `hall` before a save: nothing, a design, a draft, or both.
 const earlier_visits = ["q", "a20\rsq", "a21\r\x03", "a20\rsa21\r\x03"]
