@@ -670,3 +670,48 @@ test "a draft that a failed save leaves opens beside its own design, and beside 
     if read_file("hall/draft.json") is not none { expect_hall_to_be_refused() }
   })
 }
+
+const warning = "chart out of date"
+
+fn warns(editor: HostProcess) -> Bool { screen(editor).contains(warning) }
+
+// The last line of the order in `hall`'s chart.
+fn chart_total() -> Text {
+  chart = read_file("hall/setting-chart.txt") else panic("there's no chart")
+  line = chart.lines().first_where(line => line.starts_with("Total")) else panic("no total")
+  line.words().list().join(" ")
+}
+
+test "the chart of a design that was replaced is out of date until it's saved" with scenarios {
+  on_a_machine(() => {
+    make_hall_and_other()
+    copy_file("other/design.json", "hall/design.json")
+    io.remove("hall/draft.json")
+    first = open_editor("hall")
+    expect warns(first)
+    press(first, "l", "column 2")
+    expect warns(first)
+    finish(first, "q")
+    expect chart_total() == "Total 2,160 216 2,376"
+
+    second = open_editor("hall")
+    press(second, "sl", "column 2")
+    expect not warns(second) and chart_total() == "Total 5,760 576 6,336"
+  })
+}
+
+test "unsaved changes don't make the chart out of date, but deleting it does" with scenarios {
+  on_a_machine(() => {
+    expect edit_in("hall", "w120 x 48\rjj4 sq") == 0
+    first = open_editor("hall")
+    press(first, " ", "unsaved")
+    expect not warns(first)
+    finish(first, "qD")
+
+    io.remove("hall/setting-chart.txt")
+    second = open_editor("hall")
+    expect warns(second)
+    finish(second, "q")
+    expect read_file("hall/setting-chart.txt") is none
+  })
+}
