@@ -1,5 +1,7 @@
 // These tests run the real main on a simulated machine, so waiting takes no time.
+import file_details
 import io
+import json
 import tasks
 import unix
 import extra/tui
@@ -7,6 +9,7 @@ import server/scenarios {
   HostProcess, becomes_true, main_host, read_file, read_file_bytes, run_command, start_command,
   write_file,
 }
+import ./chart
 
 fn on_a_machine(scene: fn()) { scenarios.run(main, autostart: false, scene) }
 
@@ -713,5 +716,96 @@ test "unsaved changes don't make the chart out of date, but deleting it does" wi
     expect warns(second)
     finish(second, "q")
     expect read_file("hall/setting-chart.txt") is none
+  })
+}
+
+const hall_chart: Path = "hall/setting-chart.txt"
+
+// Whether the folder, as it is now, calls for the warning.
+fn has_wrong_chart() -> Bool {
+  saved = read_file("hall/design.json") else return io.exists(hall_chart)
+  var expected = List<u8>()
+  chart.write(json.decode<Design>(saved), piece => expected.extend(piece))
+  found = io.read(hall_chart) catch _ { return true }
+  found != expected
+}
+
+type Damage =
+  | untouched
+  | cut_to(Int)
+  | changed_at(Int)
+  | added_to
+  | removed
+  | unreadable
+  | folder
+  | dead_link
+
+// A position is a percentage of the way through the chart.
+fn damage_chart(damage: Damage) {
+  var bytes = read_file_bytes("hall/setting-chart.txt") else panic("there's no chart")
+  io.remove(hall_chart)
+  match damage {
+    :untouched | :unreadable => {}
+    :cut_to(percent) => bytes.truncate((bytes.size - 1) * percent / 100)
+    :changed_at(percent) => bytes[(bytes.size - 1) * percent / 100] ^= 1
+    :added_to => bytes.push('\n')
+    :removed => return
+    :folder => return io.make_folders(hall_chart)
+    :dead_link => return file_details.make_symlink("nowhere", hall_chart)
+  }
+
+  write_file("hall/setting-chart.txt", bytes)
+  if damage is :unreadable { file_details.chmod(hall_chart, 0) }
+}
+
+const damages: List<Damage> = [
+  :untouched,
+  :cut_to(0),
+  :cut_to(50),
+  :cut_to(100),
+  :changed_at(0),
+  :changed_at(10),
+  :changed_at(50),
+  :changed_at(100),
+  :added_to,
+  :removed,
+  :unreadable,
+  :folder,
+  :dead_link,
+]
+
+test "whatever is in a folder, it opens with the warning exactly if its chart is wrong"
+    with scenarios {
+  (damage, has_design, has_draft) = (each(damages), each(true, false), each(true, false))
+  on_a_machine(() => {
+    expect edit_in("hall", if has_draft { " sl3 \x03" } else { " sq" }) is not none
+    damage_chart(damage)
+    if not has_design { io.remove("hall/design.json") }
+    before = io.list("hall")
+
+    // Neither the notice of a draft nor a long name may hide it.
+    editor = open_editor("hall")
+    expect warns(editor) == has_wrong_chart()
+    press(editor, "n{"Lapis ".repeat(20)}blue\r ", "column 1: Lapis")
+    expect warns(editor) == has_wrong_chart() and io.list("hall") == before
+  })
+}
+
+test "wherever a save fails, there's a warning after it exactly if the chart is wrong"
+    with scenarios {
+  failing = each(0..=changes_in_a_save)
+  on_a_machine(() => {
+    expect edit_in("hall", " sq") == 0
+    editor = open_editor("hall")
+    main_host().edit_disk(disk => disk.failing_changes = [failing])
+    press(editor, "2 s", "aved")
+    main_host().edit_disk(disk => disk.failing_changes = [])
+
+    // A chart that's in place may not have reached the disk, so the editor can't call it written.
+    is_in_doubt = screen(editor).contains("its chart isn't")
+    press(editor, "l", "column 2")
+    expect warns(editor) == (has_wrong_chart() or is_in_doubt)
+    press(editor, "s", "Saved the design")
+    expect not warns(editor) and not has_wrong_chart()
   })
 }
