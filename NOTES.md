@@ -1,7 +1,6 @@
 # Notes
 
 ## Open questions
-- If `design.json` is replaced while the editor is closed, as from a backup or another computer, the old chart stays until you save. Should the editor check it when it opens?
 - Should a read-only `design.json` stop a save? Today a save replaces it.
 
 ## Rules that must always hold
@@ -13,6 +12,7 @@
 6. Undo gives me back exactly the design that I had.
 7. What I save is what I get back, and the chart beside it sets that same wall.
 8. A draft that says what it was made from never leads me to save over any other design.
+9. When the editor opens without "chart out of date", any chart in the folder sets the saved design's wall.
 
 ## Other rules
 - A wall's sides go up to 10,000 tiles, and a block's up to 1,000.
@@ -31,6 +31,7 @@
 - A draft belongs to the saved design that its editor had last opened or saved, or to none if there wasn't one. After a save that failed as it replaced the design, it belongs to both the old one and the new. Designs are compared by what they hold, and not by their files' dates or layout.
 - A draft that's renamed to `design.json` opens as the saved design.
 - A save that's cut short never makes the folder refuse to open. It may leave no chart, but never the chart of another design. Saving again writes it.
+- The warning about the chart stays beside any notice, and never makes `q` ask. After a save that wrote the design but no chart, the changes count as saved, though "save and quit" stays open to say so.
 - A save keeps the permissions of the design and the chart, and replaces them even if they're read-only. A draft, and a chart that was missing, get the design's permissions.
 - If `design.json` is a link to another file in the folder, a save replaces the link and leaves that file as it was. A link out of the folder is refused.
 - A design or draft file that's damaged is refused, and left as it is.

@@ -15,8 +15,11 @@ pub data Prompt { field: Field, typed: Text = "", problem: Text = "" }
 
 pub type App {
   history: History,
-  // The design as it was opened or last saved. After a save that failed, that isn't known.
+  // The design as it was opened or last saved. After a save that failed, that may not be known.
   pub saved: Design?,
+  // Whether the folder's chart was found not to be the saved design's, and hasn't been written
+  // since.
+  pub is_chart_stale: Bool = false,
   pub readonly pattern: Pattern,
   pub readonly counts: Counts,
   pub dialog: Dialog? = none,

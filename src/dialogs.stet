@@ -26,7 +26,7 @@ const key_guide = """
   The outline shows the block that repeats.
   """
 
-pub fn show(edit app: App, save: fn(edit App)) {
+pub fn show(edit app: App, save: fn(edit App) -> Bool) {
   match app.dialog {
     none => {}
     some(:symmetries(selected)) => symmetry_menu(edit app, selected)
@@ -88,12 +88,11 @@ fn prompt_box(edit app: App, take prompt: Prompt) {
   })
 }
 
-fn quit_box(edit app: App, save: fn(edit App)) {
+fn quit_box(edit app: App, save: fn(edit App) -> Bool) {
   ui.dialog("quit", "Save your changes?", width: :fixed(60), () => {
     if ui.is_pressed(:char('s'), help: "save and quit") {
       app.dialog = none
-      save(edit app)
-      if not app.has_unsaved_changes() { ui.quit() }
+      if save(edit app) { ui.quit() }
     }
 
     // A capital, so that a stray key can't throw the work away.

@@ -11,6 +11,14 @@ pub Failure is Shown {
   fn text(self) -> LogLine { @message }
 }
 
+// How far a save got before it failed.
+pub type Progress =
+  | unfinished   // The design may be the old one or the new, and the chart is as it was.
+  | no_chart     // The same, but the chart is gone.
+  | design_only  // The design is saved, and its chart isn't.
+
+pub data SaveFailure { message: LogLine, progress: Progress }
+
 fn design_file(folder: Path) -> Path { "{folder}/design.json" }
 
 // Changes that were unsaved when the editor was interrupted.
@@ -132,6 +140,33 @@ fn read_design(file: Path) -> Draft? {
   }
 }
 
+// Whether the chart is anything but what saving this design would write, or can't be read. With no
+// saved design there should be no chart.
+pub fn is_chart_stale(folder: Path, saved: Design?) -> Bool {
+  claim never uses files except [files.read]
+
+  {
+    design = saved else return io.exists(chart_file(folder))
+    not holds_chart(chart_file(folder), design)
+  } catch _ {
+    true
+  }
+}
+
+// The chart of a large wall is long, so it's compared a piece at a time.
+fn holds_chart(path: Path, design: Design) -> Bool {
+  if io.stat(path)?.kind != :file { return false }  // Reading a named pipe could wait forever.
+
+  file = io.open(path)
+  var at = 0, is_same = true
+  chart.write(design, piece => {
+    is_same = is_same and file.read_exact(at, piece.size) is some(found) and found == piece
+    at += piece.size
+  })
+
+  is_same and file.size() == at
+}
+
 // Tiles are ordered from the chart, so the old one is removed before the design changes. After a
 // crash the chart may be missing, but it's never that of another design.
 //
@@ -206,7 +241,8 @@ pub fn save(folder: Path, design: Design) {
     Reserved.add_origin(design)
     io.rename(staged_design(folder), design_file(folder))
   } catch e {
-    fail Failure { message: "Not saved: {e}" }
+    progress: Progress = if lacks_chart(folder) { :no_chart } else { :unfinished }
+    fail SaveFailure { message: "Not saved: {e}", progress }
   }
 
   Reserved.start_from(design, [contents, draft_contents])
@@ -215,8 +251,16 @@ pub fn save(folder: Path, design: Design) {
     if chart_failure is some(e) { fail e }
     io.rename(staged_chart(folder), chart_file(folder))
   } catch e {
-    fail Failure { message: "The design is saved, but its chart isn't: {e}" }
+    fail SaveFailure {
+      message: "The design is saved, but its chart isn't: {e}",
+      progress: :design_only,
+    }
   }
+}
+
+// Whether there's a design with no chart beside it, or that can't be ruled out.
+fn lacks_chart(folder: Path) -> Bool {
+  (io.exists(design_file(folder)) and not io.exists(chart_file(folder))) catch _ { true }
 }
 
 // The new chart gets the permissions of the old one, or of the design if that's missing or a link.

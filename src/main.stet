@@ -54,10 +54,13 @@ fn run_view(edit app: App, path: Path) -> ui.Ending {
 fn open_design(path: Path) -> App {
   found = folder.load(path)
   saved = found.saved else Design.new()
-  draft = found.draft else return App.new(saved)
-  var app = App.new(draft)
+  var app = App.new(found.draft else saved)
   app.saved = saved
-  app.notice = "These are the changes that you hadn't saved last time."
+  app.is_chart_stale = folder.is_chart_stale(path, found.saved)
+  if found.draft is not none {
+    app.notice = "These are the changes that you hadn't saved last time."
+  }
+
   app
 }
 

@@ -514,7 +514,7 @@ test "a draft doesn't open beside a design from elsewhere, and each opens by its
     io.rename("hall/draft.json", "mine/draft.json")
     mine = open_editor("mine")
     press(mine, "l", "(unsaved changes)")
-    expect needs(mine) == "Ivory 1,980, Cobalt 60, Terracotta 120"
+    expect needs(mine) == "Ivory 1,980, Cobalt 60, Terracotta 120" and not warns(mine)
     expect needs(open_editor("hall")) == "Ivory 5,440, Gold 320"
   })
 }
@@ -530,7 +530,7 @@ test "a copy of a folder opens with its draft, even if the design is then the la
 
     editor = open_editor("copy")
     press(editor, "l", "(unsaved changes)")
-    expect needs(editor) == "Ivory 1,980, Cobalt 60, Terracotta 120"
+    expect needs(editor) == "Ivory 1,980, Cobalt 60, Terracotta 120" and not warns(editor)
   })
 }
 
@@ -716,6 +716,18 @@ test "unsaved changes don't make the chart out of date, but deleting it does" wi
     expect warns(second)
     finish(second, "q")
     expect read_file("hall/setting-chart.txt") is none
+  })
+}
+
+test "after a save that leaves no chart, the editor stays open and warns, but q doesn't ask"
+    with scenarios {
+  on_a_machine(() => {
+    editor = start_editor()
+    main_host().edit_disk(disk => disk.max_file_size = 5000)
+    press(editor, "w60 999\r qs", "The design is saved, but its chart isn't")
+    expect warns(editor)
+    finish(editor, "q")
+    expect warns(start_editor())
   })
 }
 

@@ -18,7 +18,7 @@ table Direction | arrow: Key | letter: Char | dx: Int | dy: Int {
 }
 
 // This runs several times for each key, so only a key's handler may change the design.
-pub fn show(edit app: App, write: fn(Design) fails folder.Failure) {
+pub fn show(edit app: App, write: fn(Design) fails folder.SaveFailure) {
   // A notice lasts until the next key, which is then handled as usual.
   ui.intercept_keys(_ => {
     app.notice.clear()
@@ -30,12 +30,7 @@ pub fn show(edit app: App, write: fn(Design) fails folder.Failure) {
     side_panel.show(app)
   })
 
-  if app.notice.is_empty() {
-    ui.label(status(app))
-  } else {
-    ui.text(app.notice, style: Style { bold: true })
-  }
-
+  status_line(app)
   ui.label(
     "? keys  0-9 color  space paint  x erase  u undo  t symmetry  s save  q quit",
     style: Style { dim: true },
@@ -49,7 +44,7 @@ pub fn show(edit app: App, write: fn(Design) fails folder.Failure) {
   }
 
   if ui.is_pressed(:char('?')) { app.dialog = :help }
-  if ui.is_pressed(:char('s')) { save(edit app, write) }
+  if ui.is_pressed(:char('s')) { _ = save(edit app, write) }
   if ui.is_pressed(:char('q')) {
     if app.has_unsaved_changes() { app.dialog = :quit } else { ui.quit() }
   }
@@ -57,15 +52,37 @@ pub fn show(edit app: App, write: fn(Design) fails folder.Failure) {
   dialogs.show(edit app, save: (edit current) => save(edit current, write))
 }
 
-fn save(edit app: App, write: fn(Design) fails folder.Failure) {
-  app.saved = none
+// Returns whether both the design and its chart were saved.
+fn save(edit app: App, write: fn(Design) fails folder.SaveFailure) -> Bool {
   write(app.design()) catch failure {
     app.notice = "{failure.message}"
-    return
+    match failure.progress {
+      :unfinished => app.saved = none
+      :no_chart => (app.saved, app.is_chart_stale) = (none, true)
+      :design_only => (app.saved, app.is_chart_stale) = (app.design(), true)
+    }
+
+    return false
   }
 
-  app.saved = app.design()
+  (app.saved, app.is_chart_stale) = (app.design(), false)
   app.notice = "Saved the design and its setting chart."
+  true
+}
+
+// The warning has room of its own, so that neither a notice nor a long name can hide it.
+fn status_line(app: App) {
+  ui.row(gap: 2, () => {
+    if app.notice.is_empty() {
+      ui.label(status(app), width: :fill)
+    } else {
+      ui.text(app.notice, style: Style { bold: true }, width: :fill)
+    }
+
+    if app.is_chart_stale {
+      ui.label("chart out of date", style: Style { color: :red, bold: true })
+    }
+  })
 }
 
 fn status(app: App) -> Text {
