@@ -821,3 +821,21 @@ test "wherever a save fails, there's a warning after it exactly if the chart is 
     expect not warns(editor) and not has_wrong_chart()
   })
 }
+
+test "a read-only design isn't replaced until I allow it" with scenarios {
+  on_a_machine(() => {
+    expect edit_in("hall", "w120 x 48\rjj4 sq") == 0
+    file_details.chmod("hall/design.json", 0o444)
+    before = files_in_hall()
+    editor = open_editor("hall")
+    press(editor, " s", "the design is read-only")
+    expect files_in_hall() == before
+    press(editor, "q", "Save your changes?")
+    press(editor, "s", "the design is read-only")
+
+    file_details.chmod("hall/design.json", 0o644)
+    press(editor, "s", "Saved the design")
+    finish(editor, "q")
+    expect needs(open_editor("hall")) == "Ivory 5,280, Cobalt 160, Gold 320"
+  })
+}
