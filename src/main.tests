@@ -839,3 +839,43 @@ test "a read-only design isn't replaced until I allow it" with scenarios {
     expect needs(open_editor("hall")) == "Ivory 5,280, Cobalt 160, Gold 320"
   })
 }
+
+test "whoever saves, only a design that its owner may write is replaced, and no changes are lost"
+    with scenarios {
+  (mode, is_root) = (each(0o400, 0o444, 0o466, 0o577, 0o600, 0o644, 0o755), each(true, false))
+  (is_link, keys) = (each(true, false), each("s", "2 s", "2 qs", "2 ss"))
+  on_a_machine(() => {
+    main_host().edit_disk(disk => disk.ignores_modes = is_root)
+    expect edit_in("hall", " sq") == 0
+    editor = open_editor("hall")
+    file_details.chmod("hall/setting-chart.txt", 0o444)
+    file_details.chmod("hall/design.json", mode)
+    if is_link {
+      io.rename("hall/design.json", "hall/approved.json")
+      file_details.make_symlink("approved.json", "hall/design.json")
+    }
+
+    before = io.list("hall")
+    editor.type_text("{keys}\x03")
+    expect editor.wait_for_exit(1s) is not none
+    (is_protected, has_changes) = (mode & 0o200 == 0, keys != "s")
+    for entry in before {
+      expect io.list("hall").has(entry) == (is_protected or entry.name == "approved.json")
+    }
+
+    expect io.exists("hall/draft.json") == (is_protected and has_changes)
+    expect_to_reopen_with(if has_changes { "Turquoise" } else { "Cobalt" })
+  })
+}
+
+test "the draft of a read-only design can be saved again and again once that's moved away"
+    with scenarios {
+  on_a_machine(() => {
+    expect edit_in("hall", " sq") == 0
+    file_details.chmod("hall/design.json", 0o400)
+    expect edit_in("hall", "2 \x03") == 130
+    io.rename("hall/design.json", "approved.json")
+    expect edit_in("hall", "s4 sq") == 0
+    expect file_details.metadata("hall/design.json", follow: true)?.mode == 0o600
+  })
+}
