@@ -1,7 +1,7 @@
 # Notes
 
 ## Open questions
-- Should a read-only `design.json` stop a save? Today a save replaces it.
+None.
 
 ## Rules that must always hold
 1. When I paint a cell, all of its partners take that color, all over the wall, and no other cell changes.
@@ -32,7 +32,8 @@
 - A draft that's renamed to `design.json` opens as the saved design.
 - A save that's cut short never makes the folder refuse to open. It may leave no chart, but never the chart of another design. Saving again writes it.
 - The warning about the chart stays beside any notice, and never makes `q` ask. After a save that wrote the design but no chart, the changes count as saved, though "save and quit" stays open to say so.
-- A save keeps the permissions of the design and the chart, and replaces them even if they're read-only. A draft, and a chart that was missing, get the design's permissions.
+- A save keeps the permissions of the design and the chart, and replaces the chart even if it's read-only. A draft, and a chart that was missing, get the design's permissions. A design that was missing gets the draft's, but its owner may always write it.
+- A design is read-only if its permissions don't let its owner write, whoever runs the editor. For a link, those are the permissions of the file that it leads to.
 - If `design.json` is a link to another file in the folder, a save replaces the link and leaves that file as it was. A link out of the folder is refused.
 - A design or draft file that's damaged is refused, and left as it is.
 - Only one editor at a time can have a folder open. If that folder is renamed or removed, the editor takes the one that then has its name when it next writes, or makes a new one. It writes nothing there if another editor has it.

@@ -1,4 +1,5 @@
 // The folder that holds one design and its chart. This is the only module that touches files.
+import file_details
 import io
 import json
 import ./chart
@@ -13,6 +14,7 @@ pub Failure is Shown {
 
 // How far a save got before it failed.
 pub type Progress =
+  | refused      // The design is read-only, so nothing was touched.
   | unfinished   // The design may be the old one or the new, and the chart is as it was.
   | no_chart     // The same, but the chart is gone.
   | design_only  // The design is saved, and its chart isn't.
@@ -203,7 +205,9 @@ pub fn save(folder: Path, design: Design) {
     io.stage_with,
     io.rename,
     io.remove,
+    file_details.chmod,
   ]
+  claim before file_details.chmod(file, _) { file == staged_design(folder) }
   claim before io.remove(file, _) {
     file == chart_file(folder)
       or file == staged_chart(folder)
@@ -217,20 +221,24 @@ pub fn save(folder: Path, design: Design) {
     from == staged_chart(folder) or check_may_replace(folder, to) returned _
   }
 
+  // No file is replaced or removed unless the design was found to be writable or missing.
+  claim before io.rename(_, _, _) { read_only_mode(design_file(folder)) returned none }
+  claim before io.remove(_, _) { read_only_mode(design_file(folder)) returned none }
+
   // It reports success only if both are in place.
   claim if succeeds {
     io.rename(staged_design(folder), design_file(folder), _) returned _
       and io.rename(staged_chart(folder), chart_file(folder), _) returned _
   }
 
+  check_writable(folder)
   contents = design.to_json().into_bytes()
   draft_contents = draft.to_json(design, Reserved.origins()).into_bytes()
   var chart_failure: io.Error? = none
   {
     check_may_replace(folder, design_file(folder))
     write_draft(folder, draft_contents)
-    io.remove(staged_design(folder))
-    io.stage(draft_file(folder), contents, at: staged_design(folder))
+    stage_design(folder, contents)
 
     // The design is saved even if there's no room for its chart.
     stage_chart(folder, design) catch e { chart_failure = e }
@@ -263,10 +271,42 @@ fn lacks_chart(folder: Path) -> Bool {
   (io.exists(design_file(folder)) and not io.exists(chart_file(folder))) catch _ { true }
 }
 
+// This goes by the permissions, since they stop neither a rename nor root.
+fn check_writable(folder: Path) {
+  mode = read_only_mode(design_file(folder)) catch e {
+    fail SaveFailure { message: "Not saved: {e}", progress: :unfinished }
+  }
+
+  if mode is not none {
+    fail SaveFailure {
+      message: "Not saved: the design is read-only. Allow writing to design.json first.",
+      progress: :refused,
+    }
+  }
+}
+
+const owner_may_write = 0o200
+
+// Returns the file's permissions, if it's there and they don't let its owner write.
+fn read_only_mode(file: Path) -> Int? {
+  mode = try file_details.metadata(file, follow: true)?.mode
+  if mode & owner_may_write == 0 { mode } else { none }
+}
+
+// The new design gets the draft's permissions. Those may be from a read-only design that has since
+// been moved away, and the user hasn't protected this one.
+fn stage_design(folder: Path, contents: [u8]) {
+  io.remove(staged_design(folder))
+  io.stage(draft_file(folder), contents, at: staged_design(folder))
+  if read_only_mode(staged_design(folder)) is some(mode) {
+    file_details.chmod(staged_design(folder), mode | owner_may_write)
+  }
+}
+
 // The new chart gets the permissions of the old one, or of the design if that's missing or a link.
 fn stage_chart(folder: Path, design: Design) {
   has_chart = io.stat_no_follow(chart_file(folder))?.kind == :file
-  like = if has_chart { chart_file(folder) } else { draft_file(folder) }
+  like = if has_chart { chart_file(folder) } else { staged_design(folder) }
   io.remove(staged_chart(folder))
   io.stage_with(like, at: staged_chart(folder), add => chart.write(design, add))
 }

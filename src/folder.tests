@@ -1,5 +1,4 @@
 import colors
-import file_details
 import sim
 import system { FakeDisk }
 import ./grid { Block, Cell, Wall }
@@ -104,10 +103,11 @@ test "a private design is still private after a save" {
   expect mode_of("hall/design.json") == 0o600
 }
 
-const modes = [0o600, 0o640, 0o664, 0o644, 0o444]
+const writable_modes: List<Int> = [0o600, 0o640, 0o664, 0o644]
 
 test "a save keeps each file's permissions, and a new draft or chart gets the design's" {
-  (design_mode, chart_mode, has_draft) = (each(modes), each(modes), each(false, true))
+  (design_mode, chart_mode, has_draft) =
+    (each(writable_modes), each(writable_modes + [0o444]), each(false, true))
   save("hall", painted(1))
   if has_draft { keep_draft("hall", painted(2)) }
   file_details.chmod("hall/design.json", design_mode)
@@ -126,6 +126,18 @@ test "a save keeps each file's permissions, and a new draft or chart gets the de
   save("hall", painted(4))
   expect mode_of("hall/setting-chart.txt") == design_mode
   expect io.list_names("hall") == ["design.json", "setting-chart.txt"]
+}
+
+test "a design keeps any permissions that refuse a save, and its draft gets them" {
+  mode = each(0, 0o044, 0o400, 0o444)
+  save("hall", painted(1))
+  file_details.chmod("hall/design.json", mode)
+  expect save("hall", painted(2)) fails SaveFailure { progress: :refused, .. }
+
+  // Or the library narrows the copy of a file's permissions that it can't read.
+  Disk.ignores_modes = true
+  keep_draft("hall", painted(2))
+  expect mode_of("hall/design.json") == mode and mode_of("hall/draft.json") == mode
 }
 
 test "whatever fails in a save, nothing in a private design's folder can be read by others" {

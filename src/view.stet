@@ -57,6 +57,7 @@ fn save(edit app: App, write: fn(Design) fails folder.SaveFailure) -> Bool {
   write(app.design()) catch failure {
     app.notice = "{failure.message}"
     match failure.progress {
+      :refused => {}
       :unfinished => app.saved = none
       :no_chart => (app.saved, app.is_chart_stale) = (none, true)
       :design_only => (app.saved, app.is_chart_stale) = (app.design(), true)
