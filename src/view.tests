@@ -317,6 +317,20 @@ test "a terminal that's too short for the panel doesn't cut a digit off its last
   expect screen.contains("…") and counts_of(screen.replace("…", ""), name) == counts
 }
 
+test "a dialog doesn't make a count read as a smaller one" {
+  var editor = Editor.new()
+  help = editor.press(" l3 ?")
+  expect help.contains("2,178") and help.contains("2,376")
+  expect not help.contains("980") and not help.contains("160")
+
+  prompt = editor.press("\x1bw400 x 300\ra")
+  expect prompt.contains("7,370") and not prompt.contains("700")
+
+  screen = editor.press("\x1b")
+  expect counts_of(screen, "Terracotta") == "6,700 7,370"
+  expect counts_of(screen, "Ivory") == "109,950 120,945"
+}
+
 const any_keys = [
   "h", "j", "k", "l", "L", "J", "0", "1", "2", " ", " ", "x", "u", "r", "t", "T", "d", "m\x1b[A\r",
   "b3\r", "b4\r", "b4 3\r", "b1 2\r", "w7 5\r", "w2 9\r", "a15\r", "?\x1b",
