@@ -331,6 +331,93 @@ test "a dialog doesn't make a count read as a smaller one" {
   expect counts_of(screen, "Ivory") == "109,950 120,945"
 }
 
+// A number on the screen, from column `start` up to `end`.
+data Number { digits: Text, start: Int, end: Int }
+
+fn numbers_in(line: Str) -> List<Number> {
+  var numbers = List<Number>(), start = 0
+  for run in line.char_list().chunks_by(char => char.is_digit() or char == ',') {
+    digits = run.map(char => "{char}").join("")
+    end = start + tui.display_width(digits)
+    if run.any(char => char.is_digit()) { numbers.push(Number { digits, start, end }) }
+    start = end
+  }
+
+  numbers
+}
+
+// The dialog's first and last columns, and its first and last rows.
+data Area { left: Int, right: Int, top: Int, bottom: Int }
+
+fn dialog_on(screen: Str) -> Area? {
+  lines = screen.lines()
+  top = try lines.find_where(line => line.contains("╭"))
+  (left, right) = (lines[top].cut_text("╭").0, lines[top].cut_text("╮").0)
+  bottom = lines.find_where(line => line.contains("╰")) else panic("the dialog has no bottom")
+  Area { left: tui.display_width(left), right: tui.display_width(right), top, bottom }
+}
+
+// The numbers in each row above the status line, apart from the dialog's own.
+fn panel_numbers(screen: Str, rows: Int) -> List<List<Number>> {
+  dialog = dialog_on(screen)
+  List.filled_by(rows - 2, row => {
+    numbers_in(screen.lines()[row]).filter(number => {
+      not (dialog is some(it) and it.top <= row <= it.bottom and it.left < number.start < it.right)
+    })
+  })
+}
+
+// Each number that shows is one that its row really has, and they're in that row's order.
+fn expect_whole(shown: [List<Number>], whole: [List<Number>]) {
+  for row, numbers in shown {
+    var rest = whole[row].map(number => number.digits)
+    for number in numbers {
+      expect rest.has(number.digits)
+      rest = rest.split_off((rest.find(number.digits) else panic("it was found")) + 1)
+    }
+  }
+}
+
+test "at any size, under any dialog, each of the panel's numbers shows whole or not at all" {
+  set_time_limit(120s)
+  (dialog, wall) = (each("?", "m", "w", "q"), each("60 36", "400 300", "10000"))
+  rows = each(24, 12, 5)
+
+  // This hides twelve painted cells, and gives two colors a name with a number in it.
+  var editor = Editor.new((200, 24))
+  _ = editor.press("w{wall}\r{"j".repeat(11)}{" l".repeat(12)}b11\rHKlll")
+  _ = editor.press(" nRAL 5002\rl3 n青色 407\r")
+  whole = panel_numbers(editor.press(""), 24)
+  expect whole[19].map(number => number.digits) == ["12"]
+
+  for columns in 1..=150 {
+    editor.session.resize((columns, rows))
+    bare = panel_numbers(editor.press(""), rows)
+    screen = editor.press(dialog)
+    shown = panel_numbers(screen, rows)
+    expect_whole(bare, whole)
+    expect_whole(shown, whole)
+
+    // A number that's clear of the dialog's columns stays where it was.
+    if dialog_on(screen) is some(area) {
+      for row, numbers in bare {
+        clear = numbers.filter(number => number.end <= area.left or number.start > area.right)
+        expect clear.all(number => shown[row].has(number))
+      }
+    }
+
+    _ = editor.press("\x1b")
+  }
+}
+
+test "a name that's cut short doesn't show part of a number" {
+  (letters, ending) = (each(1..12), each("", " matte"))
+  var editor = Editor.new()
+  line = editor.press("n{"x".repeat(letters)}12.5{ending}\r").lines()[8]
+  fits = letters + 4 + min(ending.size, 1) <= 10
+  expect line.contains("12.5") == fits and line.contains("x1") == fits
+}
+
 const any_keys = [
   "h", "j", "k", "l", "L", "J", "0", "1", "2", " ", " ", "x", "u", "r", "t", "T", "d", "m\x1b[A\r",
   "b3\r", "b4\r", "b4 3\r", "b1 2\r", "w7 5\r", "w2 9\r", "a15\r", "?\x1b",
