@@ -13,6 +13,7 @@ None.
 7. What I save is what I get back, and the chart beside it sets that same wall.
 8. A draft that says what it was made from never leads me to save over any other design.
 9. When the editor opens without "chart out of date", any chart in the folder sets the saved design's wall.
+10. A number that I can read in the panel is the whole number.
 
 ## Other rules
 - A wall's sides go up to 10,000 tiles, and a block's up to 1,000.
@@ -40,4 +41,5 @@ None.
 - The editor never replaces or removes a design or draft that something else put there while it was open. The save is refused until that file is moved away.
 - Changes that can't be kept as a draft are printed on the terminal.
 - On a terminal with 16 colors or none, tiles show their digits from the start.
+- A number in the panel that a dialog's edge or the terminal's would cut is replaced by an ellipsis, even in the rows above and below the dialog. So is a number in a color's name that's cut short.
 - On a terminal that's too short for the panel, its last lines are left out. An ellipsis in the margin says so, and never covers a count's digit.

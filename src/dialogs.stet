@@ -1,7 +1,7 @@
 // The boxes that open over the wall. Each takes every key while it's open.
 import extra/term_ui as ui
 import extra/tui { Style }
-import ./app { App, Prompt }
+import ./app { App, Dialog, Prompt }
 import ./symmetry
 
 const quiet = Style { dim: true }
@@ -26,48 +26,57 @@ const key_guide = """
   The outline shows the block that repeats.
   """
 
+table width_of(dialog: Dialog) -> Size {
+  :symmetries(_) => 44
+  :prompt(_)     => 54
+  :quit or :help => 60
+}
+
+// The screen's columns where the open dialog begins and ends, if there is one. It's centered.
+pub fn edges(app: App, screen_columns: Size) -> List<Int> {
+  width = width_of(app.dialog else return [])
+  left = (screen_columns - width) / 2
+  [left, left + width]
+}
+
 pub fn show(edit app: App, save: fn(edit App) -> Bool) {
-  match app.dialog {
-    none => {}
-    some(:symmetries(selected)) => symmetry_menu(edit app, selected)
-    some(:prompt(prompt)) => prompt_box(edit app, prompt)
-    some(:quit) => quit_box(edit app, save)
-    some(:help) => help_box(edit app)
+  dialog = app.dialog else return
+  width = ui.Length.fixed(width_of(dialog))
+  match dialog {
+    :symmetries(selected) => symmetry_menu(edit app, width, selected)
+    :prompt(prompt) => prompt_box(edit app, width, prompt)
+    :quit => quit_box(edit app, width, save)
+    :help => help_box(edit app, width)
   }
 }
 
-fn symmetry_menu(edit app: App, selected: Size) {
+fn symmetry_menu(edit app: App, width: ui.Length, selected: Size) {
   block = app.design().block
   offered = symmetry.fitting(block)
-  ui.dialog(
-    "symmetries",
-    "Symmetries for {block.width} × {block.height}",
-    width: :fixed(44),
-    () => {
-      now_selected = ui.list("offered", offered.size, selected, height: :at_most(14), at => {
-        ui.label(" {offered[at].group.pad_end(5)}{offered[at].title}")
-      })
+  ui.dialog("symmetries", "Symmetries for {block.width} × {block.height}", width, () => {
+    now_selected = ui.list("offered", offered.size, selected, height: :at_most(14), at => {
+      ui.label(" {offered[at].group.pad_end(5)}{offered[at].title}")
+    })
 
-      app.dialog = :symmetries(now_selected)
+    app.dialog = :symmetries(now_selected)
 
-      if offered.size < symmetry.Symmetry.all.size {
-        ui.text("A square block with even sides has more.", style: quiet)
-      }
+    if offered.size < symmetry.Symmetry.all.size {
+      ui.text("A square block with even sides has more.", style: quiet)
+    }
 
-      if ui.is_pressed(:enter, help: "choose") {
-        app.set_symmetry(offered[now_selected])
-        app.dialog = none
-      }
+    if ui.is_pressed(:enter, help: "choose") {
+      app.set_symmetry(offered[now_selected])
+      app.dialog = none
+    }
 
-      if ui.is_pressed(:escape, help: "cancel") { app.dialog = none }
-      ui.key_help()
-    },
-  )
+    if ui.is_pressed(:escape, help: "cancel") { app.dialog = none }
+    ui.key_help()
+  })
 }
 
-fn prompt_box(edit app: App, take prompt: Prompt) {
+fn prompt_box(edit app: App, width: ui.Length, take prompt: Prompt) {
   field = prompt.field
-  ui.dialog(field.name, field.title, width: :fixed(54), () => {
+  ui.dialog(field.name, field.title, width, () => {
     var next = copy prompt
     ui.text(field.hint, style: quiet)
     is_entered =
@@ -88,8 +97,8 @@ fn prompt_box(edit app: App, take prompt: Prompt) {
   })
 }
 
-fn quit_box(edit app: App, save: fn(edit App) -> Bool) {
-  ui.dialog("quit", "Save your changes?", width: :fixed(60), () => {
+fn quit_box(edit app: App, width: ui.Length, save: fn(edit App) -> Bool) {
+  ui.dialog("quit", "Save your changes?", width, () => {
     if ui.is_pressed(:char('s'), help: "save and quit") {
       app.dialog = none
       if save(edit app) { ui.quit() }
@@ -102,8 +111,8 @@ fn quit_box(edit app: App, save: fn(edit App) -> Bool) {
   })
 }
 
-fn help_box(edit app: App) {
-  ui.dialog("help", "Keys", width: :fixed(60), () => {
+fn help_box(edit app: App, width: ui.Length) {
+  ui.dialog("help", "Keys", width, () => {
     for line in key_guide.lines() { ui.label(line) }
     if ui.is_pressed(:escape, help: "close") or ui.is_pressed(:char('?')) { app.dialog = none }
     ui.key_help()

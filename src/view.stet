@@ -25,10 +25,10 @@ pub fn show(edit app: App, write: fn(Design) fails folder.SaveFailure) {
     false
   })
 
-  ui.row(height: :fill, () => {
+  ui.with_size((columns, _) => ui.row(height: :fill, () => {
     wall_view.show(edit app)
-    side_panel.show(app)
-  })
+    side_panel.show(app, columns, dialogs.edges(app, columns))
+  }))
 
   status_line(app)
   ui.label(
