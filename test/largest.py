@@ -1,5 +1,6 @@
 #!/usr/bin/env python3
-"""Edits and saves the largest wall and block in the built program, and checks the chart."""
+"""Edits and saves the largest wall and block in the built program, checks the chart, and
+opens it again with a draft."""
 import fcntl, json, os, pty, re, select, struct, termios, time
 
 WALL, BLOCK = 10_000, 1000
@@ -23,10 +24,13 @@ with open("hall/design.json", "w") as file:
                     for y in range(BLOCK // 2) for x in range(y + 1)],
     }, file)
 
-child, terminal = pty.fork()
-if child == 0:
-    fcntl.ioctl(0, termios.TIOCSWINSZ, struct.pack("HHHH", 50, 200, 0, 0))
-    os.execv(os.environ["PROGRAM"], ["mosaic", "hall"])
+
+def start():
+    global child, terminal
+    child, terminal = pty.fork()
+    if child == 0:
+        fcntl.ioctl(0, termios.TIOCSWINSZ, struct.pack("HHHH", 50, 200, 0, 0))
+        os.execv(os.environ["PROGRAM"], ["mosaic", "hall"])
 
 
 def press(keys, expected):
@@ -37,20 +41,28 @@ def press(keys, expected):
         assert select.select([terminal], [], [], 60)[0], f"{keys!r} didn't show {expected}"
         output += os.read(terminal, 1 << 16)
     print(f"{keys!r}: {time.monotonic() - started:.3f} s")
+    return output
 
 
+def finish(keys):
+    """Types the keys that end the editor, and returns its exit code."""
+    os.write(terminal, keys.encode())
+    try:
+        while os.read(terminal, 1 << 16):
+            pass
+    except OSError:  # Linux reports the end of a terminal as an error.
+        pass
+    return os.waitstatus_to_exitcode(os.waitpid(child, 0)[1])
+
+
+start()
 press("", "100,000,000")
 press("t", "pinwheels")
 press("u", "Kaleidoscope")
 press("0 ", "unsaved")
 press("s", "Saved")
-os.write(terminal, b"q")
-try:
-    while os.read(terminal, 1 << 16):
-        pass
-except OSError:  # Linux reports the end of a terminal as an error.
-    pass
-assert os.waitpid(child, 0)[1] == 0
+press("1 ", "unsaved")
+assert finish("\x03") == 130
 
 expected = dict.fromkeys(NAMES, 0)
 for y in range(BLOCK):
@@ -63,3 +75,12 @@ with open("hall/setting-chart.txt") as file:
 listed = re.findall(r"^(\w+) +([\d,]+) +[\d,]+ +[\d,]+$", chart, re.MULTILINE)
 assert {name: int(need.replace(",", "")) for name, need in listed} == {**expected, "Total": WALL**2}
 assert chart.count("\nRow ") == WALL
+
+# The whole chart is checked on opening, down to its last tile. The keys are the last line drawn.
+for ending, is_stale in [(chart[-2:], False), ("?\n", True)]:
+    with open("hall/setting-chart.txt", "w") as file:
+        file.write(chart[:-2] + ending)
+    start()
+    screen = press("", "quit")
+    assert b"hadn't" in screen and (b"date" in screen) == is_stale
+    assert finish("\x03") == 130
