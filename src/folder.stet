@@ -68,13 +68,13 @@ fn Reservation.owns(self, contents: [u8]) -> Bool { @own_contents.has(contents) 
 
 fn Reservation.add_own(edit self, contents: [u8]) { @own_contents.add(contents) }
 
-fn Reservation.add_origin(edit self, design: Design) { @made_from.push_unique(fingerprint(design)) }
+fn Reservation.add_origin(edit self, origin: Fingerprint) { @made_from.push_unique(origin) }
 
 fn Reservation.origins(self) -> List<Fingerprint> { @made_from }
 
-// The design has been saved, and is in these files. What came before is no longer this editor's.
-fn Reservation.start_from(edit self, design: Design, files: [List<u8>]) {
-  (@own_contents, @made_from) = (Set.of(files), [fingerprint(design)])
+// A design has been saved, and is in these files. What came before is no longer this editor's.
+fn Reservation.start_from(edit self, origin: Fingerprint, files: [List<u8>]) {
+  (@own_contents, @made_from) = (Set.of(files), [origin])
 }
 
 // Makes the folder if it's new, and keeps other editors out until the result is dropped, so that
@@ -126,7 +126,7 @@ pub fn load(folder: Path) -> Contents {
       }
     }
 
-    Reserved.add_origin(design)
+    Reserved.add_origin(fingerprint(design))
   }
 
   Contents { saved, draft: unsaved?.design.value }
@@ -234,6 +234,7 @@ pub fn save(folder: Path, design: Design) {
   check_writable(folder)
   contents = design.to_json().into_bytes()
   draft_contents = draft.to_json(design, Reserved.origins()).into_bytes()
+  origin = fingerprint(design)
   var chart_failure: io.Error? = none
   {
     check_may_replace(folder, design_file(folder))
@@ -246,14 +247,14 @@ pub fn save(folder: Path, design: Design) {
 
     // These come first, since a rename that fails may have been made.
     Reserved.add_own(contents)
-    Reserved.add_origin(design)
+    Reserved.add_origin(origin)
     io.rename(staged_design(folder), design_file(folder))
   } catch e {
     progress: Progress = if lacks_chart(folder) { :no_chart } else { :unfinished }
     fail SaveFailure { message: "Not saved: {e}", progress }
   }
 
-  Reserved.start_from(design, [contents, draft_contents])
+  Reserved.start_from(origin, [contents, draft_contents])
   {
     io.remove(draft_file(folder))
     if chart_failure is some(e) { fail e }
