@@ -6,7 +6,7 @@ None.
 ## Rules that must always hold
 1. When I paint a cell, all of its partners take that color, all over the wall, and no other cell changes.
 2. I'm only offered symmetries that fit my block's shape.
-3. The counts match the whole wall. Every tile is counted once, even in a repeat that's cut off or on a mirror line.
+3. The counts match the whole wall. Each place is either counted once as a tile or left out once, even on a mirror line, and however openings overlap each other, the edge or a repeat that's cut off.
 4. I never order fewer tiles than the wall needs plus my allowance for breakage.
 5. Trying another symmetry never destroys what I painted.
 6. Undo gives me back exactly the design that I had.
@@ -14,6 +14,8 @@ None.
 8. A draft that says what it was made from never leads me to save over any other design.
 9. When the editor opens without "chart out of date", any chart in the folder sets the saved design's wall.
 10. A number that I can read in the panel is the whole number.
+11. A setter who follows the chart puts every tile where the screen shows it, none in an opening, and uses exactly the counts.
+12. An opening never costs me paint: adding a new one and removing it gives back exactly the design that I had.
 
 ## Other rules
 - A wall's sides go up to 10,000 tiles, and a block's up to 1,000.
@@ -24,6 +26,14 @@ None.
 - Erasing removes the paint from the cell and from all of its partners, including hidden paint. Painting with the ground's color only covers it.
 - Paint outside a block that has shrunk is kept and saved, and comes back when the block grows.
 - Paint that's in the block but beyond the wall's edge is kept too, and the panel doesn't count it as hidden.
+- An opening's size has the same limits as the wall's. Its top left must be on the wall when it's added, and is typed as a row and a column with a comma between. Enter alone adds nothing.
+- Openings may touch, overlap, and run past the wall's right or bottom edge. The pattern runs on behind them.
+- Adding an opening with the same top left and size as another changes nothing, not even which is the newest, and isn't refused at the limit.
+- An opening keeps its row and column whatever else changes. What's outside a smaller wall is kept and saved, and comes back when the wall grows. Until then it still counts toward the limit of 100.
+- The status line gives an opening's whole size. The chart lists, oldest first, just the part of each that's on the wall.
+- Painting or erasing in an opening changes the partners as usual. An opening doesn't make paint count as hidden.
+- In the chart, gaps that touch are one gap. Each stretch of tiles is written as if the wall began at its first tile, and "skip" is explained only if there is one.
+- A design without openings is saved, and charted, exactly as it was before there were openings. So older drafts and charts still belong to it.
 - If the symmetry doesn't fit a new block, the design becomes a plain repeat, and the editor says so.
 - The allowance is a whole percentage from 0 to 100. It's rounded up for each color separately, and the ground is counted like any other color.
 - There are always ten colors, and no two have the same name, even in another case. The chart leaves out unused ones, and quotes a name that has more than letters, spaces and hyphens, or is Color or Total.
