@@ -2,13 +2,15 @@
 part proofs/design
 
 import json { Json }
-import ./grid { Block, Cell, Wall }
+import ./grid { Block, Cell, Spot, Wall }
+import ./opening { Opening, Openings, max_openings }
 import ./palette { Color, Name, Palette, Shade, ground }
 import ./pattern { Pattern, Stroke, color_shown }
 import ./symmetry { Symmetry, partners_form_families }
 import ./tally { Percent }
 
-// The fields have no defaults, so that a file that lacks one is refused and not guessed at.
+// Only `openings` has a default, so that a file that lacks another field is refused and not guessed
+// at.
 pub type Design {
   pub readonly wall: Wall,
   pub readonly block: Block,
@@ -17,10 +19,17 @@ pub type Design {
   pub readonly allowance: Percent,
   // Oldest first. A stroke is kept while a later one covers it, or the block is too small for it.
   pub readonly strokes: List<Stroke>,
+  // An opening is kept while the wall is too small for it.
+  pub readonly openings: Openings = [],
 }
   claim @symmetry.fits(@block), "the symmetry doesn't fit the block"
 
-pub Design is Json { is_saved = true }
+// A design without openings has to be written as it was before there were any, since drafts know
+// their design by that text.
+pub Design is Json {
+  is_saved = true
+  omits_defaults = true
+}
 
 pub type Change =
   | paint(Cell, Color)
@@ -31,6 +40,8 @@ pub type Change =
   | set_allowance(Percent)
   | rename(Color, Name)
   | set_shade(Color, Shade)
+  | add_opening(Opening)
+  | remove_opening(Spot)
 
 pub fn Design.new() -> Design {
   Design {
@@ -59,6 +70,16 @@ pub fn Design.pattern(self) -> Pattern {
   claim @is_shown_by(result)
 
   Pattern.new(@strokes, @symmetry, @block)
+}
+
+// The newest opening that has this spot.
+pub fn Design.opening_at(self, spot: Spot) -> Opening? {
+  @openings.last_where(opening => opening.has(spot))
+}
+
+// One that's already there takes no more room.
+pub fn Design.has_room_for(self, opening: Opening) -> Bool {
+  @openings.size < max_openings or @openings.has(opening)
 }
 
 // The cell and its partners now show this color, and every other cell shows what it did.
@@ -103,13 +124,28 @@ spec fn has_settings_after(before: Design, after: Design, change: Change) -> Boo
     }
 }
 
+// A new opening goes last, and removing takes just the newest that covers the spot. Nothing else
+// moves, trims or reorders them.
+spec fn openings_after(before: [Opening], change: Change) -> [Opening] {
+  match change {
+    :add_opening(added) => if before.has(added) { before } else { before + [added] }
+    :remove_opening(spot) => {
+      newest = before.find_last_where(opening => opening.covers(spot.x, spot.y)) else return before
+      before.without(newest)
+    }
+    else => before
+  }
+}
+
 // All that a change does. Each function between a key and `Design.apply` claims this.
 pub spec fn is_changed(before: Design, after: Design, change: Change) -> Bool {
-  has_settings_after(before, after, change) and match change {
-    :paint(cell, color) => is_painted(before, after, cell, color)
-    :erase(cell) => is_erased(before, after, cell)
-    else => after.strokes == before.strokes
-  }
+  has_settings_after(before, after, change)
+    and after.openings == openings_after(before.openings, change)
+    and match change {
+      :paint(cell, color) => is_painted(before, after, cell, color)
+      :erase(cell) => is_erased(before, after, cell)
+      else => after.strokes == before.strokes
+    }
 }
 
 pub fn Design.apply(edit self, change: Change) {
@@ -131,6 +167,8 @@ pub fn Design.apply(edit self, change: Change) {
     :set_allowance(allowance) => @allowance = allowance
     :rename(color, name) => @palette.rename(color, name)
     :set_shade(color, shade) => @palette.set_shade(color, shade)
+    :add_opening(opening) => @add_opening(opening)
+    :remove_opening(spot) => @remove_opening(spot)
   }
 }
 
@@ -165,6 +203,17 @@ fn Design.set_block(edit self, block: Block) {
   @block = block
 }
 
+fn Design.add_opening(edit self, opening: Opening) {
+  require @has_room_for(opening)
+
+  if not @openings.has(opening) { @openings.push(opening) }
+}
+
+fn Design.remove_opening(edit self, spot: Spot) {
+  newest = @openings.find_last_where(opening => opening.has(spot)) else return
+  _ = @openings.remove(newest)
+}
+
 // A change to a design has only one result, so replaying it gives the same design again.
 pub proof fn one_result(before: Design, change: Change, first: Design, second: Design) {
   require is_changed(before, first, change), is_changed(before, second, change)
@@ -178,5 +227,17 @@ pub fn survives_trying(design: Design, symmetry: Symmetry) -> Bool {
   var tried = copy design
   tried.apply(:set_symmetry(symmetry))
   tried.apply(:set_symmetry(design.symmetry))
+  tried == design
+}
+
+// Adding a new opening, and removing it from any of its spots, gives exactly the design that there
+// was.
+pub fn survives_opening(design: Design, opening: Opening, spot: Spot) -> Bool {
+  require design.has_room_for(opening), not design.openings.has(opening), opening.has(spot)
+  claim result
+
+  var tried = copy design
+  tried.apply(:add_opening(opening))
+  tried.apply(:remove_opening(spot))
   tried == design
 }

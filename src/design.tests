@@ -69,3 +69,38 @@ test "erasing keeps the paint that's covered on other cells, and which is on top
   design.apply(:set_symmetry(:plain))
   expect design.picture() == "1002"
 }
+
+fn square(x: Int, y: Int, side: Int) -> Opening {
+  Opening { top_left: Spot { x, y }, width: side, height: side }
+}
+
+test "removing takes the newest opening at a spot, and adding one again doesn't make it newer" {
+  (first, second, apart) = (square(0, 0, 4), square(3, 3, 2), square(9, 9, 1))
+  var design = design_after([first, second, apart, first].map(it => Change.add_opening(it)))
+  expect design.openings == [first, second, apart]
+
+  shared = Spot { x: 3, y: 3 }
+  expect design.opening_at(shared) == second
+  for left in [[first, apart][..], [apart], [apart]] {
+    design.apply(:remove_opening(shared))
+    expect design.openings == left
+  }
+
+  expect design.opening_at(shared) is none
+}
+
+test "an opening is kept whole, whatever else changes" {
+  change = each(Change.set_wall(Wall { width: 2, height: 2 }), block(5, 3), paint(7, 7, 1))
+  expect design_after([:add_opening(square(7, 7, 99)), change]).openings == [square(7, 7, 99)]
+}
+
+test "a file with more than 100 openings, or one with no size, isn't a design" {
+  full = design_after(List.filled_by(100, x => Change.add_opening(square(x, 0, 1))))
+  expect json.try_decode<Design>(full.to_json()) == full
+
+  (from, to) = each(
+    (`"openings":[`, `"openings":[{"top_left":{"x":0,"y":9},"width":1,"height":1},`),
+    (`"height":1}]`, `"height":0}]`),
+  )
+  expect json.try_decode<Design>(full.to_json().replace(from, to)) is none
+}

@@ -2,6 +2,7 @@ import colors
 import sim
 import system { FakeDisk }
 import ./grid { Block, Cell, Wall }
+import ./opening { Openings }
 import ./palette { Name }
 import ./pattern { Stroke }
 import ./symmetry { Symmetry }
@@ -29,6 +30,7 @@ test "any design that's saved loads as it was" (
   name: Text,
   shade: [u8; 3],
   allowance: Percent,
+  openings: Openings,
 ) {
   var design = Design.new()
   design.apply(:set_wall(wall))
@@ -41,6 +43,7 @@ test "any design that's saved loads as it was" (
 
   design.apply(:set_shade(3, colors.rgb(shade[0], shade[1], shade[2])))
   design.apply(:set_allowance(allowance))
+  for opening in openings { design.apply(:add_opening(opening)) }
 
   keep_draft("hall", design)
   expect load("hall").draft == design

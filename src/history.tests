@@ -1,5 +1,6 @@
 import colors
-import ./grid { Block, Cell, Wall }
+import ./grid { Block, Cell, Spot, Wall }
+import ./opening { Opening }
 import ./palette { Color }
 import ./symmetry
 import ./tally { Percent }
@@ -16,6 +17,8 @@ type Step =
   | set_allowance(Percent)
   | rename(Color, Small)
   | set_shade(Color, u8)
+  | add_opening(Small, Small, Small)
+  | remove_opening(Small, Small)
   | undo
   | redo
 
@@ -32,6 +35,9 @@ test "undo and redo give the same designs as keeping a copy at every step" (step
       :set_allowance(allowance) => :set_allowance(allowance)
       :rename(color, batch) => :rename(color, "Color {color}, batch {batch}")
       :set_shade(color, red) => :set_shade(color, colors.rgb(red, 0, 0))
+      :add_opening(x, y, size) =>
+        :add_opening(Opening { top_left: Spot { x, y }, width: size + 1, height: size + 1 })
+      :remove_opening(x, y) => :remove_opening(Spot { x, y })
       :undo => {
         expect history.undo() == (at > 0)
         at = max(at - 1, 0)
