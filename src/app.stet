@@ -35,7 +35,7 @@ pub type App {
   // The tiles and the counts on the screen are never out of date.
   claim @history.design.is_shown_by(@pattern)
   claim every color in 0..color_count {
-    @counts[color] == tiles_on_wall(@pattern, @history.design.wall, color)
+    @counts[color] == tiles_on_wall(@pattern, @history.design.wall, @history.design.openings, color)
   }
   // Whatever the user does to the design is a step that undo takes back.
   claim every method except [undo, redo] { is_recorded(old @history, @history) }
@@ -54,7 +54,7 @@ pub fn App.new(design: Design) -> App {
     history: History.new(design),
     saved: design,
     pattern,
-    counts: tally.count(pattern, design.wall),
+    counts: tally.count(pattern, design.wall, design.openings),
   }
 }
 
@@ -67,7 +67,7 @@ pub fn App.orders(self) -> Counts {
   claim every color in 0..color_count {
     is_just_enough(
       result[color],
-      tiles_on_wall(@pattern, @design().wall, color),
+      tiles_on_wall(@pattern, @design().wall, @design().openings, color),
       @design().allowance,
     )
   }
@@ -175,7 +175,11 @@ fn App.change(edit self, change: Change) {
 // What follows from a design that has changed. A smaller wall pulls the cursor in.
 fn derived(design: Design, cursor: Spot) -> (Pattern, Counts, Spot) {
   pattern = design.pattern()
-  (pattern, tally.count(pattern, design.wall), design.wall.nearest_spot(cursor.x, cursor.y))
+  (
+    pattern,
+    tally.count(pattern, design.wall, design.openings),
+    design.wall.nearest_spot(cursor.x, cursor.y),
+  )
 }
 
 // The cursor stops at the wall's edges.

@@ -43,14 +43,14 @@ fn orders_for(design: Design, pattern: Pattern) -> List<Order> {
   proved require design.is_shown_by(pattern)
 
   // Each color that's on the wall is listed once, and no other is.
-  claim result.map(order => Int(order.color))
-    == range_list(0, color_count).filter(color => tiles_on_wall(pattern, design.wall, color) > 0)
+  claim result.map(order => Int(order.color)) == range_list(0, color_count)
+    .filter(color => tiles_on_wall(pattern, design.wall, design.openings, color) > 0)
   claim every order in result {
-    order.needed == tiles_on_wall(pattern, design.wall, order.color)
+    order.needed == tiles_on_wall(pattern, design.wall, design.openings, order.color)
       and is_just_enough(order.ordered, order.needed, design.allowance)
   }
 
-  counts = tally.count(pattern, design.wall)
+  counts = tally.count(pattern, design.wall, design.openings)
   ordered = tally.to_order(counts, design.allowance)
   var orders = List<Order>()
   for color in 0..color_count {

@@ -24,3 +24,31 @@ pub fn Opening.has(self, spot: Spot) -> Bool {
 
   @top_left.x <= spot.x < @right() and @top_left.y <= spot.y < @bottom()
 }
+
+// Whether the place at this column and row gets no tile.
+pub spec fn is_open(openings: [Opening], x: Int, y: Int) -> Bool {
+  any opening in openings { opening.covers(x, y) }
+}
+
+// Whether any opening begins in this row, or ended in the one above.
+pub fn has_edge_above(openings: [Opening], y: Int) -> Bool {
+  claim result or every x: Int { is_open(openings, x, y) == is_open(openings, x, y - 1) }
+
+  openings.any(opening => y == opening.top_left.y or y == opening.bottom())
+}
+
+// For each place in this row of the wall, whether it's in an opening.
+pub fn open_places(openings: [Opening], y: Int, width: WallSide) -> List<Bool> {
+  claim result.size == width and every x in 0..width { result[x] == is_open(openings, x, y) }
+
+  var places = List.filled(width, false)
+  for at, opening in openings {
+    invariant every x in 0..width { places[x] == is_open(openings[..at], x, y) }
+
+    if opening.top_left.y <= y < opening.bottom() {
+      for x in opening.top_left.x..min(opening.right(), width) { places[x] = true }
+    }
+  }
+
+  places
+}

@@ -1,7 +1,8 @@
 // How many tiles of each color the wall takes, and how many to order.
 part proofs/tally
 
-import ./grid { Wall, WallSide }
+import ./grid { BlockSide, Wall, WallSide }
+import ./opening { Opening, has_edge_above, is_open, open_places }
 import ./palette { Color, color_count }
 import ./pattern { Pattern }
 
@@ -11,28 +12,97 @@ pub type Counts = [Int; color_count]
 // The allowance for breakage.
 pub type Percent = Int where 0 <= it <= 100
 
-// What you'd get by visiting every tile of the wall once, and counting those of this color.
-pub spec fn tiles_on_wall(pattern: Pattern, wall: Wall, color: Int) -> Int {
+// What you'd get by visiting every place on the wall once, and counting those of this color that
+// aren't in an opening.
+pub spec fn tiles_on_wall(pattern: Pattern, wall: Wall, openings: [Opening], color: Int) -> Int {
+  range_list(0, wall.height).sum(y => {
+    remaining_in_row(pattern.rows[y % pattern.block.height], wall.width, openings, y, color)
+  })
+}
+
+spec fn remaining_in_row(row: [Color], width: Int, openings: [Opening], y: Int, color: Int) -> Int {
+  range_list(0, width).count(x => has_color(row, x, color) and not is_open(openings, x, y))
+}
+
+// How many places on the wall are in at least one opening.
+pub spec fn places_left_out(wall: Wall, openings: [Opening]) -> Int {
+  range_list(0, wall.height).sum(y => range_list(0, wall.width).count(x => is_open(openings, x, y)))
+}
+
+spec fn has_color(row: [Color], x: Int, color: Int) -> Bool {
+  row.size > 0 and row[x.floor_mod(row.size)] == color
+}
+
+spec fn tiles_on_solid_wall(pattern: Pattern, wall: Wall, color: Int) -> Int {
   range_list(0, wall.height).sum(y => {
     tiles_in_row(pattern.rows[y % pattern.block.height], wall.width, color)
   })
 }
 
 spec fn tiles_in_row(row: [Color], width: Int, color: Int) -> Int {
-  range_list(0, width).count(x => row.size > 0 and row[x % row.size] == color)
+  range_list(0, width).count(x => has_color(row, x, color))
 }
 
-// No tile is left out of the counts, and none is counted twice.
-pub proof fn counts_cover_the_wall(pattern: Pattern, wall: Wall) {
-  claim range_list(0, color_count).sum(color => tiles_on_wall(pattern, wall, color))
+spec fn open_in_row(row: [Color], width: Int, openings: [Opening], y: Int, color: Int) -> Int {
+  range_list(0, width).count(x => has_color(row, x, color) and is_open(openings, x, y))
+}
+
+// Each place on the wall is either counted once as a tile, or left out once.
+pub proof fn counts_cover_the_wall(pattern: Pattern, wall: Wall, openings: [Opening]) {
+  claim range_list(0, color_count).sum(color => tiles_on_wall(pattern, wall, openings, color))
+      + places_left_out(wall, openings)
     == wall.width * wall.height
 
-  rows_add_up(pattern, wall.width, wall.height)
+  rows_add_up(pattern, wall.width, wall.height, openings)
+}
+
+pub fn count(pattern: Pattern, wall: Wall, openings: [Opening]) -> Counts {
+  claim every color in 0..color_count {
+    result[color] == tiles_on_wall(pattern, wall, openings, color)
+  }
+
+  var counts = count_solid_wall(pattern, wall)
+  add_times(edit counts, count_left_out(pattern, wall, openings), -1)
+  counts
+}
+
+// The tiles that would be in the openings. This looks along the wall only where an opening begins
+// or ends, and otherwise along the block, once for each row that has an opening in it.
+fn count_left_out(pattern: Pattern, wall: Wall, openings: [Opening]) -> Counts {
+  claim every color in 0..color_count {
+    result[color] == range_list(0, wall.height).sum(y => {
+      open_in_row(pattern.rows[y % pattern.block.height], wall.width, openings, y, color)
+    })
+  }
+
+  var counts: Counts = [0; color_count], open = List.filled(pattern.block.width, 0)
+  var is_solid = true
+  for y in 0..wall.height {
+    if has_edge_above(openings, y) {
+      open = open_copies(open_places(openings, y, wall.width), pattern.block.width)
+      is_solid = open.all(times => times == 0)
+    }
+
+    if is_solid { continue }
+    for x, here in pattern.rows[y % pattern.block.height] { counts[here] += open[x] }
+  }
+
+  counts
+}
+
+// For each column of the block, how many of its copies along this row are open.
+fn open_copies(places: [Bool], side: BlockSide) -> List<Int> {
+  var open = List.filled(side, 0)
+  for x, is_gap in places {
+    if is_gap { open[x % side] += 1 }
+  }
+
+  open
 }
 
 // This visits only the block, so its time doesn't depend on the wall's size.
-pub fn count(pattern: Pattern, wall: Wall) -> Counts {
-  claim every color in 0..color_count { result[color] == tiles_on_wall(pattern, wall, color) }
+fn count_solid_wall(pattern: Pattern, wall: Wall) -> Counts {
+  claim every color in 0..color_count { result[color] == tiles_on_solid_wall(pattern, wall, color) }
 
   var counts: Counts = [0; color_count]
   for y, row in pattern.rows {
@@ -46,7 +116,9 @@ pub fn count(pattern: Pattern, wall: Wall) -> Counts {
     add_times(edit counts, count_row(row, wall.width), copies(y, pattern.block.height, wall.height))
   }
 
-  prove every color in 0..color_count { counts[color] == tiles_on_wall(pattern, wall, color) } by {
+  prove every color in 0..color_count {
+    counts[color] == tiles_on_solid_wall(pattern, wall, color)
+  } by {
     sum_of_repeats(pattern.rows, wall.height, row => tiles_in_row(row, wall.width, color))
   }
 

@@ -32,32 +32,35 @@ proof fn sum_of_repeats<T: Exact>(items: [T], length: Int, term: fn(T) -> Int) {
   }
 }
 
-proof fn row_adds_up(row: [Color], width: Int) {
+proof fn row_adds_up(row: [Color], width: Int, openings: [Opening], y: Int) {
   require row.size > 0, width >= 0
   decreases width
-  claim range_list(0, color_count).sum(color => tiles_in_row(row, width, color)) == width
+  claim range_list(0, color_count).sum(color => remaining_in_row(row, width, openings, y, color))
+      + range_list(0, width).count(x => is_open(openings, x, y))
+    == width
 
   if width > 0 {
-    row_adds_up(row, width - 1)
+    row_adds_up(row, width - 1, openings, y)
     sum_differs_at(
       range_list(0, color_count),
       row[(width - 1) % row.size],
-      color => tiles_in_row(row, width, color),
-      color => tiles_in_row(row, width - 1, color),
+      color => remaining_in_row(row, width, openings, y, color),
+      color => remaining_in_row(row, width - 1, openings, y, color),
     )
   }
 }
 
-proof fn rows_add_up(pattern: Pattern, width: Int, height: Int) {
+proof fn rows_add_up(pattern: Pattern, width: Int, height: Int, openings: [Opening]) {
   require width >= 0, height >= 0
   decreases height
   claim range_list(0, color_count).sum(color => {
     range_list(0, height)
-      .sum(y => tiles_in_row(pattern.rows[y % pattern.block.height], width, color))
-  }) == width * height
+      .sum(y => remaining_in_row(pattern.rows[y % pattern.block.height], width, openings, y, color))
+  }) + range_list(0, height).sum(y => range_list(0, width).count(x => is_open(openings, x, y)))
+    == width * height
 
   if height > 0 {
-    rows_add_up(pattern, width, height - 1)
-    row_adds_up(pattern.rows[(height - 1) % pattern.block.height], width)
+    rows_add_up(pattern, width, height - 1, openings)
+    row_adds_up(pattern.rows[(height - 1) % pattern.block.height], width, openings, height - 1)
   }
 }
