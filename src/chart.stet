@@ -2,6 +2,7 @@
 import unicode
 import ./design { Design }
 import ./grid { WallSide }
+import ./opening { Opening, has_edge_above, open_places }
 import ./palette { Color, Palette, color_count }
 import ./pattern { Pattern }
 import ./tally { is_just_enough, tiles_on_wall }
@@ -11,6 +12,10 @@ const instructions = """
   Set what's in [brackets] as many times as it says, and then the rest of the row.
   """
 
+const skip_instructions = """
+  Where it says "skip", leave that many places empty for an opening.
+  """
+
 // The first and last lines of the order, which have a label where the others have a color's name.
 const heading_label = "Color"
 const total_label = "Total"
@@ -18,23 +23,43 @@ const total_label = "Total"
 // The chart of a large wall is long, so it's passed to `add` a piece at a time.
 pub fn write<E>(design: Design, add: fn([u8]) fails E) {
   pattern = design.pattern()
-  add("SETTING CHART\n\n{summary(design)}\n")
+  openings = design.openings.filter_map(opening => opening.part_on(design.wall))
+  add("SETTING CHART\n\n{summary(design, openings)}\n")
   add("TILES TO ORDER\n\n{order_table(orders_for(design, pattern), design.palette)}\n")
   add("ROWS\n\n{instructions}\n")
+  if not openings.is_empty() { add("{skip_instructions}\n") }
 
-  rows = pattern.rows.map(row => describe_row(row, design.wall.width, design.palette))
+  // Each row of the block is described once, until an opening begins or ends.
+  var stretches = List<Stretch>(), described = Map<Int, Text>()
   number_columns = "{design.wall.height}".size
   for y in 0..design.wall.height {
-    if y % rows.size == 0 and (y == 0 or rows.size > 1) { add("\n") }
-    add("Row {"{y + 1}".pad_start(number_columns)}: {rows[y % rows.size]}\n")
+    if y == 0 or has_edge_above(openings, y) {
+      stretches = stretches_of(open_places(openings, y, design.wall.width))
+      described.clear()
+    }
+
+    at = y % pattern.rows.size
+    if at == 0 and (y == 0 or pattern.rows.size > 1) { add("\n") }
+    steps = described.get_or_insert_by(at, () => {
+      stretches.map(stretch => stretch.describe(pattern.rows[at], design.palette)).join("; ")
+    })
+
+    add("Row {"{y + 1}".pad_start(number_columns)}: {steps}\n")
   }
 }
 
-fn summary(design: Design) -> Text {
+// `openings` are the parts of the design's that are on the wall.
+fn summary(design: Design, openings: [Opening]) -> Text {
   "Wall:      {design.wall.width} tiles across, {design.wall.height} down\n"
+    + openings.map(opening => opening_line(opening)).join("")
     + "Block:     {design.block.width} across, {design.block.height} down\n"
     + "Symmetry:  {design.symmetry.title} ({design.symmetry.group})\n"
     + "Breakage:  {design.allowance}%, rounded up for each color\n"
+}
+
+fn opening_line(opening: Opening) -> Text {
+  (row, column) = (opening.top_left.y + 1, opening.top_left.x + 1)
+  "Opening:   rows {row} to {opening.bottom()}, columns {column} to {opening.right()}\n"
 }
 
 data Order { color: Color, needed: Int, ordered: Int }
@@ -76,6 +101,27 @@ fn order_table(orders: [Order], colors: Palette) -> Text {
 
 fn order_line(name: Str, needed: Int, ordered: Int) -> List<Text> {
   [name, needed.with_commas(), (ordered - needed).with_commas(), ordered.with_commas()]
+}
+
+// Places side by side in a row of the wall, which are all tiles or all one gap.
+data Stretch { start: Size, length: WallSide, is_gap: Bool }
+
+fn stretches_of(open: [Bool]) -> List<Stretch> {
+  var stretches = List<Stretch>(), start = 0
+  for run in open.chunks_by(is_gap => is_gap) {
+    stretches.push(Stretch { start, length: run.size, is_gap: run[0] })
+    start += run.size
+  }
+
+  stretches
+}
+
+// Tiles are described as if the wall began at the first of them. `row` is the block's.
+fn Stretch.describe(self, row: [Color], colors: Palette) -> Text {
+  if @is_gap { return "skip {@length}" }
+
+  first_repeat = List.filled_by(min(@length, row.size), at => row[(@start + at) % row.size])
+  describe_row(first_repeat, @length, colors)
 }
 
 // Describes a row of the wall, which repeats this row of the block until the edge cuts it off.

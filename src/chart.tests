@@ -51,12 +51,67 @@ test "a whole chart" {
     """
 }
 
+fn opening(width: Int, height: Int, row: Int, column: Int) -> Change {
+  :add_opening(Opening { top_left: Spot { x: column - 1, y: row - 1 }, width, height })
+}
+
+test "a whole chart with openings that touch, run past the edge and miss the wall" {
+  design = design_after([
+    :set_wall(Wall { width: 9, height: 4 }),
+    :set_block(Block { width: 3, height: 3 }),
+    :paint(Cell { x: 1, y: 1 }, 4),
+    opening(5, 5, 3, 8),
+    opening(1, 1, 5, 1),
+    opening(1, 2, 1, 1),
+    opening(2, 1, 3, 6),
+    opening(1, 1, 1, 5),
+  ])
+  expect chart_of(design) == """
+    SETTING CHART
+
+    Wall:      9 tiles across, 4 down
+    Opening:   rows 3 to 4, columns 8 to 9
+    Opening:   rows 1 to 2, columns 1 to 1
+    Opening:   rows 3 to 3, columns 6 to 7
+    Opening:   rows 1 to 1, columns 5 to 5
+    Block:     3 across, 3 down
+    Symmetry:  Kaleidoscope (p4m)
+    Breakage:  10%, rounded up for each color
+
+    TILES TO ORDER
+
+    Color  Need  Spare  Order
+    Ivory    24      3     27
+    Gold      3      1      4
+    Total    27      4     31
+
+    ROWS
+
+    Rows go from top to bottom, and each is set from left to right.
+    Set what's in [brackets] as many times as it says, and then the rest of the row.
+    Where it says "skip", leave that many places empty for an opening.
+
+    Row 1: skip 1; 3 Ivory; skip 1; 4 Ivory
+    Row 2: skip 1; 2 times [1 Gold, 2 Ivory], then 1 Gold, 1 Ivory
+    Row 3: 5 Ivory; skip 4
+
+    Row 4: 7 Ivory; skip 2
+
+    """
+}
+
+test "an opening that doesn't reach the wall leaves no trace in the chart" {
+  (row, column) = each((37, 1), (1, 61), (37, 61))
+  expect chart_of(design_after([opening(5, 5, row, column)])) == chart_of(Design.new())
+}
+
 test "a name is quoted if it could be read as a count, another run or a repeat" {
   (name, written) = each(
     ("Bleu pétrole", "Bleu pétrole"),
     ("Off-white", "Off-white"),
     ("2 Gold", `"2 Gold"`),
     ("Red, matte", `"Red, matte"`),
+    ("Red; skip", `"Red; skip"`),
     ("times [Sky]", `"times [Sky]"`),
     (`Half "inch"`, `"Half ""inch"""`),
   )
@@ -80,7 +135,26 @@ test "the order uses the design's own allowance" {
   expect listed_for(chart, each("Ivory", "Total")) == [2160, spare, 2160 + spare]
 }
 
-// Follows one row's instructions as a setter would, and returns the name of each tile set.
+// Follows one row's instructions as a setter would, and returns the name of the tile that's set in
+// each place, if any.
+fn follow_row(row: Str) -> List<Text?> {
+  var places = List<Text?>(), was_gap: Bool? = none
+  for piece in row.split_text("; ") {
+    skipped = piece.strip_prefix("skip ")
+    if skipped is some(count) {
+      places.grow_by(number(count), none)
+    } else {
+      for name in follow(piece) { places.push(name) }
+    }
+
+    // Gaps and stretches of tiles take turns.
+    expect was_gap != (skipped is not none)
+    was_gap = skipped is not none
+  }
+
+  places
+}
+
 fn follow(row: Str) -> List<Text> {
   if row.cut_text(" times [") is (times, some(more)) {
     (repeated, rest) = more.cut_text("], then ")
@@ -108,6 +182,7 @@ test "following the chart sets the wall that's on the screen, with just the tile
   choice: u8,
   allowance: Percent,
   painted: List<(Small, Small, Color)>,
+  openings: List<(Small, Small, Medium, Medium)>,
 ) {
   wall = Wall { width: wall_size.0, height: wall_size.1 }
   block = Block { width: block_size.0, height: block_size.1 }
@@ -119,6 +194,11 @@ test "following the chart sets the wall that's on the screen, with just the tile
     :set_symmetry(offered[choice % offered.size]),
   ])
   for (x, y, color) in painted { design.apply(:paint(Cell { x: x - 1, y: y - 1 }, color)) }
+
+  expect_chart_to_set(design)
+  for (width, height, row, column) in openings.first_items(100) {
+    design.apply(opening(width, height, row, column))
+  }
 
   expect_chart_to_set(design)
 }
@@ -136,6 +216,16 @@ test "following the chart sets a larger wall too, with no two rows of the block 
   expect Set.of(design.pattern().rows).size == block.height
   expect chart_of(design).contains("Block:     23 across, 17 down")
   expect_chart_to_set(design)
+
+  // Some of these are more than a block tall, and leave stretches of more than two blocks.
+  for change in [opening(3, 60, 2, 5), opening(30, 2, 15, 7), opening(99, 99, 30, 62)] {
+    design.apply(change)
+    expect_chart_to_set(design)
+  }
+}
+
+test "a color named skip isn't taken for a gap" {
+  expect_chart_to_set(design_after([:rename(0, "skip"), opening(5, 14, 1, 27)]))
 }
 
 fn expect_chart_to_set(design: Design) {
@@ -144,12 +234,25 @@ fn expect_chart_to_set(design: Design) {
   rows = chart.lines().filter(line => line.starts_with("Row "))
   expect rows.size == wall.height
 
-  var used = Map<Text, Int>()
+  var open = Set<(Int, Int)>()
+  for it in design.openings {
+    for y in 0..it.height {
+      for x in 0..it.width { open.add((it.top_left.x + x, it.top_left.y + y)) }
+    }
+  }
+
+  var used = Map<Text, Int>(), skipped = 0
   for y, row in rows {
     (label, some(steps)) = row.cut_text(": ") else panic("`{row}` has no colon")
-    tiles = follow(steps)
+    tiles = follow_row(steps)
     expect label.words().list() == ["Row", "{y + 1}"] and tiles.size == wall.width
-    for x, name in tiles {
+    for x, tile in tiles {
+      expect (tile is none) == open.has((x, y))
+      name = tile else {
+        skipped += 1
+        continue
+      }
+
       expect name == design.palette.name(pattern.color_at(Spot { x, y }))
       used.increment(name)
     }
@@ -172,8 +275,9 @@ fn expect_chart_to_set(design: Design) {
     all_spare += spare
   }
 
-  area = wall.width * wall.height
+  area = wall.width * wall.height - skipped
   expect listed_for(chart, "Total") == [area, all_spare, area + all_spare]
+  expect chart.contains(`says "skip"`) == (skipped > 0)
 }
 
 test "a color named Total doesn't look like the total" {

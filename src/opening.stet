@@ -1,5 +1,5 @@
 // Windows, doors and niches: the parts of the wall that get no tiles.
-import ./grid { Spot, WallSide }
+import ./grid { Spot, Wall, WallSide }
 
 pub const max_openings = 100
 
@@ -23,6 +23,15 @@ pub fn Opening.has(self, spot: Spot) -> Bool {
   claim result == @covers(spot.x, spot.y)
 
   @top_left.x <= spot.x < @right() and @top_left.y <= spot.y < @bottom()
+}
+
+// The part of the opening that's on the wall, if any.
+pub fn Opening.part_on(self, wall: Wall) -> Opening? {
+  Opening {
+    top_left: @top_left,
+    width: try WallSide.of(min(@right(), wall.width) - @top_left.x),
+    height: try WallSide.of(min(@bottom(), wall.height) - @top_left.y),
+  }
 }
 
 // Whether the place at this column and row gets no tile.
