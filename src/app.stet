@@ -45,6 +45,10 @@ pub type App {
   claim every method except [paint, erase, undo, redo, change] {
     @history.design.strokes == old @history.design.strokes
   }
+  // No other action, such as painting or trying a symmetry, touches the openings.
+  claim every method except [enter, remove_opening, undo, redo, change] {
+    @history.design.openings == old @history.design.openings
+  }
 
 pub fn App.new(design: Design) -> App {
   claim result.design() == design
@@ -108,6 +112,13 @@ pub fn App.erase(edit self) {
   }
 }
 
+pub fn App.remove_opening(edit self) {
+  claim is_changed(old @design(), @design(), :remove_opening(old @cursor))
+
+  if @design().opening_at(@cursor) is none { @notice = "There's no opening here." }
+  @change(:remove_opening(@cursor))
+}
+
 pub fn App.set_symmetry(edit self, chosen: Symmetry) {
   require chosen.fits(@design().block)
   claim is_changed(old @design(), @design(), :set_symmetry(chosen))
@@ -140,11 +151,11 @@ pub fn App.hidden_count(self) -> Size {
 pub fn App.enter(edit self, field: Field, typed: Str) {
   claim if fails { @design() == old @design() }
   claim if succeeds {
-    is_changed(old @design(), @design(), field.read(typed, old @design(), old @brush))
+    is_changed(old @design(), @design(), field.read(typed, old @design(), old @brush, old @cursor))
   }
 
   before = @design().symmetry
-  @change(field.read(typed, @design(), @brush))
+  @change(field.read(typed, @design(), @brush, @cursor))
   if @design().symmetry != before {
     @notice =
       "{before.title} doesn't fit that block, so this is a plain repeat. Your paint is kept."

@@ -16,6 +16,7 @@ const key_guide = """
   t, T              Try the next or previous symmetry
   m                 Choose a symmetry from a menu
   w, b              Set the size of the wall or block
+  o, O              Add an opening, or remove this one
   n, c              Name the color, or change its shade
   a                 Set the allowance for breakage
   d                 Show or hide each tile's digit

@@ -1,4 +1,6 @@
-fn entered(field: Field, typed: Str) -> Change { field.read(typed, Design.new(), 1) }
+fn entered(field: Field, typed: Str) -> Change {
+  field.read(typed, Design.new(), 1, Spot { x: 3, y: 7 })
+}
 
 test "a size can be written in several ways" {
   expect entered(:wall, each("60 x 36", "60x36", " 60  36 ", "60X36", "60 × 36"))
@@ -27,6 +29,36 @@ test "a size that's malformed or out of range is refused" {
   }
 }
 
+test "an opening begins at the cursor, or at the row and column that are typed" {
+  (typed, x, y, width, height) = each(
+    ("5 x 14", 3, 7, 5, 14),
+    ("12", 3, 7, 12, 12),
+    ("5 x 14 at 1, 27", 26, 0, 5, 14),
+    (" 5×14  AT 1 ,27 ", 26, 0, 5, 14),
+    ("5 14 at 2,1", 0, 1, 5, 14),
+    ("10000 at 36, 60", 59, 35, 10_000, 10_000),
+  )
+  expect entered(:opening, typed)
+    == :add_opening(Opening { top_left: Spot { x, y }, width, height })
+}
+
+test "an opening that's malformed or begins off the wall is refused with the reason" {
+  (reason, tries) = each(
+    ("from 1 to 10000", ["0 x 5", "10001 x 5", "5 x 0 at 1, 1", "at 1, 1", "5 x 5, 1, 1"]),
+    ("a row and a column", ["5 at", "5 x 5 at 3", "5 at 3 4", "5 at 1, 2, 3", "5 at 1, 2 at 3"]),
+    (
+      "rows 1 to 36 and columns 1 to 60",
+      ["5 at 0, 1", "5 at 1, 0", "5 at 37, 1", "5 at 1, 61", "5 at -9223372036854775808, 1"],
+    ),
+  )
+  _ = entered(:opening, each(tries)) catch refusal {
+    expect refusal.message.contains(reason)
+    return
+  }
+
+  panic("it wasn't refused")
+}
+
 test "an allowance is a whole percentage" {
   expect entered(:allowance, each("15", "15%", "15 %")) == :set_allowance(15)
   expect entered(:allowance, each("-1", "101", "7.5", "%")) fails Refusal { .. }
@@ -45,7 +77,7 @@ test "a shade is a solid color" {
 }
 
 test "typing a field's current value changes nothing" {
-  field = each(Field.all)
+  field = each(Field.all.filter(it => it != :opening))  // A new opening has no current value.
   var design = Design.new()
   design.apply(entered(field, field.current(design, 1)))
   expect design == Design.new()

@@ -43,6 +43,7 @@ pub fn show(edit app: App, write: fn(Design) fails folder.SaveFailure) {
     if ui.is_pressed(:char(field.key)) { app.dialog = :prompt(Prompt { field }) }
   }
 
+  if ui.is_pressed(:char('O')) { app.remove_opening() }
   if ui.is_pressed(:char('?')) { app.dialog = :help }
   if ui.is_pressed(:char('s')) { _ = save(edit app, write) }
   if ui.is_pressed(:char('q')) {
@@ -87,9 +88,13 @@ fn status_line(app: App) {
 }
 
 fn status(app: App) -> Text {
-  color = app.design().palette.name(app.pattern.color_at(app.cursor))
+  here: Text = match app.design().opening_at(app.cursor) {
+    some(opening) => "opening {opening.width} × {opening.height}"
+    none => app.design().palette.name(app.pattern.color_at(app.cursor))
+  }
+
   unsaved = if app.has_unsaved_changes() { "  (unsaved changes)" } else { "" }
-  "Row {app.cursor.y + 1}, column {app.cursor.x + 1}: {color}{unsaved}"
+  "Row {app.cursor.y + 1}, column {app.cursor.x + 1}: {here}{unsaved}"
 }
 
 fn movement_keys(edit app: App) {

@@ -301,6 +301,82 @@ test "erasing says so when it also removes paint that was hidden" {
   expect editor.press("u").contains("1 painted cell is hidden")
 }
 
+// A wall of 60 by 36, with 1,980 Ivory, 60 Cobalt and 120 Terracotta.
+fn painted_editor() -> Editor {
+  var editor = Editor.new()
+  _ = editor.press(" l3 h")
+  editor
+}
+
+// The numbers under Need for Ivory, Cobalt, Terracotta, Gold and the total.
+fn needs(screen: Str) -> Text {
+  ["Ivory", "Cobalt", "Terracotta", "Gold", "Total"]
+    .map(name => "{counts_of(screen, name).cut(' ').0}")
+    .join(" ")
+}
+
+test "openings that overlap are left out once, and O removes the newest first" {
+  var editor = painted_editor()
+  one = editor.press("o5 x 14 at 1, 27\r")
+  expect needs(one) == "1,910 60 120 0 2,090" and counts_of(one, "Total") == "2,090 2,299"
+  expect one.contains("Row 1, column 1: Cobalt  (unsaved changes)")
+  expect needs(editor.press("o10 x 4 at 11, 30\r")) == "1,890 56 112 0 2,058"
+
+  expect editor.press("JkkLLlllll").contains("Row 11, column 30: opening 10 × 4")
+  back = editor.press("O")
+  expect needs(back) == needs(one) and back.contains("Row 11, column 30: opening 5 × 14")
+  expect needs(editor.press("O")) == "1,980 60 120 0 2,160"
+  expect editor.press("O").contains("There's no opening here.")
+  expect needs(editor.press("uu")) == "1,890 56 112 0 2,058"
+}
+
+test "paint in an opening reaches its partners, isn't hidden, and shows once that's removed" {
+  var editor = painted_editor()
+  screen = editor.press("o12\rjj4 ")
+  expect needs(screen) == "1,736 56 112 112 2,016" and not screen.contains("hidden")
+
+  removed = editor.press("tTO")
+  expect needs(removed) == "1,860 60 120 120 2,160" and removed.contains("Row 3, column 1: Gold")
+  expect needs(editor.press("ux")) == "1,848 56 112 0 2,016"
+}
+
+test "an opening can take the whole wall, and adding it again isn't a step" {
+  var editor = painted_editor()
+  screen = editor.press("o60 x 36\r")
+  expect needs(screen) == "0 0 0 0 0" and counts_of(screen, "Total") == "0 0"
+  expect editor.press("o60 x 36\r") == screen
+  expect needs(editor.press("u")) == "1,980 60 120 0 2,160"
+}
+
+test "an opening that's refused changes nothing, and the whole reason shows" {
+  (typed, reason) = each(
+    ("0 x 5", "from 1 to 10000."),
+    ("10001 x 5", "from 1 to 10000."),
+    ("5 x 5 at 0, 1", "columns 1 to 60."),
+    ("5 x 5 at 37, 1", "columns 1 to 60."),
+    ("5 x 5 at 1, 61", "columns 1 to 60."),
+    ("5 x 5 at 3", "1, 27."),
+  )
+  var editor = painted_editor()
+  before = editor.press("")
+  expect editor.press("o\r") == before
+  asked = editor.press("o{typed}")
+  expect editor.press("\r").count(reason) == asked.count(reason) + 1
+  expect editor.press("\x1b") == before
+}
+
+test "a design holds 100 openings, and then only one that it has is taken" {
+  set_time_limit(120s)
+  var editor = painted_editor()
+  expect counts_of(editor.press("o5 x 5 at 36, 60\r"), "Cobalt") == "59 65"
+  for width in 1..100 { editor.app.enter(:opening, "{width} x 1") }
+  full = editor.press("")
+  expect editor.app.design().openings.size == 100
+  expect editor.press("o2 x 2\r").contains("up to 100 openings")
+  expect editor.press("\x1b") == full and editor.press("o5 x 5 at 36, 60\r") == full
+  expect editor.press("Oo2 x 2\r").contains("opening 2 × 2")
+}
+
 test "the largest counts are shown in full, however long a name is" {
   var editor = Editor.new()
   screen = editor.press("w10000\ra100\r0nCarrara white, honed and tumbled\r")
