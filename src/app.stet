@@ -6,7 +6,7 @@ import ./history { History, is_recorded, is_redone, is_undone }
 import ./palette { Color, color_count, ground }
 import ./pattern { Pattern }
 import ./symmetry { Symmetry }
-import ./tally { Counts, is_just_enough, tiles_on_wall }
+import ./tally { Counts, counts_cover_the_wall, is_just_enough, places_left_out, tiles_on_wall }
 
 pub type Dialog = symmetries(selected: Size) | prompt(Prompt) | quit | help
 
@@ -77,6 +77,14 @@ pub fn App.orders(self) -> Counts {
   }
 
   tally.to_order(@counts, @design().allowance)
+}
+
+// How many of the wall's tiles the openings leave out.
+pub fn App.left_out_count(self) -> Int {
+  claim result == places_left_out(@design().wall, @design().openings)
+
+  proof counts_cover_the_wall(@pattern, @design().wall, @design().openings)
+  @design().wall.width * @design().wall.height - @counts.sum()
 }
 
 pub fn App.cursor_cell(self) -> Cell { @design().block.cell_at(@cursor) }

@@ -25,6 +25,7 @@ const key_guide = """
 
   [] is the cursor, and • marks its partners.
   The outline shows the block that repeats.
+  // is an opening, which gets no tiles.
   """
 
 table width_of(dialog: Dialog) -> Size {

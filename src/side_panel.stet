@@ -62,10 +62,16 @@ pub fn show(app: App, screen_columns: Size, dialog_edges: [Int]) {
       ui.label("     Total", style: heading, width: :fill)
     })
 
+    // This takes the place of the blank line above the note, since 24 rows have no room for more.
+    left_out = app.left_out_count()
+    if left_out > 0 {
+      layout.line("{left_out.with_noun("tile", "tiles")} left out")
+    }
+
     hidden = app.hidden_count()
     if hidden > 0 {
       note = "{hidden.with_noun("painted cell is", "painted cells are")} hidden here, but kept."
-      ui.label("")
+      if left_out == 0 { ui.label("") }
       ui.text(without_cut_numbers(note, 0, layout.cuts))
     }
   })

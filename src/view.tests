@@ -320,7 +320,10 @@ test "openings that overlap are left out once, and O removes the newest first" {
   one = editor.press("o5 x 14 at 1, 27\r")
   expect needs(one) == "1,910 60 120 0 2,090" and counts_of(one, "Total") == "2,090 2,299"
   expect one.contains("Row 1, column 1: Cobalt  (unsaved changes)")
-  expect needs(editor.press("o10 x 4 at 11, 30\r")) == "1,890 56 112 0 2,058"
+  expect one.contains(" 70 tiles left out")
+
+  two = editor.press("o10 x 4 at 11, 30\r")
+  expect needs(two) == "1,890 56 112 0 2,058" and two.contains(" 102 tiles left out")
 
   expect editor.press("JkkLLlllll").contains("Row 11, column 30: opening 10 × 4")
   back = editor.press("O")
@@ -344,6 +347,7 @@ test "an opening can take the whole wall, and adding it again isn't a step" {
   var editor = painted_editor()
   screen = editor.press("o60 x 36\r")
   expect needs(screen) == "0 0 0 0 0" and counts_of(screen, "Total") == "0 0"
+  expect screen.contains(" 2,160 tiles left out")
   expect editor.press("o60 x 36\r") == screen
   expect needs(editor.press("u")) == "1,980 60 120 0 2,160"
 }
@@ -375,6 +379,52 @@ test "a design holds 100 openings, and then only one that it has is taken" {
   expect editor.press("o2 x 2\r").contains("up to 100 openings")
   expect editor.press("\x1b") == full and editor.press("o5 x 5 at 36, 60\r") == full
   expect editor.press("Oo2 x 2\r").contains("opening 2 × 2")
+}
+
+test "an opening is hatched, and shows the cursor and the outline but no digits or dots" {
+  var editor = Editor.new()
+  expect corner_of(editor.press("b4\rl7 do4 x 3 at 1, 3\r"), 8, 5) == [
+    "┌─[]/─/┐////7   ",
+    "│7  ///│////  7 ",
+    "│7  ///│////  7 ",
+    "└─7─7──┘  7 7   ",
+    "  7 7     7 7   ",
+  ]
+  expect corner_of(editor.press("dl"), 8, 2) == ["┌─•─[]/┐////•   ", "│•  ///│////  • "]
+}
+
+test "without color, a place is hatched exactly if it's in an opening, whatever the block" {
+  (block, digits) = (each("1", "1 3", "3 1", "2", "4"), each("", "d"))
+  var editor = Editor.new()
+  lines = corner_of(editor.press("b{block}\r {digits}o5 x 4 at 1, 2\ro3 x 2 at 2, 1\r"), 8, 6)
+  for y, line in lines {
+    for x, face in line.char_list().chunks(2) {
+      is_open = (1 <= x <= 5 and y <= 3) or (x <= 2 and 1 <= y <= 2)
+      expect face.has('/') == is_open
+      expect not (is_open and face.any(char => char is '•' | '0'..='9'))
+    }
+  }
+}
+
+test "the whole panel and the list of keys fit at 80 by 24, even above a notice of two lines" {
+  var editor = Editor.new()
+  screen = editor.press("w10000\ro10000\rlllll j b4 3\r")
+  expect screen.lines()[21].starts_with("Kaleidoscope doesn't fit") and not screen.contains("…")
+  expect ["Plain repeat", " 100,000,000 tiles left out", "2 painted cells", "but kept."].all(
+    it => screen.contains(it)
+  )
+
+  help = editor.press("?")
+  expect ["╭ Keys", "Move one tile", "o, O", "gets no tiles", "close", "╰"].all(
+    it => help.contains(it)
+  )
+}
+
+test "the panel speaks of tiles left out only while there are some" {
+  var editor = Editor.new()
+  expect not editor.press("").contains("left out")
+  expect editor.press("o5 at 36, 60\r").contains(" 1 tile left out")
+  expect not editor.press("w59 36\r").contains("left out")
 }
 
 test "the largest counts are shown in full, however long a name is" {
@@ -459,11 +509,13 @@ test "at any size, under any dialog, each of the panel's numbers shows whole or 
   (dialog, wall) = (each("?", "m", "w", "q"), each("60 36", "400 300", "10000"))
   rows = each(24, 12, 5)
 
-  // This hides twelve painted cells, and gives two colors a name with a number in it.
+  // This hides twelve painted cells, gives two colors a name with a number in it, and leaves out
+  // some tiles.
   var editor = Editor.new((200, 24))
   _ = editor.press("w{wall}\r{"j".repeat(11)}{" l".repeat(12)}b11\rHKlll")
   _ = editor.press(" nRAL 5002\rl3 n青色 407\r")
-  whole = panel_numbers(editor.press(""), 24)
+  whole = panel_numbers(editor.press("o40 x 30 at 2, 2\r"), 24)
+  expect whole[18].map(number => number.digits) == ["1,200"]
   expect whole[19].map(number => number.digits) == ["12"]
 
   for columns in 1..=150 {

@@ -4,10 +4,14 @@ import extra/term_ui as ui
 import extra/tui { Frame, Style }
 import ./app { App }
 import ./grid { Block, Spot }
+import ./opening { is_open }
 import ./palette { ground }
 
 // Two characters side by side are about square.
 const tile_columns = 2
+
+// Fills an opening. No tile has it, so it tells them apart even on a terminal without color.
+const hatch = '/'
 
 pub fn show(edit app: App) {
   ui.with_size((columns, rows) => {
@@ -16,8 +20,10 @@ pub fn show(edit app: App) {
   })
 }
 
-// The background of the tile at this position on the wall.
+// The background of the tile at this position on the wall. An opening has the terminal's own.
 spec fn is_shade_of(background: tui.Color, app: App, x: Int, y: Int) -> Bool {
+  if is_open(app.design().openings, x, y) { return background == :usual }
+
   block = app.pattern.block
   shade = app.design().palette
     .shade(app.pattern.rows[y.floor_mod(block.height)][x.floor_mod(block.width)])
@@ -25,7 +31,7 @@ spec fn is_shade_of(background: tui.Color, app: App, x: Int, y: Int) -> Bool {
 }
 
 fn draw_tiles(edit frame: Frame, app: App) {
-  // However far the wall has scrolled, a tile has the shade of its place on the wall.
+  // However far the wall has scrolled, a tile has the shade of its place, and an opening has none.
   claim before Frame.put(_, column, row, _, style) {
     is_shade_of(style.background, app, app.corner.x + column / tile_columns, app.corner.y + row)
   }
@@ -45,6 +51,8 @@ fn draw_tiles(edit frame: Frame, app: App) {
 fn tile(app: App, spot: Spot, is_partner: Bool) -> (Text, Style) {
   claim is_shade_of(result.1.background, app, spot.x, spot.y)
 
+  if app.design().opening_at(spot) is not none { return open_place(app, spot) }
+
   color = app.pattern.color_at(spot)
   shade = app.design().palette.shade(color)
   inked = ink_on(shade)
@@ -56,12 +64,27 @@ fn tile(app: App, spot: Spot, is_partner: Bool) -> (Text, Style) {
     (none, none) => return (" ▕", grout_on(shade))
     (none, some(char)) => "{char} "
     (some((left, right)), none) => "{left}{right}"
-    // A mark takes the half of the tile that the outline needs least.
-    (some(('─' | ' ', right)), some(char)) => "{char}{right}"
-    (some((left, _)), some(char)) => "{left}{char}"
+    (some(outline), some(char)) => marked(outline, char)
   }
 
   (face, Style { ..inked, underline: is_partner and digit is not none })
+}
+
+// The hatching shows beside the outline too, which by itself would look like an outlined tile.
+fn open_place(app: App, spot: Spot) -> (Text, Style) {
+  if spot == app.cursor { return ("[]", Style { bold: true, reverse: true }) }
+
+  outline = outline_at(app.design().block, app.cursor, spot)
+    else return ("{hatch}{hatch}", Style { dim: true })
+  (marked(outline, hatch), Style {})
+}
+
+// A mark takes the half of the tile that the outline needs least.
+fn marked(outline: (Char, Char), mark: Char) -> Text {
+  match outline {
+    ('─' | ' ', right) => "{mark}{right}"
+    (left, _) => "{left}{mark}"
+  }
 }
 
 // The outline runs through the outermost tiles of the repeat that the cursor is in. So it stays in
