@@ -29,9 +29,13 @@ pub type Action =
   | set_wall(WallSide, WallSide)
   | set_allowance(Elevens)
   | rename(Color, Steps)
+  | add_opening(WallSide, BlockSide)
+  | add_opening_at(BlockSide, WallSide, WallSide, WallSide)
+  | remove_opening
   | undo
   | redo
 
+// An opening that's refused leaves its prompt open, so Escape follows.
 pub fn Action.keys(self) -> Text {
   match self {
     :move(way, steps) => way.key.repeat(steps)
@@ -44,12 +48,17 @@ pub fn Action.keys(self) -> Text {
     :set_wall(width, height) => "w{width} {height}\r"
     :set_allowance(elevens) => "a{11 * elevens}\r"
     :rename(color, batch) => "{color}n{batch_name(color, batch)}\r"
+    :add_opening(width, height) => "o{width} x {height}\r"
+    :add_opening_at(width, height, row, column) => "o{width} x {height} at {row}, {column}\r\x1b"
+    :remove_opening => "O"
     :undo => "u"
     :redo => "r"
   }
 }
 
 fn batch_name(color: Color, batch: Steps) -> Text { "{Char(u8('A' + color))}{batch}" }
+
+pub data Hole { x: Int, y: Int, width: Int, height: Int }
 
 pub data Sketch {
   width: Int = 60,
@@ -62,18 +71,26 @@ pub data Sketch {
     "Charcoal", "Emerald", "Garnet", "Sky", "Plum",
   ],
   paint: List<(Cell, Color)> = [],
+  holes: List<Hole> = [],
 }
 
 fn Sketch.cell(self, x: Int, y: Int) -> Cell { Cell { x: x % @block.width, y: y % @block.height } }
 
-// The color of every tile of the wall, by rows.
-pub fn Sketch.tiles(self) -> List<List<Color>> {
+// The newest opening at this place.
+pub fn Sketch.hole_at(self, x: Int, y: Int) -> Hole? {
+  @holes.last_where(it => it.x <= x < it.x + it.width and it.y <= y < it.y + it.height)
+}
+
+// The color of every tile of the wall, by rows. An opening has none.
+pub fn Sketch.tiles(self) -> List<List<Color?>> {
   var colors = Map<Cell, Color>()
   for (cell, color) in @paint {
     for partner in @symmetry.partners(@block, cell) { colors[partner] = color }
   }
 
-  List.filled_by(@height, y => List.filled_by(@width, x => colors.get(@cell(x, y)) else 0))
+  List.filled_by(@height, y => List.filled_by(@width, x => {
+    if @hole_at(x, y) is none { some(colors.get(@cell(x, y)) else 0) } else { none }
+  }))
 }
 
 fn Sketch.step_symmetry(edit self, step: Int) {
@@ -111,6 +128,11 @@ pub fn Model.act(edit self, action: Action) {
     :set_wall(width, height) => (next.width, next.height) = (width, height)
     :set_allowance(elevens) => next.allowance = 11 * elevens
     :rename(color, batch) => next.names[color] = batch_name(color, batch)
+    :add_opening(width, height) => next.holes.push_unique(Hole { x: @x, y: @y, width, height })
+    :add_opening_at(width, height, row, column) => if row <= next.height and column <= next.width {
+      next.holes.push_unique(Hole { x: column - 1, y: row - 1, width, height })
+    }
+    :remove_opening => next.holes = next.holes.filter(it => it != @sketch.hole_at(@x, @y))
     :undo => if @past.pop() is some(earlier) {
       @future.push(next)
       (@sketch, next) = (earlier, earlier)

@@ -1,7 +1,7 @@
 // A Session runs the view with no terminal.
 import extra/tui { Frame }
 import ./design { Design }
-import ./model { Action, Model }
+import ./model { Action, Hole, Model }
 
 type Editor { app: App, session: ui.Session }
 
@@ -548,7 +548,7 @@ test "a name that's cut short doesn't show part of a number" {
 
 const any_keys = [
   "h", "j", "k", "l", "L", "J", "0", "1", "2", " ", " ", "x", "u", "r", "t", "T", "d", "m\x1b[A\r",
-  "b3\r", "b4\r", "b4 3\r", "b1 2\r", "w7 5\r", "w2 9\r", "a15\r", "?\x1b",
+  "b3\r", "b4\r", "b4 3\r", "b1 2\r", "w7 5\r", "w2 9\r", "a15\r", "?\x1b", "o3 2\r", "O",
 ]
 
 test "after any keys, the panel's counts are those of the tiles on the screen" (choices: List<u8>) {
@@ -577,7 +577,11 @@ fn expect_to_show(edit editor: Editor, model: Model) {
   // An ellipsis says that the note below the panel's total has no room.
   screen = editor.press("0").replace("…", " ")
   (sketch, tiles) = (model.sketch, model.sketch.tiles())
-  here = sketch.names[tiles[model.y][model.x]]
+  here = match sketch.hole_at(model.x, model.y) {
+    some(hole) => "opening {hole.width} × {hole.height}"
+    none => sketch.names[tiles[model.y][model.x] else panic("it has a tile")]
+  }
+
   expect screen.contains("Row {model.y + 1}, column {model.x + 1}: {here}")
   expect screen.contains("(unsaved changes)") == (sketch != Model {}.sketch)
 
@@ -586,8 +590,13 @@ fn expect_to_show(edit editor: Editor, model: Model) {
   (across, down) = (wall_text.char_count() / 2, screen.lines().size - 2)
   (cursor_column, cursor_row) = cursor_on(screen) else panic("the cursor is out of sight")
   for row, runs in editor.frame().runs().first_items(down) {
+    chars = screen.lines()[row].pad_end(2 * across).char_list()
     for column, shown in tile_shades(runs).first_items(across) {
-      color = tiles.get(model.y - cursor_row + row)?.get(model.x - cursor_column + column)
+      (x, y) = (model.x - cursor_column + column, model.y - cursor_row + row)
+      is_on_wall = x < sketch.width and y < sketch.height
+      color = if is_on_wall { tiles[y][x] } else { none }
+      is_hatched = chars[2 * column..2 * column + 2].has('/')
+      expect is_hatched == (is_on_wall and color is none and (x, y) != (model.x, model.y))
       shade = color.map(it => editor.app.design().palette.shade(it))
       expect shown == (shade.map(it => tui.Color.rgb(it.red(), it.green(), it.blue())) else :usual)
     }
@@ -601,14 +610,22 @@ fn expect_to_show(edit editor: Editor, model: Model) {
     all_ordered += ordered
   }
 
-  area = sketch.width * sketch.height
+  left_out = tiles.sum(row => row.count(it => it is none))
+  area = sketch.width * sketch.height - left_out
   expect counts_of(screen, "Total") == "{area.with_commas()} {all_ordered.with_commas()}"
+
+  // There's room for this line only on a taller terminal.
+  editor.session.resize((48, 24))
+  taller = editor.press("")
+  editor.session.resize((48, 20))
+  expect taller.contains("left out") == (left_out > 0)
+  expect left_out == 0 or taller.contains(" {left_out.with_noun("tile", "tiles")} left out")
 }
 
 type Actions = List<Action> where it.size <= 10
 
 // This leaves paint that's covered and paint that's outside the block, on a wall that has scrolled.
-const opening: List<Action> = [
+const first_actions: List<Action> = [
   :set_wall(23, 29),
   :paint(1),
   :move(:right, 1),
@@ -624,8 +641,8 @@ const opening: List<Action> = [
 test "after any keys, the screen shows what a plain model of the editor has" (actions: Actions) {
   set_time_limit(120s)
   var editor = Editor.new((48, 20)), model = Model {}
-  for action in opening { model.act(action) }
-  _ = editor.press(opening.map(action => action.keys()).join(""))
+  for action in first_actions { model.act(action) }
+  _ = editor.press(first_actions.map(action => action.keys()).join(""))
   for action in actions {
     _ = editor.press(action.keys())
     model.act(action)
@@ -634,6 +651,11 @@ test "after any keys, the screen shows what a plain model of the editor has" (ac
 
   // Paint that's hidden has been kept too.
   expect editor.app.design().strokes.map(it => (it.cell, it.color)) == model.sketch.paint
+
+  // So have the openings that are off the wall, in their order.
+  expect editor.app.design().openings.map(it => {
+    Hole { x: it.top_left.x, y: it.top_left.y, width: it.width, height: it.height }
+  }) == model.sketch.holes
 }
 
 test "a tiny terminal doesn't break it" {
