@@ -1,7 +1,9 @@
 // These tests run the real main on a simulated machine, so waiting takes no time.
+import codec
 import file_details
 import io
 import json
+import sha256
 import tasks
 import unix
 import extra/tui
@@ -877,5 +879,126 @@ test "the draft of a read-only design can be saved again and again once that's m
     io.rename("hall/design.json", "approved.json")
     expect edit_in("hall", "s4 sq") == 0
     expect file_details.metadata("hall/design.json", follow: true)?.mode == 0o600
+  })
+}
+
+// A wall of 60 by 36, with 1,980 Ivory, 60 Cobalt and 120 Terracotta.
+fn start_painted() -> HostProcess {
+  editor = start_editor()
+  press(editor, " l3 h", "1,980")
+  editor
+}
+
+// Presses the keys, saves, and returns the chart's lines.
+fn chart_after(editor: HostProcess, keys: Str) -> List<Text> {
+  press(editor, "{keys}0", "▶ 0")
+  press(editor, "1s", "Saved the design")
+  (read_file("hall/setting-chart.txt") else panic("there's no chart")).lines().map(it => "{it}")
+}
+
+const needs_with_window = "Ivory 1,910, Cobalt 60, Terracotta 120"
+
+test "an opening is skipped in the saved chart, and is there when the design is opened again"
+    with scenarios {
+  on_a_machine(() => {
+    first = start_painted()
+    lines = chart_after(first, "o5 x 14 at 1, 27\r")
+    expect lines[3] == "Opening:   rows 1 to 14, columns 27 to 31"
+    expect lines.has(
+      "Row  2: 2 times [1 Terracotta, 10 Ivory, 1 Terracotta], then 1 Terracotta, 1 Ivory; skip 5; 2 times [4 Ivory, 2 Terracotta, 6 Ivory], then 4 Ivory, 1 Terracotta"
+    )
+    expect lines.has("Row 15: 60 Ivory") and chart_total() == "Total 2,090 209 2,299"
+    finish(first, "q")
+
+    second = start_editor()
+    expect needs(second) == needs_with_window and not warns(second)
+    expect chart_after(second, "o10 x 4 at 11, 30\r").has(
+      "Row 11: 2 times [1 Terracotta, 10 Ivory, 1 Terracotta], then 1 Terracotta, 1 Ivory; skip 13; 8 Ivory, 2 Terracotta, 10 Ivory, 1 Terracotta"
+    )
+  })
+}
+
+test "what a smaller wall leaves out of an opening is saved, and comes back" with scenarios {
+  on_a_machine(() => {
+    first = start_painted()
+    lines = chart_after(first, "o20 x 30 at 25, 50\r")
+    expect needs(first) == "Ivory 1,856, Cobalt 58, Terracotta 114"
+    expect screen(first).contains(" 132 tiles left out")
+    expect lines.has("Opening:   rows 25 to 36, columns 50 to 60")
+    expect lines.any(it => it.starts_with("Row 25:") and it.ends_with("then 1 Cobalt; skip 11"))
+
+    expect not chart_after(first, "w40 x 36\r").any(it => it.starts_with("Opening"))
+    expect chart_total() == "Total 1,440 146 1,586"
+    finish(first, "q")
+
+    second = start_editor()
+    press(second, "w72 x 48\r", " 480 tiles left out")
+    expect needs(second) == "Ivory 2,716, Cobalt 88, Terracotta 172"
+  })
+}
+
+test "paint from inside an opening is in the chart" with scenarios {
+  on_a_machine(() => {
+    lines = chart_after(start_painted(), "o12\rjj4 ")
+    expect lines.has("Row  3: skip 12; 4 times [1 Gold, 10 Ivory, 1 Gold]")
+  })
+}
+
+test "a wall that's all opening saves, and its chart orders nothing" with scenarios {
+  on_a_machine(() => {
+    lines = chart_after(start_painted(), "o60 x 36\r")
+    expect lines.count(it => it.starts_with("Row ") and it.ends_with(": skip 60")) == 36
+    expect chart_total() == "Total 0 0 0" and not lines.any(it => it.contains("Ivory"))
+  })
+}
+
+test "the largest wall, with an opening that leaves only its border" with scenarios {
+  set_time_limit(120s)
+  on_a_machine(() => {
+    editor = start_editor()
+    lines = chart_after(editor, "w10000\rb1000\ro9998 at 2, 2\r")
+    expect needs(editor) == "Ivory 39,996" and screen(editor).contains("43,996")
+    expect lines.has("Row     1: 10000 Ivory")
+      and lines.has("Row     2: 1 Ivory; skip 9998; 1 Ivory")
+  })
+}
+
+// What sha256sum gave for the files that the last version without openings left after these keys.
+const older_keys = " sl3 \x03"
+
+const older_files = [
+  ("design.json", "b789aebe77b244f16c1c4b06f534e45e8c5ba60be58facc46a67379a0806637e"),
+  ("draft.json", "fb46db44efc067a74d30b0c3fb1e80bcb06819beea6005cd839ac9925187b560"),
+  ("setting-chart.txt", "0a573b7407ebc742d2b2e180dbc268256e3b8c57c0a4eb96f699089de0d5afbf"),
+]
+
+test "a folder from before there were openings opens as it did, and its draft keeps a new one"
+    with scenarios {
+  on_a_machine(() => {
+    expect edit_in("hall", older_keys) == 130
+    for (name, sum) in older_files {
+      expect codec.hex(sha256.sha256(read_file_bytes("hall/{name}") else panic("no {name}"))) == sum
+    }
+
+    first = open_editor("hall")
+    press(first, "h", "(unsaved changes)")
+    expect needs(first) == "Ivory 1,980, Cobalt 60, Terracotta 120" and not warns(first)
+    first.type_text("o5 x 14 at 1, 27\r\x03")
+    expect first.wait_for_exit(1s) == 130
+
+    second = open_editor("hall")
+    expect needs(second) == needs_with_window and not warns(second)
+  })
+}
+
+test "a design that differs only in its openings has another chart, and other drafts"
+    with scenarios {
+  on_a_machine(() => {
+    expect edit_in("hall", " sl3 \x03") == 130 and edit_in("other", " o5\rsq") == 0
+    copy_file("other/design.json", "hall/design.json")
+    expect_hall_to_be_refused()
+
+    io.remove("hall/draft.json")
+    expect warns(open_editor("hall"))
   })
 }
