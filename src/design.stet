@@ -167,6 +167,7 @@ pub fn Design.apply(edit self, change: Change) {
     :set_allowance(allowance) => @allowance = allowance
     :rename(color, name) => @palette.rename(color, name)
     :set_shade(color, shade) => @palette.set_shade(color, shade)
+    // allow(slow-guard): there are at most 100 openings to look through.
     :add_opening(opening) => @add_opening(opening)
     :remove_opening(spot) => @remove_opening(spot)
   }

@@ -1,7 +1,7 @@
 // How many tiles of each color the wall takes, and how many to order.
 part proofs/tally
 
-import ./grid { BlockSide, Wall, WallSide }
+import ./grid { BlockSide, Wall, WallIndex, WallSide }
 import ./opening { Opening, has_edge_above, is_open, open_places }
 import ./palette { Color, color_count }
 import ./pattern { Pattern }
@@ -63,6 +63,12 @@ pub fn count(pattern: Pattern, wall: Wall, openings: [Opening]) -> Counts {
 
   var counts = count_solid_wall(pattern, wall)
   add_times(edit counts, count_left_out(pattern, wall, openings), -1)
+  prove every color in 0..color_count {
+    counts[color] == tiles_on_wall(pattern, wall, openings, color)
+  } by {
+    rows_split(pattern, wall.width, wall.height, openings, color)
+  }
+
   counts
 }
 
@@ -75,29 +81,61 @@ fn count_left_out(pattern: Pattern, wall: Wall, openings: [Opening]) -> Counts {
     })
   }
 
-  var counts: Counts = [0; color_count], open = List.filled(pattern.block.width, 0)
-  var is_solid = true
+  side = pattern.block.width
+  var counts: Counts = [0; color_count], open = List.filled(side, 0), is_solid = true
   for y in 0..wall.height {
-    if has_edge_above(openings, y) {
-      open = open_copies(open_places(openings, y, wall.width), pattern.block.width)
-      is_solid = open.all(times => times == 0)
+    invariant are_open_copies(open, side, wall.width, openings, y - 1)
+    invariant not is_solid or every times in open { times == 0 }
+    invariant every color in 0..color_count {
+      counts[color] == range_list(0, y).sum(above => {
+        open_in_row(pattern.rows[above % pattern.block.height], wall.width, openings, above, color)
+      })
     }
 
-    if is_solid { continue }
-    for x, here in pattern.rows[y % pattern.block.height] { counts[here] += open[x] }
+    if has_edge_above(openings, y) {
+      open = open_copies(side, wall.width, openings, y)
+      is_solid = open.all(times => times == 0)
+    } else {
+      proof like_row_above(open, side, wall.width, openings, y)
+    }
+
+    row = pattern.rows[y % pattern.block.height]
+    proof open_by_columns(row, open, wall.width, openings, y)
+    if not is_solid { add_times(edit counts, count_cells(row, open), 1) }
   }
 
   counts
 }
 
-// For each column of the block, how many of its copies along this row are open.
-fn open_copies(places: [Bool], side: BlockSide) -> List<Int> {
+// For each column of the block, how many of its copies in this row of the wall are open.
+fn open_copies(side: BlockSide, width: WallSide, openings: [Opening], y: Int) -> List<Int> {
+  claim are_open_copies(result, side, width, openings, y)
+
   var open = List.filled(side, 0)
-  for x, is_gap in places {
+  for x, is_gap in open_places(openings, y, width) {
+    invariant are_open_copies(open, side, x, openings, y)
+
     if is_gap { open[x % side] += 1 }
   }
 
   open
+}
+
+// Counts a row of the block, with each cell taken its own number of times.
+fn count_cells(row: [Color], times: [Int]) -> Counts {
+  require times.size == row.size
+  claim every color in 0..color_count { result[color] == weighted(row, times, color) }
+
+  var counts: Counts = [0; color_count]
+  for x, here in row {
+    invariant every color in 0..color_count {
+      counts[color] == range_list(0, x).sum(at => if row[at] == color { times[at] } else { 0 })
+    }
+
+    counts[here] += times[x]
+  }
+
+  counts
 }
 
 // This visits only the block, so its time doesn't depend on the wall's size.
