@@ -51,9 +51,7 @@ pub fn open_places(openings: [Opening], y: Int, width: WallSide) -> List<Bool> {
   claim result.size == width and every x in 0..width { result[x] == is_open(openings, x, y) }
 
   var places = List.filled(width, false)
-  for at, opening in openings {
-    invariant every x in 0..width { places[x] == is_open(openings[..at], x, y) }
-
+  for opening in openings {
     if opening.top_left.y <= y < opening.bottom() {
       for x in opening.top_left.x..min(opening.right(), width) { places[x] = true }
     }

@@ -1,7 +1,7 @@
 // How many tiles of each color the wall takes, and how many to order.
 part proofs/tally
 
-import ./grid { BlockSide, Wall, WallIndex, WallSide }
+import ./grid { BlockSide, Wall, WallSide }
 import ./opening { Opening, has_edge_above, is_open, open_places }
 import ./palette { Color, color_count }
 import ./pattern { Pattern }
@@ -95,8 +95,6 @@ fn count_left_out(pattern: Pattern, wall: Wall, openings: [Opening]) -> Counts {
     if has_edge_above(openings, y) {
       open = open_copies(side, wall.width, openings, y)
       is_solid = open.all(times => times == 0)
-    } else {
-      proof like_row_above(open, side, wall.width, openings, y)
     }
 
     row = pattern.rows[y % pattern.block.height]
@@ -113,8 +111,6 @@ fn open_copies(side: BlockSide, width: WallSide, openings: [Opening], y: Int) ->
 
   var open = List.filled(side, 0)
   for x, is_gap in open_places(openings, y, width) {
-    invariant are_open_copies(open, side, x, openings, y)
-
     if is_gap { open[x % side] += 1 }
   }
 
@@ -127,13 +123,7 @@ fn count_cells(row: [Color], times: [Int]) -> Counts {
   claim every color in 0..color_count { result[color] == weighted(row, times, color) }
 
   var counts: Counts = [0; color_count]
-  for x, here in row {
-    invariant every color in 0..color_count {
-      counts[color] == range_list(0, x).sum(at => if row[at] == color { times[at] } else { 0 })
-    }
-
-    counts[here] += times[x]
-  }
+  for x, here in row { counts[here] += times[x] }
 
   counts
 }

@@ -47,29 +47,6 @@ spec fn weighted(row: [Color], times: [Int], color: Int) -> Int {
   range_list(0, row.size).sum(at => if row[at] == color { times[at] } else { 0 })
 }
 
-proof fn like_row_above(
-  open: [Int],
-  side: Int,
-  width: WallSide,
-  openings: [Opening],
-  y: WallIndex,
-) {
-  require are_open_copies(open, side, width, openings, y - 1)
-  require every x in 0..width { is_open(openings, x, y) == is_open(openings, x, y - 1) }
-  claim are_open_copies(open, side, width, openings, y)
-
-  prove every at in 0..side {
-    exact_open_copies(at, side, width, openings, y)
-      == exact_open_copies(at, side, width, openings, y - 1)
-  } by {
-    count_same(
-      range_list(0, width),
-      x => side > 0 and x % side == at and is_open(openings, x, y),
-      x => side > 0 and x % side == at and is_open(openings, x, y - 1),
-    )
-  }
-}
-
 // The open places in a row of the wall can be counted along the block.
 proof fn open_by_columns(row: [Color], open: [Int], width: WallSide, openings: [Opening], y: Int) {
   require row.size > 0, are_open_copies(open, row.size, width, openings, y)
@@ -77,11 +54,6 @@ proof fn open_by_columns(row: [Color], open: [Int], width: WallSide, openings: [
     open_in_row(row, width, openings, y, color) == weighted(row, open, color)
   } by {
     sum_of_open_repeats(row, width, openings, y, color)
-    sum_same(
-      range_list(0, row.size),
-      at => if row[at] == color { open[at] } else { 0 },
-      at => if row[at] == color { exact_open_copies(at, row.size, width, openings, y) } else { 0 },
-    )
   }
 
   claim if every times in open { times == 0 } {
