@@ -553,10 +553,20 @@ const any_keys = [
 
 test "after any keys, the panel's counts are those of the tiles on the screen" (choices: List<u8>) {
   set_time_limit(120s)
+  expect_counts_of_screen_after(choices.map(choice => any_keys[choice % any_keys.size]))
+}
+
+test "the panel's counts are those of the tiles on the screen once the first wall is back" {
+  expect_counts_of_screen_after(["u", "u", " ", "o3 2\r"])
+}
+
+fn expect_counts_of_screen_after(presses: [Str]) {
   var editor = Editor.new()
   _ = editor.press("w11 10\rb4\r")
-  for choice in choices { _ = editor.press(any_keys[choice % any_keys.size]) }
+  for keys in presses { _ = editor.press(keys) }
 
+  // Undo can bring back the first wall, and all 60 by 36 of it has to be in sight.
+  if editor.app.design().wall.width == 60 { editor.session.resize((150, 38)) }
   frame = editor.frame()
   design = editor.app.design()
   shades = frame.runs()
@@ -567,7 +577,8 @@ test "after any keys, the panel's counts are those of the tiles on the screen" (
     shade = design.palette.shade(color)
     seen = shades.count(it => it == :rgb(shade.red(), shade.green(), shade.blue()))
     ordered = (seen * (100 + design.allowance) + 99) / 100
-    expect counts_of(panel, design.palette.name(color)) == "{seen} {ordered}"
+    expect counts_of(panel, design.palette.name(color))
+      == "{seen.with_commas()} {ordered.with_commas()}"
   }
 }
 
@@ -583,7 +594,11 @@ fn expect_to_show(edit editor: Editor, model: Model) {
   }
 
   expect screen.contains("Row {model.y + 1}, column {model.x + 1}: {here}")
-  expect screen.contains("(unsaved changes)") == (sketch != Model {}.sketch)
+
+  // A small terminal has no room for all of the status line, or for what's below the total.
+  var roomy = Editor { app: editor.app, session: ui.Session.new((80, 24)) }
+  whole = roomy.press("")
+  expect whole.contains("(unsaved changes)") == (sketch != Model {}.sketch)
 
   // The panel is at the right of the wall's tiles, and its first line is the symmetry's title.
   (wall_text, some(_)) = screen.cut_text(" {sketch.symmetry.title}") else panic("no title")
@@ -613,13 +628,8 @@ fn expect_to_show(edit editor: Editor, model: Model) {
   left_out = tiles.sum(row => row.count(it => it is none))
   area = sketch.width * sketch.height - left_out
   expect counts_of(screen, "Total") == "{area.with_commas()} {all_ordered.with_commas()}"
-
-  // There's room for this line only on a taller terminal.
-  editor.session.resize((48, 24))
-  taller = editor.press("")
-  editor.session.resize((48, 20))
-  expect taller.contains("left out") == (left_out > 0)
-  expect left_out == 0 or taller.contains(" {left_out.with_noun("tile", "tiles")} left out")
+  expect whole.contains("left out") == (left_out > 0)
+  expect left_out == 0 or whole.contains(" {left_out.with_noun("tile", "tiles")} left out")
 }
 
 type Actions = List<Action> where it.size <= 10
