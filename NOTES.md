@@ -1,7 +1,7 @@
 # Notes
 
 ## Open questions
-None.
+- Should a repeat with other gaps than the first be shortened too? You asked for "as rows 1 to 12" in place of every later repeat. Where an opening makes the two differ, that would put tiles in the opening or leave a hole in the wall, against rule 11. So such a repeat is spelled out in full, and an opening in just the first repeat leaves the chart as long as it was. It could instead point to another repeat that's spelled out, as in "Rows 37 to 48: as rows 25 to 36".
 
 ## Rules that must always hold
 1. When I paint a cell, all of its partners take that color, all over the wall, and no other cell changes.
@@ -16,6 +16,8 @@ None.
 10. A number that I can read in the panel is the whole number.
 11. A setter who follows the chart puts every tile where the screen shows it, none in an opening, and uses exactly the counts.
 12. An opening never costs me paint: adding a new one and removing it gives back exactly the design that I had.
+13. The chart gives each of the wall's rows exactly once, in order, by itself or in a range.
+14. A line with "as" points only to earlier rows that are spelled out, and to as many as it stands for.
 
 ## Other rules
 - A wall's sides go up to 10,000 tiles, and a block's up to 1,000.
@@ -33,7 +35,11 @@ None.
 - The status line gives an opening's whole size. The chart lists, oldest first, just the part of each that's on the wall.
 - Painting or erasing in an opening changes the partners as usual. An opening doesn't make paint count as hidden.
 - In the chart, gaps that touch are one gap. Each stretch of tiles is written as if the wall began at its first tile, and "skip" is explained only if there is one.
-- A design without openings is saved, and charted, exactly as it was before there were openings. So older drafts and charts still belong to it.
+- The chart spells out the first repeat down the wall. A later one is a single line with "as" if each of its rows has the same gaps as that row of the first, even if other openings make them. Otherwise all of its rows are spelled out.
+- A repeat that the bottom edge cuts off names, and is compared by, only the rows that it has. A single row is `Row 37: as row 1`, with its first number padded like any row's. Numbers in a range aren't padded, and none has commas.
+- A blank line comes before the first repeat, and before each later one unless the block is one row tall or it would part two lines with "as". The instructions end by explaining "as" only if there is such a line.
+- A chart that spells out every row, exactly as earlier versions wrote it for the saved design, isn't out of date. It's left as it is until the next save, which writes the shorter one.
+- A design without openings is saved exactly as it was before there were openings. So older drafts still belong to it.
 - If the symmetry doesn't fit a new block, the design becomes a plain repeat, and the editor says so.
 - The allowance is a whole percentage from 0 to 100. It's rounded up for each color separately, and the ground is counted like any other color.
 - There are always ten colors, and no two have the same name, even in another case. The chart leaves out unused ones, and quotes a name that has more than letters, spaces and hyphens, or is Color or Total.
