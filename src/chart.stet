@@ -1,10 +1,11 @@
 // The setting chart: the tiles to order, and then each row of the wall for the setter to follow.
 import unicode
 import ./design { Design }
-import ./grid { WallSide }
+import ./grid { Wall, WallIndex, WallSide }
 import ./opening { Opening, has_edge_above, open_places }
 import ./palette { Color, Palette, color_count }
 import ./pattern { Pattern }
+import ./repeats { Repeat }
 import ./tally { is_just_enough, tiles_on_wall }
 
 const instructions = """
@@ -16,37 +17,66 @@ const skip_instructions = """
   Where it says "skip", leave that many places empty for an opening.
   """
 
+const as_instructions = """
+  Where it says "as", set those rows again, in the same order.
+  """
+
 // The first and last lines of the order, which have a label where the others have a color's name.
 const heading_label = "Color"
 const total_label = "Total"
 
+pub type Form =
+  | short  // A repeat that's set as the first is takes one line.
+  | long   // Every row is spelled out, as in the charts that earlier versions saved.
+
 // The chart of a large wall is long, so it's passed to `add` a piece at a time.
-pub fn write<E>(design: Design, add: fn([u8]) fails E) {
+pub fn write<E>(design: Design, form: Form, add: fn([u8]) fails E) {
   pattern = design.pattern()
   openings = design.openings.filter_map(opening => opening.part_on(design.wall))
+  all_repeats = repeats.down_wall(design.wall, design.block, design.openings)
   add("SETTING CHART\n\n{summary(design, openings)}\n")
   add("TILES TO ORDER\n\n{order_table(orders_for(design, pattern), design.palette)}\n")
   add("ROWS\n\n{instructions}\n")
   if not openings.is_empty() { add("{skip_instructions}\n") }
+  if all_repeats.any(repeat => form.shortens(repeat)) { add("{as_instructions}\n") }
 
-  // Each row of the block is described once, until an opening begins or ends.
-  var stretches = List<Stretch>(), described = Map<Int, Text>()
-  number_columns = "{design.wall.height}".size
-  for y in 0..design.wall.height {
-    if y == 0 or has_edge_above(openings, y) {
-      stretches = stretches_of(open_places(openings, y, design.wall.width))
-      described.clear()
+  // Each row of the block is described once, until an opening begins or ends. One may have done so
+  // in the rows that an "as" line stands for.
+  var stretches = List<Stretch>(), described = Map<Int, Text>(), follows_as = false
+  for repeat in all_repeats {
+    is_as = form.shortens(repeat)
+    if repeat.top == 0 or (design.block.height > 1 and not (is_as and follows_as)) { add("\n") }
+    if is_as {
+      add(as_line(repeat, design.wall))
+      follows_as = true
+      continue
     }
 
-    at = y % pattern.rows.size
-    if at == 0 and (y == 0 or pattern.rows.size > 1) { add("\n") }
-    steps = described.get_or_insert_by(at, () => {
-      stretches.map(stretch => stretch.describe(pattern.rows[at], design.palette)).join("; ")
-    })
+    for at, row in pattern.rows[..repeat.height] {
+      y = repeat.top + at
+      if y == 0 or follows_as or has_edge_above(openings, y) {
+        stretches = stretches_of(open_places(openings, y, design.wall.width))
+        described.clear()
+      }
 
-    add("Row {"{y + 1}".pad_start(number_columns)}: {steps}\n")
+      steps = described.get_or_insert_by(at, () => {
+        stretches.map(stretch => stretch.describe(row, design.palette)).join("; ")
+      })
+
+      add("{row_label(y, design.wall)}: {steps}\n")
+      follows_as = false
+    }
   }
 }
+
+fn Form.shortens(self, repeat: Repeat) -> Bool { self is :short and repeat.is_as_first }
+
+fn as_line(repeat: Repeat, wall: Wall) -> Text {
+  if repeat.height == 1 { return "{row_label(repeat.top, wall)}: as row 1\n" }
+  "Rows {repeat.top + 1} to {repeat.bottom()}: as rows 1 to {repeat.height}\n"
+}
+
+fn row_label(y: WallIndex, wall: Wall) -> Text { "Row {"{y + 1}".pad_start("{wall.height}".size)}" }
 
 // `openings` are the parts of the design's that are on the wall.
 fn summary(design: Design, openings: [Opening]) -> Text {

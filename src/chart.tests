@@ -1,5 +1,5 @@
 import ./design { Change }
-import ./grid { Block, Cell, Spot, Wall }
+import ./grid { Block, Cell, Spot }
 import ./symmetry
 import ./tally { Percent }
 
@@ -9,20 +9,20 @@ fn design_after(changes: [Change]) -> Design {
   design
 }
 
-fn chart_of(design: Design) -> Text {
+fn chart_of(design: Design, form: Form = :short) -> Text {
   var bytes = List<u8>()
-  write(design, piece => bytes.extend(piece))
+  write(design, form, piece => bytes.extend(piece))
   bytes.into_text() else panic("a chart is text")
 }
 
-test "a whole chart" {
+test "a whole chart, in the long form" {
   design = design_after([
     :set_wall(Wall { width: 7, height: 4 }),
     :set_block(Block { width: 3, height: 3 }),
     :paint(Cell { x: 1, y: 1 }, 4),
     :rename(4, `No. 4, 1" gold`),
   ])
-  expect chart_of(design) == """
+  expect chart_of(design, :long) == """
     SETTING CHART
 
     Wall:      7 tiles across, 4 down
@@ -66,7 +66,7 @@ test "a whole chart with openings that touch, run past the edge and miss the wal
     opening(2, 1, 3, 6),
     opening(1, 1, 1, 5),
   ])
-  expect chart_of(design) == """
+  expect chart_of(design, each(Form.all)) == """
     SETTING CHART
 
     Wall:      9 tiles across, 4 down
@@ -98,6 +98,110 @@ test "a whole chart with openings that touch, run past the edge and miss the wal
     Row 4: 7 Ivory; skip 2
 
     """
+}
+
+// The first cell is Cobalt, and the one beside it Terracotta.
+fn painted_wall(width: Int, height: Int, more: [Change] = []) -> Design {
+  var design = design_after([
+    :paint(Cell { x: 0, y: 0 }, 1),
+    :paint(Cell { x: 1, y: 0 }, 3),
+    :set_wall(Wall { width, height }),
+  ])
+  for change in more { design.apply(change) }
+  design
+}
+
+const as_instruction = `Where it says "as", set those rows again, in the same order.`
+
+test "each later repeat is one line, and all that's before it is as in the long form" {
+  design = painted_wall(60, 36)
+  (first_repeat, _) = chart_of(design, :long).cut_text("Row 13: ")
+  expect first_repeat.ends_with(
+    "Row 12: 5 times [1 Cobalt, 1 Terracotta, 8 Ivory, 1 Terracotta, 1 Cobalt]\n\n"
+  )
+  expect chart_of(design)
+    == first_repeat.replace("of the row.\n", "of the row.\n{as_instruction}\n")
+      + "Rows 13 to 24: as rows 1 to 12\nRows 25 to 36: as rows 1 to 12\n"
+}
+
+test "a repeat that's cut off names only the rows that it has" {
+  (height, last_line, needs) = each(
+    (40, "Rows 37 to 40: as rows 1 to 4", [2190, 70, 140]),
+    (37, "Row 37: as row 1", [2020, 70, 130]),
+  )
+  chart = chart_of(painted_wall(60, height))
+  expect chart.ends_with(
+    "]\n\nRows 13 to 24: as rows 1 to 12\nRows 25 to 36: as rows 1 to 12\n{last_line}\n"
+  )
+  for at, name in ["Ivory", "Cobalt", "Terracotta"] {
+    expect listed_for(chart, name) is some([needed, _, _]) and needed == needs[at]
+  }
+}
+
+test "a block that's one row tall has no blank line among its rows" {
+  design = painted_wall(60, 12, [:set_block(Block { width: 12, height: 1 })])
+  var rows = "Row  1: 5 times [1 Cobalt, 1 Terracotta, 10 Ivory]\n"
+  for row in 2..=9 { rows += "Row  {row}: as row 1\n" }
+  for row in 10..=12 { rows += "Row {row}: as row 1\n" }
+  expect chart_of(design).ends_with("{as_instruction}\n\n{rows}")
+}
+
+test "numbers in a range aren't padded" {
+  design = painted_wall(30, 13, [:set_block(Block { width: 12, height: 5 })])
+  expect chart_of(design).cut_text("{as_instruction}\n\n").1 == """
+    Row  1: 2 times [1 Cobalt, 1 Terracotta, 10 Ivory], then 1 Cobalt, 1 Terracotta, 4 Ivory
+    Row  2: 30 Ivory
+    Row  3: 30 Ivory
+    Row  4: 30 Ivory
+    Row  5: 30 Ivory
+
+    Rows 6 to 10: as rows 1 to 5
+    Rows 11 to 13: as rows 1 to 3
+
+    """
+}
+
+test "a repeat with other gaps than the first is spelled out, among those that aren't" {
+  design = design_after([
+    :set_wall(Wall { width: 9, height: 13 }),
+    :set_block(Block { width: 2, height: 2 }),
+    opening(2, 1, 2, 1),
+    opening(2, 1, 4, 1),
+    opening(3, 1, 8, 4),
+    opening(2, 1, 10, 1),
+    opening(2, 1, 12, 1),
+  ])
+  expect chart_of(design).cut_text("rest of the row.\n").1 == """
+    Where it says "skip", leave that many places empty for an opening.
+    Where it says "as", set those rows again, in the same order.
+
+    Row  1: 9 Ivory
+    Row  2: skip 2; 7 Ivory
+
+    Rows 3 to 4: as rows 1 to 2
+
+    Row  5: 9 Ivory
+    Row  6: 9 Ivory
+
+    Row  7: 9 Ivory
+    Row  8: 3 Ivory; skip 3; 3 Ivory
+
+    Rows 9 to 10: as rows 1 to 2
+    Rows 11 to 12: as rows 1 to 2
+    Row 13: as row 1
+
+    """
+}
+
+test "the row after an as line has its own gaps, and not those of the last that was spelled out" {
+  // Rows 25 to 36 are as the first twelve, and the opening that begins in them runs on below.
+  design = design_after([
+    :set_wall(Wall { width: 60, height: 48 }),
+    opening(5, 2, 11, 3),
+    opening(5, 6, 35, 3),
+  ])
+  expect chart_of(design).contains("as rows 1 to 12\n\nRow 37: 2 Ivory; skip 5; 53 Ivory\n")
+  expect_chart_to_set(design)
 }
 
 test "an opening that doesn't reach the wall leaves no trace in the chart" {
@@ -228,10 +332,62 @@ test "a color named skip isn't taken for a gap" {
   expect_chart_to_set(design_after([:rename(0, "skip"), opening(5, 14, 1, 27)]))
 }
 
+// The rows that "row 3" or "rows 3 to 5" names.
+fn rows_named(text: Str) -> List<Int> {
+  match text.words().list() {
+    ["Row" | "row", row] => [number(row)]
+    ["Rows" | "rows", first, "to", last] if number(first) < number(last) =>
+      List.filled_by(number(last) - number(first) + 1, at => number(first) + at)
+    else => panic("`{text}` names no rows")
+  }
+}
+
+data ReadRow { steps: Text, is_spelled_out: Bool }
+
+// Reads down the chart as a setter would, looking back wherever it says "as".
+fn read_rows(chart: Str) -> List<ReadRow> {
+  var rows = List<ReadRow>()
+  for line in chart.lines().filter(line => line.starts_with("Row") and line.contains(": ")) {
+    (label, some(steps)) = line.cut_text(": ") else panic("`{line}` has no colon")
+    named = rows_named(label)
+    expect named[0] == rows.size + 1
+    if steps.strip_prefix("as ") is some(earlier) {
+      expect rows_named(earlier).size == named.size
+      for row in rows_named(earlier) {
+        expect row < named[0] and rows[row - 1].is_spelled_out
+        rows.push(ReadRow { steps: rows[row - 1].steps, is_spelled_out: false })
+      }
+    } else {
+      expect named.size == 1
+      rows.push(ReadRow { steps, is_spelled_out: true })
+    }
+  }
+
+  rows
+}
+
+// Both forms have the same rows, and the short one spells out just the repeats that it has to.
 fn expect_chart_to_set(design: Design) {
-  (wall, allowance) = (design.wall, design.allowance)
-  (chart, pattern) = (chart_of(design), design.pattern())
-  rows = chart.lines().filter(line => line.starts_with("Row "))
+  (short, long) = (chart_of(design, :short), chart_of(design, :long))
+  expect_to_set(short, design)
+  expect_to_set(long, design)
+  expect short.cut_text("\nROWS\n").0 == long.cut_text("\nROWS\n").0
+
+  (rows, all_rows) = (read_rows(short), read_rows(long))
+  expect rows.map(row => row.steps) == all_rows.map(row => row.steps)
+  expect all_rows.all(row => row.is_spelled_out)
+  for y, row in rows {
+    top = y - y % design.block.height
+    repeat = all_rows[top..].first_items(design.block.height)
+    expect row.is_spelled_out == (top == 0 or repeat != all_rows[..repeat.size])
+  }
+
+  expect (short == long) == rows.all(row => row.is_spelled_out)
+}
+
+fn expect_to_set(chart: Str, design: Design) {
+  (wall, allowance, pattern) = (design.wall, design.allowance, design.pattern())
+  rows = read_rows(chart)
   expect rows.size == wall.height
 
   var open = Set<(Int, Int)>()
@@ -243,9 +399,8 @@ fn expect_chart_to_set(design: Design) {
 
   var used = Map<Text, Int>(), skipped = 0
   for y, row in rows {
-    (label, some(steps)) = row.cut_text(": ") else panic("`{row}` has no colon")
-    tiles = follow_row(steps)
-    expect label.words().list() == ["Row", "{y + 1}"] and tiles.size == wall.width
+    tiles = follow_row(row.steps)
+    expect tiles.size == wall.width
     for x, tile in tiles {
       expect (tile is none) == open.has((x, y))
       name = tile else {
@@ -278,6 +433,7 @@ fn expect_chart_to_set(design: Design) {
   area = wall.width * wall.height - skipped
   expect listed_for(chart, "Total") == [area, all_spare, area + all_spare]
   expect chart.contains(`says "skip"`) == (skipped > 0)
+  expect chart.contains(as_instruction) == rows.any(row => not row.is_spelled_out)
 }
 
 test "a color named Total doesn't look like the total" {

@@ -161,7 +161,7 @@ fn holds_chart(path: Path, design: Design) -> Bool {
 
   file = io.open(path)
   var at = 0, is_same = true
-  chart.write(design, piece => {
+  chart.write(design, :long, piece => {
     is_same = is_same and file.read_exact(at, piece.size) is some(found) and found == piece
     at += piece.size
   })
@@ -195,7 +195,7 @@ pub fn save(folder: Path, design: Design) {
         and io.stage_with(at: from) returned _)
   }
 
-  claim before chart.write(charted, _) { charted == design }
+  claim before chart.write(charted, _, _) { charted == design }
 
   // Nothing else writes or removes the design, and it's only replaced if it's this editor's own.
   claim never uses files except [
@@ -309,7 +309,7 @@ fn stage_chart(folder: Path, design: Design) {
   has_chart = io.stat_no_follow(chart_file(folder))?.kind == :file
   like = if has_chart { chart_file(folder) } else { staged_design(folder) }
   io.remove(staged_chart(folder))
-  io.stage_with(like, at: staged_chart(folder), add => chart.write(design, add))
+  io.stage_with(like, at: staged_chart(folder), add => chart.write(design, :long, add))
 }
 
 pub fn keep_draft(folder: Path, design: Design) {

@@ -739,7 +739,7 @@ const hall_chart: Path = "hall/setting-chart.txt"
 fn has_wrong_chart() -> Bool {
   saved = read_file("hall/design.json") else return io.exists(hall_chart)
   var expected = List<u8>()
-  chart.write(json.decode<Design>(saved), piece => expected.extend(piece))
+  chart.write(json.decode<Design>(saved), :long, piece => expected.extend(piece))
   found = io.read(hall_chart) catch _ { return true }
   found != expected
 }
