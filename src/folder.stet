@@ -142,31 +142,35 @@ fn read_design(file: Path) -> Draft? {
   }
 }
 
-// Whether the chart is anything but what saving this design would write, or can't be read. With no
-// saved design there should be no chart.
+// Whether the chart is anything but what saving this design writes, or wrote in earlier versions,
+// or can't be read. With no saved design there should be no chart.
 pub fn is_chart_stale(folder: Path, saved: Design?) -> Bool {
   claim never uses files except [files.read]
 
   {
     design = saved else return io.exists(chart_file(folder))
-    not holds_chart(chart_file(folder), design)
+    not chart.Form.all.any(form => holds_chart(chart_file(folder), design, form))
   } catch _ {
     true
   }
 }
 
-// The chart of a large wall is long, so it's compared a piece at a time.
-fn holds_chart(path: Path, design: Design) -> Bool {
+type Differs {}
+
+// The chart of a large wall is long, so it's compared a piece at a time, until one differs.
+fn holds_chart(path: Path, design: Design, form: chart.Form) -> Bool {
   if io.stat(path)?.kind != :file { return false }  // Reading a named pipe could wait forever.
 
   file = io.open(path)
-  var at = 0, is_same = true
-  chart.write(design, :long, piece => {
-    is_same = is_same and file.read_exact(at, piece.size) is some(found) and found == piece
+  var at = 0
+  chart.write(design, form, piece => {
+    if not (file.read_exact(at, piece.size) is some(found) and found == piece) { fail Differs {} }
     at += piece.size
-  })
+  }) catch Differs(_) {
+    return false
+  }
 
-  is_same and file.size() == at
+  file.size() == at
 }
 
 // Tiles are ordered from the chart, so the old one is removed before the design changes. After a
@@ -195,7 +199,7 @@ pub fn save(folder: Path, design: Design) {
         and io.stage_with(at: from) returned _)
   }
 
-  claim before chart.write(charted, _, _) { charted == design }
+  claim before chart.write(charted, form, _) { charted == design and form == :short }
 
   // Nothing else writes or removes the design, and it's only replaced if it's this editor's own.
   claim never uses files except [
@@ -309,7 +313,7 @@ fn stage_chart(folder: Path, design: Design) {
   has_chart = io.stat_no_follow(chart_file(folder))?.kind == :file
   like = if has_chart { chart_file(folder) } else { staged_design(folder) }
   io.remove(staged_chart(folder))
-  io.stage_with(like, at: staged_chart(folder), add => chart.write(design, :long, add))
+  io.stage_with(like, at: staged_chart(folder), add => chart.write(design, :short, add))
 }
 
 pub fn keep_draft(folder: Path, design: Design) {

@@ -18,7 +18,7 @@ fn painted(color: Int) -> Design {
 
 fn chart_of(design: Design) -> List<u8> {
   var bytes = List<u8>()
-  chart.write(design, :long, piece => bytes.extend(piece))
+  chart.write(design, :short, piece => bytes.extend(piece))
   bytes
 }
 

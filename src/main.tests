@@ -99,7 +99,7 @@ test "a saved design opens as it was, hidden paint and all, and has its chart" w
     expect before.contains("1 painted cell is hidden")
     finish(first, "q")
     chart = read_file("hall/setting-chart.txt") else panic("there's no chart")
-    expect chart.contains("Row 2: 1 Turquoise, 2 Ivory, 2 Turquoise\n")
+    expect chart.ends_with("Row 1: 1 Turquoise, 2 Ivory, 2 Turquoise\nRow 2: as row 1\n")
 
     second = start_editor()
     press(second, "2", "▶ 2")
@@ -193,7 +193,7 @@ test "a save that leaves no chart says so, and isn't finished until it's tried a
     with scenarios {
   on_a_machine(() => {
     editor = start_editor()
-    press(editor, "w60 999\r s", "Saved the design")
+    press(editor, "w60 9999\r s", "Saved the design")
 
     // There's room for the design, but not for its chart.
     main_host().edit_disk(disk => disk.max_file_size = 5000)
@@ -205,7 +205,7 @@ test "a save that leaves no chart says so, and isn't finished until it's tried a
     main_host().edit_disk(disk => disk.max_file_size = 1_000_000)
     finish(editor, "s")
     chart = read_file("hall/setting-chart.txt") else panic("there's no chart")
-    expect chart.contains("Row   1: 5 times [1 Cobalt, 10 Ivory, 1 Cobalt]\n")
+    expect chart.contains("Row    1: 5 times [1 Cobalt, 10 Ivory, 1 Cobalt]\n")
     press(start_editor(), "", "column 1: Cobalt")
   })
 }
@@ -726,7 +726,7 @@ test "after a save that leaves no chart, the editor stays open and warns, but q 
   on_a_machine(() => {
     editor = start_editor()
     main_host().edit_disk(disk => disk.max_file_size = 5000)
-    press(editor, "w60 999\r qs", "The design is saved, but its chart isn't")
+    press(editor, "w60 9999\r qs", "The design is saved, but its chart isn't")
     expect warns(editor)
     finish(editor, "q")
     expect warns(start_editor())
@@ -735,13 +735,20 @@ test "after a save that leaves no chart, the editor stays open and warns, but q 
 
 const hall_chart: Path = "hall/setting-chart.txt"
 
+fn saved_chart(form: chart.Form) -> List<u8> {
+  var bytes = List<u8>()
+  chart.write(json.decode<Design>(io.read("hall/design.json")), form, piece => bytes.extend(piece))
+  bytes
+}
+
+// Leaves the folder as a version without "as" lines would have saved it.
+fn make_chart_long() { write_file("hall/setting-chart.txt", saved_chart(:long)) }
+
 // Whether the folder, as it is now, calls for the warning.
 fn has_wrong_chart() -> Bool {
-  saved = read_file("hall/design.json") else return io.exists(hall_chart)
-  var expected = List<u8>()
-  chart.write(json.decode<Design>(saved), :long, piece => expected.extend(piece))
+  if not io.exists("hall/design.json") { return io.exists(hall_chart) }
   found = io.read(hall_chart) catch _ { return true }
-  found != expected
+  found != saved_chart(:short) and found != saved_chart(:long)
 }
 
 type Damage =
@@ -791,8 +798,10 @@ const damages: List<Damage> = [
 test "whatever is in a folder, it opens with the warning exactly if its chart is wrong"
     with scenarios {
   (damage, has_design, has_draft) = (each(damages), each(true, false), each(true, false))
+  is_long = each(true, false)
   on_a_machine(() => {
     expect edit_in("hall", if has_draft { " sl3 \x03" } else { " sq" }) is not none
+    if is_long { make_chart_long() }
     damage_chart(damage)
     if not has_design { io.remove("hall/design.json") }
     before = io.list("hall")
@@ -896,6 +905,8 @@ fn chart_after(editor: HostProcess, keys: Str) -> List<Text> {
   (read_file("hall/setting-chart.txt") else panic("there's no chart")).lines().map(it => "{it}")
 }
 
+const two_repeats: List<Text> = ["Rows 13 to 24: as rows 1 to 12", "Rows 25 to 36: as rows 1 to 12"]
+
 const needs_with_window = "Ivory 1,910, Cobalt 60, Terracotta 120"
 
 test "an opening is skipped in the saved chart, and is there when the design is opened again"
@@ -947,7 +958,8 @@ test "paint from inside an opening is in the chart" with scenarios {
 test "a wall that's all opening saves, and its chart orders nothing" with scenarios {
   on_a_machine(() => {
     lines = chart_after(start_painted(), "o60 x 36\r")
-    expect lines.count(it => it.starts_with("Row ") and it.ends_with(": skip 60")) == 36
+    expect lines.count(it => it.starts_with("Row ") and it.ends_with(": skip 60")) == 12
+    expect lines.last_items(2) == two_repeats
     expect chart_total() == "Total 0 0 0" and not lines.any(it => it.contains("Ivory"))
   })
 }
@@ -963,6 +975,10 @@ test "the largest wall, with an opening that leaves only its border" with scenar
   })
 }
 
+fn sum_of(name: Str) -> Text {
+  codec.hex(sha256.sha256(read_file_bytes("hall/{name}") else panic("no {name}")))
+}
+
 // What sha256sum gave for the files that the last version without openings left after these keys.
 const older_keys = " sl3 \x03"
 
@@ -976,9 +992,8 @@ test "a folder from before there were openings opens as it did, and its draft ke
     with scenarios {
   on_a_machine(() => {
     expect edit_in("hall", older_keys) == 130
-    for (name, sum) in older_files {
-      expect codec.hex(sha256.sha256(read_file_bytes("hall/{name}") else panic("no {name}"))) == sum
-    }
+    make_chart_long()
+    for (name, sum) in older_files { expect sum_of(name) == sum }
 
     first = open_editor("hall")
     press(first, "h", "(unsaved changes)")
@@ -1000,5 +1015,72 @@ test "a design that differs only in its openings has another chart, and other dr
 
     io.remove("hall/draft.json")
     expect warns(open_editor("hall"))
+  })
+}
+
+test "a saved chart has one line for each later repeat, and isn't out of date" with scenarios {
+  on_a_machine(() => {
+    editor = start_painted()
+    lines = chart_after(editor, "")
+    for (name, ordered) in [("Ivory ", " 2,178"), ("Cobalt ", " 66"), ("Terracotta ", " 132")] {
+      expect lines.any(it => it.starts_with(name) and it.ends_with(ordered))
+    }
+
+    expect lines.has(`Where it says "as", set those rows again, in the same order.`)
+    expect lines.last_items(2) == two_repeats
+    finish(editor, "q")
+    expect not warns(start_editor())
+  })
+}
+
+test "the largest wall's chart spells out one repeat" with scenarios {
+  set_time_limit(120s)
+  on_a_machine(() => {
+    lines = chart_after(start_editor(), "w10000\rb1000\r")
+    expect lines.count(it => it.starts_with("Row ")) == 1000
+    expect lines.last_items(11).first_items(3)
+      == ["Row  1000: 10000 Ivory", "", "Rows 1001 to 2000: as rows 1 to 1000"]
+    expect lines.last() == "Rows 9001 to 10000: as rows 1 to 1000"
+  })
+}
+
+// The sums in the next two tests are of the charts that the last version without "as" lines saved.
+test "a wall that's no taller than its block has the chart that it always had" with scenarios {
+  (keys, sum) = each(
+    ("w60 x 12\r", "656527c4fe7baf88a1903653d271673861fdca2fac20c8c0783c90afccc001a0"),
+    ("w60 x 7\r", "4d161827cc48bcf8049f9422d9e38e7e07ffa5291ed76c8bf1b3eb58c220af88"),
+  )
+  on_a_machine(() => {
+    expect edit_in("hall", " l3 h{keys}sq") == 0 and sum_of("setting-chart.txt") == sum
+  })
+}
+
+test "an older chart isn't out of date, and is kept until a save shortens it" with scenarios {
+  (keys, sum) = each(
+    ("", "ee32624acd3e9dfd55cf1273618d6de6193aa4e72a9525a51b5fedba5a06cf3d"),
+    ("o5 x 3 at 14, 27\r", "02009a99d139c7b005e3e200b5b60ef1e51d7bdd0577cf9d45cf9ed4d96fa40f"),
+  )
+  on_a_machine(() => {
+    expect edit_in("hall", " l3 h{keys}sq") == 0
+    short = io.read_text(hall_chart)
+    make_chart_long()
+    editor = start_editor()
+    expect not warns(editor) and sum_of("setting-chart.txt") == sum
+
+    press(editor, "s", "Saved the design")
+    finish(editor, "q")
+    expect io.read_text(hall_chart) == short and short.ends_with("\n{two_repeats[1]}\n")
+
+    write_file("hall/setting-chart.txt", short.trim_suffix("{two_repeats[1]}\n"))
+    expect warns(start_editor())
+  })
+}
+
+test "a chart that says as where an opening makes the rows differ is out of date" with scenarios {
+  on_a_machine(() => {
+    expect edit_in("hall", " l3 ho5 x 3 at 14, 27\rsq") == 0
+    (first_repeat, _) = io.read_text(hall_chart).cut_text("Row 13: ")
+    write_file("hall/setting-chart.txt", "{first_repeat}{two_repeats.join("\n")}\n")
+    expect warns(start_editor())
   })
 }

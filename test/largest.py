@@ -74,12 +74,21 @@ with open("hall/setting-chart.txt") as file:
     chart = file.read()
 listed = re.findall(r"^(\w+) +([\d,]+) +[\d,]+ +[\d,]+$", chart, re.MULTILINE)
 assert {name: int(need.replace(",", "")) for name, need in listed} == {**expected, "Total": WALL**2}
-assert chart.count("\nRow ") == WALL
+head, first_repeat, later = chart.rsplit("\n\n", 2)
+steps = [line.partition(": ")[2] for line in first_repeat.splitlines()]
+assert len(steps) == BLOCK
+assert later == "".join(f"Rows {top + 1} to {top + BLOCK}: as rows 1 to {BLOCK}\n"
+                        for top in range(BLOCK, WALL, BLOCK))
+
+# Earlier versions spelled out every row, and had no instruction for "as".
+older = head.rpartition("\n")[0] + "\n" + "".join(
+    "\n" * (y % BLOCK == 0) + f"Row {y + 1:5}: {steps[y % BLOCK]}\n" for y in range(WALL))
 
 # The whole chart is checked on opening, down to its last tile. The keys are the last line drawn.
-for ending, is_stale in [(chart[-2:], False), ("?\n", True)]:
+for text, is_stale in [(chart, False), (chart[:-2] + "?\n", True),
+                       (older, False), (older[:-2] + "?\n", True)]:
     with open("hall/setting-chart.txt", "w") as file:
-        file.write(chart[:-2] + ending)
+        file.write(text)
     start()
     screen = press("", "quit")
     assert b"hadn't" in screen and (b"date" in screen) == is_stale
