@@ -1,5 +1,43 @@
 # Reviews
 
+## 2027-01-06, at 7d2195e
+A second review of the same code, which looked where the one below didn't. Two more bugs, and no panic.
+
+### Bugs
+1. **`kill` loses the unsaved changes if the terminal has stopped taking output.**
+   - Input: open a new folder at 80 × 24, and press Space. Stop reading the terminal's output, as a frozen terminal or a stalled connection would, and press `L` and `H` 50 times each. Then send SIGTERM or SIGHUP, as you would to free the folder for another editor. Suspending the output with `tcflow(TCOOFF)` and sending SIGTERM does the same, with no more keys.
+   - Right answer: the paint is in `draft.json`. NOTES.md says that unsaved changes are kept after "a signal that can be caught". Its ten minutes are for an editor that's busy, and this one has a single painted cell to write to a working disk.
+   - Seen: the editor stayed for ten minutes, and then ended by the signal. The folder was empty, and the design wasn't printed.
+   - The draft is kept if the terminal is read again in time, or is closed, or if no output was held up.
+2. **With Hebrew or Arabic color names, the chart shows its numbers beside the wrong names and headings.**
+   - Input: in a new folder, name color 0 `לבן` (white), 1 `כחול` (blue) and 3 `אדום` (red). Set the block to 12 x 1 and the wall to 60 x 1. Press `1`, Space, `l`, `3`, Space, `l`, Space and `s`. Look at the chart in a viewer that lays out right-to-left text. I used Pango and FriBidi.
+   - Right answer: a setter reads 1 blue, 2 red and 9 white, and the order is for 50 white where 45 are needed (rules 11 and 4).
+   - Seen, from left to right, with English in place of each name:
+
+         Color  Need  Spare  Order
+         50     5      45      WHITE
+
+         Row 1: 5 times [1 WHITE 9 ,RED 2 ,BLUE]
+
+     The row starts with "1 white", the colors are reversed, and blue has no count. The order's columns run against their headings, and Pango moves those lines to the right margin. Arabic names reverse the row in the same way.
+   - The file's characters are in the right order, so a program that reads the chart gets the right wall.
+
+### For the owner to decide
+- **Looking at a draft can delete it.** Move one to `mine/` and open it, as README.md suggests. Change nothing, and press `q`. It asks "Save your changes?", and `D` removes the only copy.
+- **Quitting doesn't notice that the saved design is gone.** Save, remove `design.json`, and press `q` or Ctrl-C. There's no question and no draft, though the screen had the last copy.
+- **A save on a full disk can remove a chart that was right.** Change nothing, and press `s` with room for the design but not the chart. The old chart is gone, and the editor says so.
+- **`Sky Blue` with two spaces is accepted beside the one with one,** and the chart quotes neither.
+
+### What I tried
+All of it was in the built program, on a terminal.
+- 100 saves under `strace`, which gave a full disk, an I/O error or a signal at a chosen write, sync, rename or removal, each followed by opening and saving again. Also a limit on a file's size.
+- 100 sessions of 900 random keys, with control keys, pastes, broken UTF-8 and resizing down to 0 × 0. Each then saved, and opened again with its chart up to date.
+- 24 odd names for the folder. Renaming, removing or copying it while it's open, by a relative or absolute path, `.` or a link. A folder, a pipe or a link in place of each of its six files. A pipe as the design or the draft makes opening wait until Ctrl-C.
+- Terminals with 256, 16 or no colors, keys straight after Esc, extreme shades and sizes, and a name of 100,000 characters.
+- Held keys, on a busy machine. With 10,000 painted cells, 200 paints or undos take under half a second. With a million, the paints take 30 s and undoing them 60 s.
+
+I didn't try a real full disk, a power cut, or a user other than root, or check the counts against a model again.
+
 ## 2027-01-06, at 659d257
 Two small bugs. I found no wrong count, partner or chart row, and no panic.
 
