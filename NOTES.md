@@ -1,8 +1,5 @@
 # Notes
 
-## Open questions
-- Should a repeat with other gaps than the first be shortened too? You asked for "as rows 1 to 12" in place of every later repeat. Where an opening makes the two differ, that would put tiles in the opening or leave a hole in the wall, against rule 11. So such a repeat is spelled out in full, and an opening in just the first repeat leaves the chart as long as it was. It could instead point to another repeat that's spelled out, as in "Rows 37 to 48: as rows 25 to 36".
-
 ## Rules that must always hold
 1. When I paint a cell, all of its partners take that color, all over the wall, and no other cell changes.
 2. I'm only offered symmetries that fit my block's shape.
@@ -35,7 +32,7 @@
 - The status line gives an opening's whole size. The chart lists, oldest first, just the part of each that's on the wall.
 - Painting or erasing in an opening changes the partners as usual. An opening doesn't make paint count as hidden.
 - In the chart, gaps that touch are one gap. Each stretch of tiles is written as if the wall began at its first tile, and "skip" is explained only if there is one.
-- The chart spells out the first repeat down the wall. A later one is a single line with "as" if each of its rows has the same gaps as that row of the first, even if other openings make them. Otherwise all of its rows are spelled out.
+- The chart spells out the first repeat down the wall. A later one is a single line with "as" if each of its rows has the same gaps as that row of the first, even if other openings make them. Otherwise all of its rows are spelled out, since "as" always points to the first repeat.
 - A repeat that the bottom edge cuts off names, and is compared by, only the rows that it has. A single row is `Row 37: as row 1`, with its first number padded like any row's. Numbers in a range aren't padded, and none has commas.
 - A blank line comes before the first repeat, and before each later one unless the block is one row tall or it would part two lines with "as". The instructions end by explaining "as" only if there is such a line.
 - A chart that spells out every row, exactly as earlier versions wrote it for the saved design, isn't out of date. It's left as it is until the next save, which writes the shorter one.
