@@ -1084,3 +1084,84 @@ test "a chart that says as where an opening makes the rows differ is out of date
     expect warns(start_editor())
   })
 }
+
+const question = "Save your changes?"
+
+// Moves hall's draft to the empty folder `mine`, and returns its text.
+fn make_mine() -> Text {
+  make_hall_and_other()
+  io.make_folders("mine")
+  io.rename("hall/draft.json", "mine/draft.json")
+  io.read_text("mine/draft.json")
+}
+
+test "looking at a draft by itself leaves it as it was" with scenarios {
+  on_a_machine(() => {
+    draft = make_mine()
+    expect edit_in("mine", "lq") == 0
+    expect io.list_names("mine") == ["draft.json"] and read_file("mine/draft.json") == draft
+  })
+}
+
+test "changes to a draft by itself can be discarded, kept or saved" with scenarios {
+  on_a_machine(() => {
+    draft = make_mine()
+    first = open_editor("mine")
+    press(first, "jj4 q", question)
+    finish(first, "D")
+    expect read_file("mine/draft.json") == draft
+
+    expect edit_in("mine", "jj4 \x03") == 130
+    last = open_editor("mine")
+    expect needs(last) == "Ivory 1,860, Cobalt 60, Terracotta 120, Gold 120"
+    press(last, "s", "Saved the design")
+    expect io.list_names("mine") == ["design.json", "setting-chart.txt"]
+  })
+}
+
+test "beside a saved design, the question says that discarding deletes the draft" with scenarios {
+  on_a_machine(() => {
+    make_hall_and_other()
+    first = open_editor("hall")
+    press(first, "q", "Discarding deletes the draft")
+    finish(first, "D")
+    expect read_file("hall/draft.json") is none
+
+    second = open_editor("hall")
+    expect needs(second) == "Ivory 2,100, Cobalt 60"
+    press(second, "l q", question)
+    expect not screen(second).contains("draft")
+  })
+}
+
+test "a design that's removed while it's open counts as unsaved" with scenarios {
+  is_interrupted = each(false, true)
+  on_a_machine(() => {
+    make_hall_and_other()
+    first = open_editor("other")
+    io.remove("other/design.json")
+    if is_interrupted {
+      first.type_text("\x03")
+      expect first.wait_for_exit(1s) == 130
+    } else {
+      press(first, "q", "no longer has the design")
+      finish(first, "s")
+    }
+
+    second = open_editor("other")
+    press(second, "l", "column 2")
+    expect needs(second) == "Ivory 5,440, Gold 320"
+    expect screen(second).contains("(unsaved changes)") == is_interrupted
+  })
+}
+
+test "a design that another has replaced doesn't count as unsaved" with scenarios {
+  (key, exit_code) = each(("q", 0), ("\x03", 130))
+  on_a_machine(() => {
+    make_hall_and_other()
+    editor = open_editor("other")
+    copy_file("hall/design.json", "other/design.json")
+    editor.type_text(key)
+    expect editor.wait_for_exit(1s) == exit_code and read_file("other/draft.json") is none
+  })
+}
