@@ -1165,3 +1165,118 @@ test "a design that another has replaced doesn't count as unsaved" with scenario
     expect editor.wait_for_exit(1s) == exit_code and read_file("other/draft.json") is none
   })
 }
+
+// The allowance of the design that's in this file, if there is one.
+fn allowance_in(file: Path) -> Int? {
+  json.decode<Design>(io.read(file)).allowance catch _ { none }
+}
+
+// What can happen to `hall` while it's open.
+type Mishap =
+  | no_mishap
+  | design_removed
+  | design_emptied
+  | design_is_folder
+  | design_is_dead_link
+  | design_replaced
+  | draft_removed
+  | folder_renamed
+
+fn Mishap.happen(self) {
+  match self {
+    :no_mishap => {}
+    :design_removed => io.remove("hall/design.json")
+    :design_emptied => write_file("hall/design.json", "")
+    :design_is_folder => {
+      io.remove("hall/design.json")
+      io.make_folders("hall/design.json")
+    }
+    :design_is_dead_link => {
+      io.remove("hall/design.json")
+      file_details.make_symlink("../nowhere", "hall/design.json")
+    }
+    :design_replaced => write_file("hall/design.json", design_with(11).to_json())
+    :draft_removed => io.remove("hall/draft.json")
+    :folder_renamed => io.rename("hall", "old-hall")
+  }
+}
+
+// The save gets as far as writing the draft.
+fn fail_to_save(editor: HostProcess) {
+  io.make_folders("hall/.design.staged/in-the-way")
+  press(editor, "s", "Not saved")
+  io.remove_tree("hall/.design.staged")
+}
+
+type Work = look | change | make_blank | change_and_save | fail_to_save | fail_to_save_and_undo
+
+// Returns the allowance that's then on the screen. A blank design's is 10.
+fn Work.do_in(self, editor: HostProcess, opened: Int) -> Int {
+  if self is :look { return opened }
+
+  allowance = if self is :make_blank { 10 } else { 22 }
+  press(editor, "a{allowance}\r", "Breakage  {allowance}%")
+  if self is :change_and_save { press(editor, "s", "Saved the design") }
+  if self is :fail_to_save | :fail_to_save_and_undo { fail_to_save(editor) }
+  if self is not :fail_to_save_and_undo { return allowance }
+
+  press(editor, "u", "Breakage  {opened}%")
+  opened
+}
+
+test "whatever happens to a folder, ending the editor loses only what I chose to discard"
+    with scenarios {
+  set_time_limit(120s)
+  (earlier, work, mishap) = (each(earlier_visits), each(Work.all), each(Mishap.all))
+  is_interrupted = each(false, true)
+  on_a_machine(() => {
+    expect edit_in("hall", earlier) is not none
+    opened = allowance_in("hall/draft.json") else allowance_in("hall/design.json")
+    opened_draft = read_file("hall/draft.json")
+    editor = open_editor("hall")
+    shown = work.do_in(editor, opened else 10)
+    had_design = io.exists("hall/design.json")
+    mishap.happen()
+    (saved, draft) = (allowance_in("hall/design.json"), allowance_in("hall/draft.json"))
+
+    editor.type_text(if is_interrupted { "\x03" } else { "q" })
+    is_asked = editor.wait_for_exit(1s) is none
+    if is_asked {
+      expect screen(editor).contains(question)
+      expect screen(editor).contains("draft") == (saved is not none and draft is not none)
+      finish(editor, "D")
+      expect read_file("hall/draft.json")
+        == if saved is none and draft is not none { opened_draft } else { none }
+    } else {
+      is_kept = allowance_in("hall/draft.json") == shown or saved == shown
+      has_no_changes = work is :change_and_save or (work is :look and opened_draft is none)
+      is_blank = opened is none and shown == 10
+      expect is_kept or is_blank or (mishap is :design_replaced and has_no_changes)
+    }
+
+    // With no saved design, there's no question about what's safe in the draft.
+    if saved is none and draft is not none {
+      if had_design and draft == shown { expect not is_asked }
+      if opened_draft is not none and shown == opened and not is_interrupted {
+        expect not is_asked and read_file("hall/draft.json") == opened_draft
+      }
+    }
+
+    expect allowance_in("hall/design.json") == saved
+  })
+}
+
+test "D deletes a draft only if the question said so, and a saved design is still there"
+    with scenarios {
+  (has_design, mishap) = (each(true, false), each(Mishap.all))
+  on_a_machine(() => {
+    expect edit_in("hall", if has_design { "a20\rsa21\r\x03" } else { "a21\r\x03" }) == 130
+    editor = open_editor("hall")
+    press(editor, "a22\rq", question)
+    mishap.happen()
+    draft = read_file("hall/draft.json")
+    finish(editor, "D")
+    is_deleted = has_design and allowance_in("hall/design.json") is not none
+    expect read_file("hall/draft.json") == if is_deleted { none } else { draft }
+  })
+}
