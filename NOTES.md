@@ -15,6 +15,7 @@
 12. An opening never costs me paint: adding a new one and removing it gives back exactly the design that I had.
 13. The chart gives each of the wall's rows exactly once, in order, by itself or in a range.
 14. A line with "as" points only to earlier rows that are spelled out, and to as many as it stands for.
+15. Unless I discard it, quitting or a signal that can be caught never loses my only copy of a design, so long as the folder can take a draft and no other design has replaced mine.
 
 ## Other rules
 - A wall's sides go up to 10,000 tiles, and a block's up to 1,000.
@@ -42,6 +43,9 @@
 - There are always ten colors, and no two have the same name, even in another case. The chart leaves out unused ones, and quotes a name that has more than letters, spaces and hyphens, or is Color or Total.
 - Undo goes back as far as when the design was opened, even past a save. A new change ends what can be redone.
 - Quitting with unsaved changes asks first. After Ctrl-C, a closed terminal or a signal that can be caught, they're kept in the folder's `draft.json`, and opened next time. An editor that's busy has ten minutes to do that. A kill or a power cut loses them, and so does a second `kill -INT` while the editor is still on the screen.
+- Quitting goes by what's in the folder at that moment. If the design that was opened or saved is missing, the screen's counts as unsaved: `q` asks unless the draft holds it, and an interruption keeps it as a draft. A `design.json` that's damaged, can't be read or isn't a file counts as missing. One that holds another design doesn't.
+- With no saved design, quitting never removes the draft that was opened. `q` doesn't ask if the screen shows that draft and it's still there, `D` leaves it as it was opened, even after a save that failed, and an interruption keeps the screen's design as the draft, even a blank one.
+- `D` deletes the draft that was opened only if the question said so, and a saved design is still beside it.
 - A draft belongs to the saved design that its editor had last opened or saved, or to none if there wasn't one. After a save that failed as it replaced the design, it belongs to both the old one and the new. Designs are compared by what they hold, and not by their files' dates or layout.
 - A draft that's renamed to `design.json` opens as the saved design.
 - A save that's cut short never makes the folder refuse to open. It may leave no chart, but never the chart of another design. Saving again writes it.

@@ -5,18 +5,22 @@ import ./grid { Cell, Spot }
 import ./history { History, is_recorded, is_redone, is_undone }
 import ./palette { Color, color_count, ground }
 import ./pattern { Pattern }
+import ./quitting { Question }
 import ./symmetry { Symmetry }
 import ./tally { Counts, counts_cover_the_wall, is_just_enough, places_left_out, tiles_on_wall }
 
-pub type Dialog = symmetries(selected: Size) | prompt(Prompt) | quit | help
+pub type Dialog = symmetries(selected: Size) | prompt(Prompt) | quit(Question) | help
 
 // `problem` is why the last try was refused.
 pub data Prompt { field: Field, typed: Text = "", problem: Text = "" }
 
 pub type App {
   history: History,
-  // The design as it was opened or last saved. After a save that failed, that may not be known.
+  // The design as it was opened or last saved. There's none if only a draft was opened, and after a
+  // save that failed it may not be known.
   pub saved: Design?,
+  // The question that the user answered with "discard".
+  pub discarded_at: Question? = none,
   // Whether the folder's chart was found not to be the saved design's, and hasn't been written
   // since.
   pub is_chart_stale: Bool = false,

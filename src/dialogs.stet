@@ -2,6 +2,7 @@
 import extra/term_ui as ui
 import extra/tui { Style }
 import ./app { App, Dialog, Prompt }
+import ./quitting { Question }
 import ./symmetry
 
 const quiet = Style { dim: true }
@@ -29,9 +30,9 @@ const key_guide = """
   """
 
 table width_of(dialog: Dialog) -> Size {
-  :symmetries(_) => 44
-  :prompt(_)     => 54
-  :quit or :help => 60
+  :symmetries(_)    => 44
+  :prompt(_)        => 54
+  :quit(_) or :help => 60
 }
 
 // The screen's columns where the open dialog begins and ends, if there is one. It's centered.
@@ -47,7 +48,7 @@ pub fn show(edit app: App, save: fn(edit App) -> Bool) {
   match dialog {
     :symmetries(selected) => symmetry_menu(edit app, width, selected)
     :prompt(prompt) => prompt_box(edit app, width, prompt)
-    :quit => quit_box(edit app, width, save)
+    :quit(question) => quit_box(edit app, width, question, save)
     :help => help_box(edit app, width)
   }
 }
@@ -99,15 +100,20 @@ fn prompt_box(edit app: App, width: ui.Length, take prompt: Prompt) {
   })
 }
 
-fn quit_box(edit app: App, width: ui.Length, save: fn(edit App) -> Bool) {
+fn quit_box(edit app: App, width: ui.Length, question: Question, save: fn(edit App) -> Bool) {
   ui.dialog("quit", "Save your changes?", width, () => {
+    if question.warning is some(warning) { ui.text(warning, style: Style { bold: true }) }
     if ui.is_pressed(:char('s'), help: "save and quit") {
       app.dialog = none
       if save(edit app) { ui.quit() }
     }
 
     // A capital, so that a stray key can't throw the work away.
-    if ui.is_pressed(:char('D'), help: "discard") { ui.quit() }
+    if ui.is_pressed(:char('D'), help: "discard") {
+      app.discarded_at = question
+      ui.quit()
+    }
+
     if ui.is_pressed(:escape, help: "keep editing") { app.dialog = none }
     ui.key_help()
   })

@@ -5,6 +5,7 @@ import json
 import ./chart
 import ./design { Design }
 import ./draft { Draft, Fingerprint, fingerprint }
+import ./quitting { Place, Situation }
 
 pub data Failure { message: LogLine }
 
@@ -47,6 +48,12 @@ pub type Reservation {
   own_contents: Set<List<u8>> = Set(),
   // The saved designs that this editor's drafts belong to, as a `Draft` lists them.
   made_from: List<Fingerprint> = [],
+  // Whether this editor has opened or saved a design, and not just a draft.
+  has_design: Bool = false,
+  // The draft that this editor opened, until a save takes its place.
+  opened_draft: List<u8>? = none,
+  // The drafts of the saves that have failed since then.
+  failed_saves: Set<List<u8>> = Set(),
 }
 
 // A port, because saves are made in the view's task and drafts outside it.
@@ -57,6 +64,11 @@ pub shared port Reserved = Reservation {
   add_own,
   add_origin,
   origins,
+  note_opened,
+  had_design,
+  had_draft,
+  add_failed_save,
+  before_failed_saves,
   start_from,
 }
 
@@ -72,9 +84,25 @@ fn Reservation.add_origin(edit self, origin: Fingerprint) { @made_from.push_uniq
 
 fn Reservation.origins(self) -> List<Fingerprint> { @made_from }
 
+fn Reservation.note_opened(edit self, has_design: Bool, take opened_draft: List<u8>?) {
+  (@has_design, @opened_draft) = (has_design, opened_draft)
+}
+
+fn Reservation.had_design(self) -> Bool { @has_design }
+
+fn Reservation.had_draft(self) -> Bool { @opened_draft is not none }
+
+fn Reservation.add_failed_save(edit self, contents: [u8]) { @failed_saves.add(contents) }
+
+// What the draft that has these contents would be if no save had failed.
+fn Reservation.before_failed_saves(self, contents: [u8]) -> List<u8>? {
+  if @failed_saves.has(contents) { @opened_draft } else { contents }
+}
+
 // A design has been saved, and is in these files. What came before is no longer this editor's.
 fn Reservation.start_from(edit self, origin: Fingerprint, files: [List<u8>]) {
   (@own_contents, @made_from) = (Set.of(files), [origin])
+  (@has_design, @opened_draft, @failed_saves) = (true, none, Set())
 }
 
 // Makes the folder if it's new, and keeps other editors out until the result is dropped, so that
@@ -117,8 +145,9 @@ pub data Contents { saved: Design?, draft: Design? }
 
 // Fails if there's a draft of another design, since only the user knows which of the two to keep.
 pub fn load(folder: Path) -> Contents {
-  saved = read_design(design_file(folder))?.design.value
-  unsaved = read_design(draft_file(folder))
+  saved = read_design(design_file(folder))?.decoded.design.value
+  opened = read_design(draft_file(folder))
+  unsaved = opened?.decoded
   if saved is some(design) {
     if unsaved is some(changes) and not changes.belongs_to(design) {
       fail Failure {
@@ -129,17 +158,63 @@ pub fn load(folder: Path) -> Contents {
     Reserved.add_origin(fingerprint(design))
   }
 
+  Reserved.note_opened(saved is not none, opened?.bytes)
   Contents { saved, draft: unsaved?.design.value }
 }
 
+data DesignFile { decoded: Draft, bytes: List<u8> }
+
 // Both files are read as drafts, so that a draft can be renamed to design.json.
-fn read_design(file: Path) -> Draft? {
+fn read_design(file: Path) -> DesignFile? {
   found = read_if_present(file) catch e { fail Failure { message: "can't read the design: {e}" } }
   bytes = try found
   Reserved.add_own(bytes)
-  json.decode_saved<Draft>(bytes) catch e {
+  decoded = json.decode_saved<Draft>(bytes) catch e {
     fail Failure { message: "{file.display()} isn't a valid design: {e}" }
   }
+
+  DesignFile { decoded, bytes }
+}
+
+// Looks for the screen's design in the folder as it is now.
+pub fn situation(folder: Path, design: Design, has_unsaved_changes: Bool) -> Situation {
+  claim never uses files except [files.read]
+
+  kept = readable_contents(draft_file(folder))
+  has_own_draft = kept is some(contents) and Reserved.owns(contents)
+  earlier = if kept is some(contents) { Reserved.before_failed_saves(contents) } else { none }
+  is_in_draft = design_in(kept) == design
+  Situation {
+    place: place_of_design(folder, has_own_draft),
+    has_unsaved_changes,
+    has_own_draft,
+    is_in_draft,
+    is_in_earlier_draft: if earlier == kept { is_in_draft } else { design_in(earlier) == design },
+  }
+}
+
+fn place_of_design(folder: Path, has_own_draft: Bool) -> Place {
+  saved = readable_contents(design_file(folder))
+  if (saved is some(contents) and Reserved.owns(contents)) or design_in(saved) is not none {
+    return :saved
+  }
+
+  if Reserved.had_design() { return :missing }
+  if Reserved.had_draft() and not has_own_draft { :draft_missing } else { :never_saved }
+}
+
+// A file that can't be read, for whatever reason, can't be relied on to hold a design.
+fn readable_contents(file: Path) -> List<u8>? {
+  if not is_file(file) { return none }  // Reading a named pipe could wait forever.
+  io.read(file) catch _ { none }
+}
+
+fn is_file(path: Path) -> Bool {
+  (io.stat(path)?.kind == :file) catch _ { false }
+}
+
+fn design_in(contents: List<u8>?) -> Design? {
+  json.decode_saved<Draft>(try contents).design.value catch _ { none }
 }
 
 // Whether the chart is anything but what saving this design writes, or wrote in earlier versions,
@@ -254,6 +329,7 @@ pub fn save(folder: Path, design: Design) {
     Reserved.add_origin(origin)
     io.rename(staged_design(folder), design_file(folder))
   } catch e {
+    Reserved.add_failed_save(draft_contents)
     progress: Progress = if lacks_chart(folder) { :no_chart } else { :unfinished }
     fail SaveFailure { message: "Not saved: {e}", progress }
   }
@@ -326,10 +402,27 @@ pub fn keep_draft(folder: Path, design: Design) {
 fn write_draft(folder: Path, contents: [u8]) {
   check_may_replace(folder, draft_file(folder))
   Reserved.add_own(contents)  // This comes first, since a write that fails may have been made.
-  like = if io.exists(design_file(folder)) { design_file(folder) } else { draft_file(folder) }
+  like = if has_design_file(folder) { design_file(folder) } else { draft_file(folder) }
   io.remove(staged_draft(folder))
   io.stage(like, contents, at: staged_draft(folder))
   io.rename(staged_draft(folder), draft_file(folder))
+}
+
+// A link that can't be followed mustn't cost the user a draft. A failure to look at the name itself
+// is passed on, or a private design could get a draft that others can read.
+fn has_design_file(folder: Path) -> Bool {
+  kind = io.stat_no_follow(design_file(folder))?.kind
+  kind == :file or (kind is not none and is_file(design_file(folder)))
+}
+
+// If a save that failed has left its draft, puts back the one that was opened, if any.
+pub fn take_back_draft(folder: Path) {
+  contents = readable_contents(draft_file(folder)) else return
+  earlier = Reserved.before_failed_saves(contents) else return drop_draft(folder)
+  if earlier == contents { return }
+  write_draft(folder, earlier) catch e {
+    fail Failure { message: "can't put the draft back as it was: {e}" }
+  }
 }
 
 // Somebody else's draft is left where it is.

@@ -12,6 +12,7 @@ import extra/term_ui as ui
 import ./app { App }
 import ./design { Design }
 import ./folder
+import ./quitting { Ending, Situation }
 import ./view
 
 // Designs a mosaic that repeats across a wall. The design and its setting chart are saved in
@@ -46,27 +47,46 @@ fn run_view(edit app: App, path: Path) -> ui.Ending {
     edit app,
     ui.Options { uses_mouse: false, uses_alt: false },
     (edit draft, edit provider) => with ui.View = edit provider {
-      view.show(edit draft, design => folder.save(path, design))
+      view.show(
+        edit draft,
+        design => folder.save(path, design),
+        current => situation(current, path),
+      )
     },
   )
 }
 
 fn open_design(path: Path) -> App {
   found = folder.load(path)
-  saved = found.saved else Design.new()
-  var app = App.new(found.draft else saved)
-  app.saved = saved
+  var app = App.new(found.draft else found.saved else Design.new())
   app.is_chart_stale = folder.is_chart_stale(path, found.saved)
   if found.draft is not none {
+    app.saved = found.saved
     app.notice = "These are the changes that you hadn't saved last time."
   }
 
   app
 }
 
-// Nobody was asked whether to save, so the changes are kept beside the saved design.
+fn situation(app: App, path: Path) -> Situation {
+  folder.situation(path, app.design(), app.has_unsaved_changes())
+}
+
+fn settle_draft(app: App, path: Path, how: ui.Ending) {
+  ending: Ending = match how {
+    :interrupted => :interrupted
+    :quit => if app.discarded_at is some(question) { :discarded(question) } else { :quit }
+  }
+
+  match situation(app, path).draft_step(ending) {
+    :write => keep_changes(app, path)
+    :remove => folder.drop_draft(path)
+    :take_back => folder.take_back_draft(path)
+    :leave => {}
+  }
+}
+
 fn keep_changes(app: App, path: Path) {
-  if not app.has_unsaved_changes() { return folder.drop_draft(path) }
   folder.keep_draft(path, app.design()) catch failure {
     Console.print(app.design().to_json())
     fail folder.Failure { message: "{failure.message}. The design is printed above." }
@@ -82,15 +102,11 @@ fn edit_design(path: Path) -> ui.Ending {
   // Signals are caught until the changes are safe, so a second Ctrl-C can't cut that short.
   sockets.receive_signals(ending_signals, signals => {
     ending = run_on_screen(edit app, path, signals) catch e {
-      keep_changes(app, path)
+      settle_draft(app, path, :interrupted)
       fail folder.Failure { message: "can't use the terminal: {e}" }
     }
 
-    match ending {
-      :quit => folder.drop_draft(path)
-      :interrupted => keep_changes(app, path)
-    }
-
+    settle_draft(app, path, ending)
     ending
   })
 }

@@ -233,7 +233,9 @@ test "a draft outlasts runs that end before it's saved or discarded" with scenar
 }
 
 test "a draft doesn't come back once its changes have been taken out" with scenarios {
+  has_design = each(true, false)
   on_a_machine(() => {
+    if has_design { finish(start_editor(), "sq") }
     for keys in [" \x03", "x\x03"] {
       editor = start_command("hall", has_terminal: true)
       press(editor, "", "Kaleidoscope")
@@ -241,7 +243,9 @@ test "a draft doesn't come back once its changes have been taken out" with scena
       expect editor.wait_for_exit(1s) == 130
     }
 
-    press(start_editor(), "", "column 1: Ivory")
+    // With no saved design, the blank wall is what's kept.
+    expect io.exists("hall/draft.json") == not has_design
+    expect_to_reopen_with("Ivory")
   })
 }
 
@@ -411,6 +415,11 @@ test "however an editor ends, it leaves the work that another has put in its fol
     others_files = files_in_hall()
 
     first.type_text(keys)
+    if keys == "q" and not io.exists("hall/design.json") {
+      press(first, "", question)
+      first.type_text("D")
+    }
+
     expect first.wait_for_exit(1s) is not none
     expect not others_files.is_empty() and others_files.all(file => files_in_hall().has(file))
   })
@@ -627,7 +636,8 @@ test "whatever has happened to a folder, a draft opens only if it can't replace 
 
           editor.type_text("a{visit.leaves}\r\x03")
           expect editor.wait_for_exit(1s) == 130
-          draft = if visit.leaves == (saved else 10) { none } else { visit.leaves }
+          is_blank = saved is none and draft is none and visit.leaves == 10
+          draft = if visit.leaves == saved or is_blank { none } else { visit.leaves }
           made_from = saved
         }
       }

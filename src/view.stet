@@ -7,6 +7,7 @@ import ./dialogs
 import ./entry { Field }
 import ./folder
 import ./palette { color_count }
+import ./quitting { Situation }
 import ./side_panel
 import ./wall_view
 
@@ -18,7 +19,11 @@ table Direction | arrow: Key | letter: Char | dx: Int | dy: Int {
 }
 
 // This runs several times for each key, so only a key's handler may change the design.
-pub fn show(edit app: App, write: fn(Design) fails folder.SaveFailure) {
+pub fn show(
+  edit app: App,
+  write: fn(Design) fails folder.SaveFailure,
+  situation: fn(App) -> Situation,
+) {
   // A notice lasts until the next key, which is then handled as usual.
   ui.intercept_keys(_ => {
     app.notice.clear()
@@ -47,7 +52,10 @@ pub fn show(edit app: App, write: fn(Design) fails folder.SaveFailure) {
   if ui.is_pressed(:char('?')) { app.dialog = :help }
   if ui.is_pressed(:char('s')) { _ = save(edit app, write) }
   if ui.is_pressed(:char('q')) {
-    if app.has_unsaved_changes() { app.dialog = :quit } else { ui.quit() }
+    match situation(app).question() {
+      some(question) => app.dialog = :quit(question)
+      none => ui.quit()
+    }
   }
 
   dialogs.show(edit app, save: (edit current) => save(edit current, write))

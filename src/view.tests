@@ -9,9 +9,19 @@ fn Editor.new(size: (Int, Int) = (80, 24)) -> Editor {
   Editor { app: App.new(Design.new()), session: ui.Session.new(size) }
 }
 
+fn beside_saved_design(app: App) -> Situation {
+  Situation {
+    place: :saved,
+    has_unsaved_changes: app.has_unsaved_changes(),
+    has_own_draft: false,
+    is_in_draft: false,
+    is_in_earlier_draft: false,
+  }
+}
+
 fn Editor.frame(edit self) -> Frame {
   @session.render((edit provider) => with ui.View = edit provider {
-    show(edit @app, _ => {})
+    show(edit @app, _ => {}, beside_saved_design)
   })
 }
 
