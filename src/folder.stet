@@ -248,6 +248,13 @@ fn holds_chart(path: Path, design: Design, form: chart.Form) -> Bool {
   file.size() == at
 }
 
+// The file was found to be this editor's own, or missing, after all that has been written so far.
+spec fn is_checked_since_writing(folder: Path, file: Path) -> Bool {
+  check_may_replace(folder, file) returned _
+    and (after io.stage returned _ { check_may_replace(folder, file) returned _ })
+    and (after io.stage_with returned _ { check_may_replace(folder, file) returned _ })
+}
+
 // Tiles are ordered from the chart, so the old one is removed before the design changes. After a
 // crash the chart may be missing, but it's never that of another design.
 //
@@ -297,7 +304,7 @@ pub fn save(folder: Path, design: Design) {
   }
 
   claim before io.rename(from, to, _) {
-    from == staged_chart(folder) or check_may_replace(folder, to) returned _
+    from == staged_chart(folder) or is_checked_since_writing(folder, to)
   }
 
   // No file is replaced or removed unless the design was found to be writable or missing.

@@ -4,6 +4,7 @@ import file_details
 import io
 import json
 import sha256
+import sim
 import tasks
 import unix
 import extra/tui
@@ -1288,5 +1289,76 @@ test "D deletes a draft only if the question said so, and a saved design is stil
     finish(editor, "D")
     is_deleted = has_design and allowance_in("hall/design.json") is not none
     expect read_file("hall/draft.json") == if is_deleted { none } else { draft }
+  })
+}
+
+// Types the keys, and runs `meanwhile` just before the editor's nth file operation from then.
+// Returns none if it doesn't make that many.
+fn at_file_operation<R>(
+  editor: HostProcess,
+  keys: Str,
+  n: Int,
+  meanwhile: concurrent fn() -> R,
+) -> R? {
+  sim.pause_at_file_operation(
+    n,
+    1m,
+    () => {
+      editor.type_text(keys)
+      _ = tasks.sleep(2s)
+    },
+    _ => meanwhile(),
+  ).1
+}
+
+fn move_in(text: Str, file: Path) {
+  write_file("arriving.json", text)
+  io.rename("arriving.json", file, durable: false)
+}
+
+// The number of writes, syncs, renames and removals so far.
+fn disk_changes() -> Int {
+  var count = 0
+  main_host().edit_disk(disk => count = disk.changes_tried)
+  count
+}
+
+test "whenever a file arrives, it's kept as if it had come before, or after my design was in place"
+    with scenarios {
+  set_time_limit(120s)
+  earlier = each(earlier_visits)
+
+  // A file is looked at just before the rename or removal that depends on it. Each such instant is
+  // allowed, so long as nothing is written or synced in it.
+  (keys, name, instants) =
+    each(("s", "design.json", 1), ("s", "draft.json", 3), ("\x03", "draft.json", 1))
+  arrival = design_with(11).to_json()
+  on_a_machine(() => {
+    var missed_at = Set<Int>(), operation = 0
+    loop {
+      operation += 1
+      io.remove_tree("hall")
+      expect edit_in("hall", earlier) is not none
+      editor = open_editor("hall")
+      (before, start) = (files_in_hall(), disk_changes())
+      (changes, was_in_place) = at_file_operation(editor, "a22\r{keys}", operation, () => {
+        seen = (disk_changes() - start, allowance_in("hall/design.json") == 22)
+        move_in(arrival, "hall/{name}")
+        seen
+      }) else break
+
+      if read_file("hall/{name}") != arrival
+          or (screen(editor).contains("Saved") and not was_in_place) {
+        missed_at.add(changes)
+      } else if not was_in_place {
+        expect files_in_hall().filter(it => it.0 != name) == before.filter(it => it.0 != name)
+        if keys == "s" { expect screen(editor).contains("Not saved") }
+      }
+
+      editor.signal(:kill)
+      expect editor.wait_for_exit(1s) is not none
+    }
+
+    expect operation > 10 and missed_at.size <= instants
   })
 }
