@@ -55,7 +55,7 @@
 - If `design.json` is a link to another file in the folder, a save replaces the link and leaves that file as it was. A link out of the folder is refused.
 - A design or draft file that's damaged is refused, and left as it is.
 - Only one editor at a time can have a folder open. If that folder is renamed or removed, the editor takes the one that then has its name when it next writes, or makes a new one. It writes nothing there if another editor has it.
-- The editor never replaces or removes a design or draft that something else put there while it was open. The save is refused until that file is moved away.
+- The editor never replaces or removes a design or draft that something else put there while it was open. The save is refused until that file is moved away. That goes for one that arrives during a save too, but for the instants that README.md gives. Such a save puts the chart and the draft back as they were. A draft that arrives as the design is being renamed into place, or later, is left beside it.
 - Changes that can't be kept as a draft are printed on the terminal.
 - On a terminal with 16 colors or none, tiles show their digits from the start.
 - A number in the panel that a dialog's edge or the terminal's would cut is replaced by an ellipsis, even in the rows above and below the dialog. So is a number in a color's name that's cut short.

@@ -36,6 +36,9 @@ fn staged_draft(folder: Path) -> Path { "{folder}/.draft.staged" }
 
 fn staged_chart(folder: Path) -> Path { "{folder}/.chart.staged" }
 
+// Where the old chart waits until the save can no longer be refused.
+fn old_chart(folder: Path) -> Path { "{folder}/.chart.old" }
+
 // Keeps other editors out of one folder until it's dropped. It follows that folder, and not its
 // name.
 type Lock { held: io.Lock, folder: io.Stat }
@@ -45,7 +48,8 @@ type Lock { held: io.Lock, folder: io.Stat }
 pub type Reservation {
   lock: Lock,
   // What this editor has read or written since its last save. Anything else is somebody's work.
-  own_contents: Set<List<u8>> = Set(),
+  // They're few and can be large, so comparing them is quicker than hashing.
+  own_contents: List<List<u8>> = [],
   // The saved designs that this editor's drafts belong to, as a `Draft` lists them.
   made_from: List<Fingerprint> = [],
   // Whether this editor has opened or saved a design, and not just a draft.
@@ -76,9 +80,9 @@ fn Reservation.covers(self, folder: io.Stat) -> Bool { @lock.folder.is_same_file
 
 fn Reservation.move_to(edit self, take lock: Lock) { @lock = lock }
 
-fn Reservation.owns(self, contents: [u8]) -> Bool { @own_contents.has(contents) }
+fn Reservation.owns(self, contents: [u8]) -> Bool { @own_contents.any(own => own == contents) }
 
-fn Reservation.add_own(edit self, contents: [u8]) { @own_contents.add(contents) }
+fn Reservation.add_own(edit self, contents: [u8]) { @own_contents.push_unique(contents) }
 
 fn Reservation.add_origin(edit self, origin: Fingerprint) { @made_from.push_unique(origin) }
 
@@ -100,8 +104,8 @@ fn Reservation.before_failed_saves(self, contents: [u8]) -> List<u8>? {
 }
 
 // A design has been saved, and is in these files. What came before is no longer this editor's.
-fn Reservation.start_from(edit self, origin: Fingerprint, files: [List<u8>]) {
-  (@own_contents, @made_from) = (Set.of(files), [origin])
+fn Reservation.start_from(edit self, origin: Fingerprint, take files: List<List<u8>>) {
+  (@own_contents, @made_from) = (files, [origin])
   (@has_design, @opened_draft, @failed_saves) = (true, none, Set())
 }
 
@@ -128,11 +132,27 @@ fn renew_reservation(folder: Path) {
   Reserved.move_to(lock_folder(folder))
 }
 
-// Fails if writing this file could destroy somebody else's work.
+data OthersWork { file: Path }
+
+OthersWork is Shown {
+  fn text(self) -> LogLine {
+    "{@file.display()} was changed by something else. Move it away first"
+  }
+}
+
+// Fails if writing this file could destroy somebody else's work. The answer only lasts an instant,
+// so nothing may be written or synced between this and the rename or removal that relies on it.
 fn check_may_replace(folder: Path, file: Path) {
   renew_reservation(folder)
-  if read_if_present(file) is some(contents) and not Reserved.owns(contents) {
-    fail Failure { message: "{file.display()} was changed by something else. Move it away first" }
+
+  // A large file can be replaced while it's being read.
+  loop {
+    before = io.stat(file)
+    if read_if_present(file) is some(contents) and not Reserved.owns(contents) {
+      fail OthersWork { file }
+    }
+
+    if io.stat(file) == before { return }
   }
 }
 
@@ -250,7 +270,7 @@ fn holds_chart(path: Path, design: Design, form: chart.Form) -> Bool {
 
 // The file was found to be this editor's own, or missing, after all that has been written so far.
 spec fn is_checked_since_writing(folder: Path, file: Path) -> Bool {
-  check_may_replace(folder, file) returned _
+  last check_may_replace(folder, file) returned _
     and (after io.stage returned _ { check_may_replace(folder, file) returned _ })
     and (after io.stage_with returned _ { check_may_replace(folder, file) returned _ })
 }
@@ -262,25 +282,40 @@ spec fn is_checked_since_writing(folder: Path, file: Path) -> Bool {
 // crash leaves either belongs to the old design or is the same as the new one.
 pub fn save(folder: Path, design: Design) {
   // The design file is only replaced by this whole design, and only once the old chart is gone. The
-  // chart is only put in place after that, once it's written in full.
+  // chart is only put in place after that, once it's written in full. The draft becomes this
+  // design, or after a refusal what it was.
   claim before io.rename(from, to, _) {
     (from == staged_draft(folder)
         and to == draft_file(folder)
         and last Reserved.origins returned origins
         and last io.stage(_, bytes, from, _) returned _
-        and bytes == draft.to_json(design, origins).bytes)
+        and (bytes == draft.to_json(design, origins).bytes
+          or (remove_chart_and_check failed _ and any read_if_present(file) returned found {
+            file == to and found is some(earlier) and earlier == bytes
+          })))
       or (from == staged_design(folder)
         and to == design_file(folder)
         and last io.stage(_, staged, from, _) returned _
         and staged == design.to_json().bytes
         and io.rename(staged_draft(folder), draft_file(folder), _) returned _
-        and io.remove(chart_file(folder), _) returned _)
+        and remove_chart_and_check returned _
+        and (io.rename(chart_file(folder), old_chart(folder), _) returned _
+          or io.remove(chart_file(folder), _) returned _))
+      or (from == chart_file(folder) and to == old_chart(folder))
       or (from == staged_chart(folder)
         and to == chart_file(folder)
         and io.rename(staged_design(folder), design_file(folder), _) returned _
         and io.stage_with(at: from) returned _)
   }
 
+  // The old chart only comes back if the design was left alone.
+  claim before io.rename_new(from, to, _) {
+    from == old_chart(folder)
+      and to == chart_file(folder)
+      and remove_chart_and_check never returned _
+  }
+
+  claim before io.rename(_, to, _) { to == draft_file(folder) or io.rename_new never called }
   claim before chart.write(charted, form, _) { charted == design and form == :short }
 
   // Nothing else writes or removes the design, and it's only replaced if it's this editor's own.
@@ -290,21 +325,31 @@ pub fn save(folder: Path, design: Design) {
     io.stage,
     io.stage_with,
     io.rename,
+    io.rename_new,
     io.remove,
+    io.sync,
+    io.sync_parent,
     file_details.chmod,
   ]
   claim before file_details.chmod(file, _) { file == staged_design(folder) }
   claim before io.remove(file, _) {
     file == chart_file(folder)
+      or file == old_chart(folder)
       or file == staged_chart(folder)
       or file == staged_draft(folder)
       or file == staged_design(folder)
       or (file == draft_file(folder)
-        and io.rename(staged_design(folder), design_file(folder), _) returned _)
+        and is_checked_since_writing(folder, file)
+        and (io.rename(staged_design(folder), design_file(folder), _) returned _
+          or (remove_chart_and_check failed _
+            and read_if_present(draft_file(folder)) returned none)))
   }
 
-  claim before io.rename(from, to, _) {
-    from == staged_chart(folder) or is_checked_since_writing(folder, to)
+  // A durable rename would sync first, and a file could arrive meanwhile.
+  claim before io.rename(_, to, is_durable) {
+    to == chart_file(folder)
+      or to == old_chart(folder)
+      or (is_checked_since_writing(folder, to) and not is_durable)
   }
 
   // No file is replaced or removed unless the design was found to be writable or missing.
@@ -324,17 +369,23 @@ pub fn save(folder: Path, design: Design) {
   var chart_failure: io.Error? = none
   {
     check_may_replace(folder, design_file(folder))
+    earlier_draft = read_if_present(draft_file(folder))
     write_draft(folder, draft_contents)
     stage_design(folder, contents)
 
     // The design is saved even if there's no room for its chart.
     stage_chart(folder, design) catch e { chart_failure = e }
-    io.remove(chart_file(folder))
+    remove_chart_and_check(folder) catch OthersWork(refusal) {
+      withdraw_save(folder, earlier_draft) catch _ {}  // The refusal is the failure to report.
+      fail refusal
+    }
 
-    // These come first, since a rename that fails may have been made.
-    Reserved.add_own(contents)
-    Reserved.add_origin(origin)
-    io.rename(staged_design(folder), design_file(folder))
+    put_in_place(staged_design(folder), design_file(folder)) catch e {
+      // A rename that fails may have been made.
+      Reserved.add_own(contents)
+      Reserved.add_origin(origin)
+      fail e
+    }
   } catch e {
     Reserved.add_failed_save(draft_contents)
     progress: Progress = if lacks_chart(folder) { :no_chart } else { :unfinished }
@@ -343,7 +394,8 @@ pub fn save(folder: Path, design: Design) {
 
   Reserved.start_from(origin, [contents, draft_contents])
   {
-    io.remove(draft_file(folder))
+    remove_own_draft(folder)
+    io.remove(old_chart(folder), durable: false)
     if chart_failure is some(e) { fail e }
     io.rename(staged_chart(folder), chart_file(folder))
   } catch e {
@@ -351,6 +403,47 @@ pub fn save(folder: Path, design: Design) {
       message: "The design is saved, but its chart isn't: {e}",
       progress: :design_only,
     }
+  }
+}
+
+// The last steps before the design is replaced. Removing the chart has to wait for the disk, so the
+// checks come after that, and the chart is put back if they fail.
+fn remove_chart_and_check(folder: Path) {
+  renew_reservation(folder)
+  has_chart = io.stat_no_follow(chart_file(folder)) is some(found) and found.kind != :folder
+  if has_chart {
+    io.rename(chart_file(folder), old_chart(folder))
+  } else {
+    io.remove(chart_file(folder))
+  }
+
+  {
+    check_may_replace(folder, draft_file(folder))
+    check_may_replace(folder, design_file(folder))
+  } catch e {
+    // This fails if another chart has arrived, which is then the one to keep.
+    if has_chart {
+      io.rename_new(old_chart(folder), chart_file(folder)) catch _ {}
+    }
+
+    fail e
+  }
+}
+
+// The staged file has been synced already.
+fn put_in_place(staged: Path, file: Path) {
+  io.rename(staged, file, durable: false)
+  io.sync_parent(file)
+}
+
+// Takes back what a save had written by the time that it was refused.
+fn withdraw_save(folder: Path, earlier_draft: List<u8>?) {
+  io.remove(staged_chart(folder))
+  io.remove(staged_design(folder))
+  io.remove(old_chart(folder))
+  match earlier_draft {
+    some(contents) => write_draft(folder, contents)
+    none => remove_own_draft(folder)
   }
 }
 
@@ -388,6 +481,7 @@ fn stage_design(folder: Path, contents: [u8]) {
   io.stage(draft_file(folder), contents, at: staged_design(folder))
   if read_only_mode(staged_design(folder)) is some(mode) {
     file_details.chmod(staged_design(folder), mode | owner_may_write)
+    io.sync(staged_design(folder))
   }
 }
 
@@ -412,7 +506,17 @@ fn write_draft(folder: Path, contents: [u8]) {
   like = if has_design_file(folder) { design_file(folder) } else { draft_file(folder) }
   io.remove(staged_draft(folder))
   io.stage(like, contents, at: staged_draft(folder))
-  io.rename(staged_draft(folder), draft_file(folder))
+  check_may_replace(folder, draft_file(folder)) catch OthersWork(refusal) {
+    io.remove(staged_draft(folder))
+    fail refusal
+  }
+
+  put_in_place(staged_draft(folder), draft_file(folder))
+}
+
+fn remove_own_draft(folder: Path) {
+  check_may_replace(folder, draft_file(folder)) catch OthersWork(_) { return }
+  io.remove(draft_file(folder))
 }
 
 // A link that can't be followed mustn't cost the user a draft. A failure to look at the name itself
@@ -432,12 +536,11 @@ pub fn take_back_draft(folder: Path) {
   }
 }
 
-// Somebody else's draft is left where it is.
+// Somebody else's draft is left where it is, and a folder that's gone isn't made again.
 pub fn drop_draft(folder: Path) {
   {
     if read_if_present(draft_file(folder)) is some(contents) and Reserved.owns(contents) {
-      renew_reservation(folder)
-      io.remove(draft_file(folder))
+      remove_own_draft(folder)
     }
   } catch e {
     fail Failure { message: "can't remove the draft: {e}" }
