@@ -1362,3 +1362,24 @@ test "whenever a file arrives, it's kept as if it had come before, or after my d
     expect operation > 10 and missed_at.size <= instants
   })
 }
+
+test "a signal at any step of a save doesn't lose the changes" with scenarios {
+  set_time_limit(120s)
+  on_a_machine(() => {
+    var operation = 0
+    loop {
+      operation += 1
+      io.remove_tree("hall")
+      expect edit_in("hall", "sq") == 0
+      editor = open_editor("hall")
+      if at_file_operation(editor, "a22\rs", operation, () => editor.signal(:term)) is none {
+        break
+      }
+
+      expect editor.wait_for_exit(1s) == 143
+      expect (allowance_in("hall/draft.json") else allowance_in("hall/design.json")) == 22
+    }
+
+    expect operation > 10
+  })
+}
