@@ -42,7 +42,7 @@
 - The allowance is a whole percentage from 0 to 100. It's rounded up for each color separately, and the ground is counted like any other color.
 - There are always ten colors, and no two have the same name, even in another case. The chart leaves out unused ones, and quotes a name that has more than letters, spaces and hyphens, or is Color or Total.
 - Undo goes back as far as when the design was opened, even past a save. A new change ends what can be redone.
-- Quitting with unsaved changes asks first. After Ctrl-C, a closed terminal or a signal that can be caught, they're kept in the folder's `draft.json`, and opened next time. An editor that's busy has ten minutes to do that. A kill or a power cut loses them, and so does a second `kill -INT` while the editor is still on the screen.
+- Quitting with unsaved changes asks first. After Ctrl-C, a closed terminal or a signal that can be caught, they're kept in the folder's `draft.json`, and opened next time. An editor that's busy has ten minutes to do that. A terminal that has stopped taking output doesn't hold that up, so a small design on a working disk takes under five seconds, though keys that haven't been acted on may be left out, and exiting still waits for the terminal. An editor that Ctrl-Z has stopped gets its signal when it's continued. A kill or a power cut loses them, and so does a second `kill -INT` while the editor is still on the screen.
 - Quitting goes by what's in the folder at that moment. If the design that was opened or saved is missing, the screen's counts as unsaved: `q` asks unless the draft holds it, and an interruption keeps it as a draft. A `design.json` that's damaged, can't be read or isn't a file counts as missing. One that holds another design doesn't.
 - With no saved design, quitting never removes the draft that was opened. `q` doesn't ask if the screen shows that draft and it's still there, `D` leaves it as it was opened, even after a save that failed, and an interruption keeps the screen's design as the draft, even a blank one.
 - `D` deletes the draft that was opened only if the question said so, and a saved design is still beside it.

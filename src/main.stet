@@ -12,7 +12,8 @@ import extra/term_ui as ui
 import ./app { App }
 import ./design { Design }
 import ./folder
-import ./quitting { Ending, Situation }
+import ./output
+import ./quitting { DraftStep, Ending, Situation }
 import ./view
 
 // Designs a mosaic that repeats across a wall. The design and its setting chart are saved in
@@ -25,17 +26,26 @@ Options is cli.Cli { folder as "FOLDER" }
 // with the keys, or wait for the disk, and the unsaved changes are lost if the time runs out.
 const time_to_stop = 10m
 
+// How long the terminal has to go back to its usual screen, before the draft is written anyway.
+const time_to_leave_screen = 500ms
+
 // The signals that can be caught, and would otherwise end the program.
 const ending_signals: List<unix.SignalKind> = unix.SignalKind.all.filter(signal => {
   signal.can_be_received and signal is not (:winch | :chld | :cont | :urg | :tstp)
 })
 
 // Takes over the terminal, runs the view until it ends or a signal arrives, and then puts the
-// terminal back.
+// terminal back. If that's frozen, the rest of the output is left for `output.send_rest`.
 fn run_on_screen(edit app: App, path: Path, signals: sockets.SignalQueue) -> ui.Ending {
-  (ending, received) = terminal.full_screen(time_to_stop, screen => with ScreenIo = screen.io() {
-    tasks.cancel_when(() => run_view(edit app, path), () => { _ = signals.next() })
-  })
+  (ending, received) = with Stdout = output.QueuedStdout {} {
+    terminal.full_screen(time_to_stop, screen => with ScreenIo = screen.io() {
+      with ScreenIo = output.QueuedScreen {} {
+        tasks.cancel_when(() => run_view(edit app, path), () => { _ = signals.next() })
+      }
+    })
+  }
+
+  output.send_for(time_to_leave_screen)
 
   // If a signal stopped the program, it exits by that signal once main has returned.
   if received is some(signal) { Signals.exit_with_signal(signal) }
@@ -72,27 +82,34 @@ fn situation(app: App, path: Path) -> Situation {
   folder.situation(path, app.design(), app.has_unsaved_changes())
 }
 
-fn settle_draft(app: App, path: Path, how: ui.Ending) {
+// The draft comes first, since anything that's printed may wait forever.
+fn finish_editing(app: App, path: Path, how: ui.Ending) {
   ending: Ending = match how {
     :interrupted => :interrupted
     :quit => if app.discarded_at is some(question) { :discarded(question) } else { :quit }
   }
 
-  match situation(app, path).draft_step(ending) {
-    :write => keep_changes(app, path)
-    :remove => folder.drop_draft(path)
-    :take_back => folder.take_back_draft(path)
-    :leave => {}
-  }
-}
-
-fn keep_changes(app: App, path: Path) {
-  folder.keep_draft(path, app.design()) catch failure {
+  step = situation(app, path).draft_step(ending)
+  settle_draft(app, path, step) catch failure {
+    output.send_rest()
+    if step is not :write { fail failure }
     Console.print(app.design().to_json())
     fail folder.Failure { message: "{failure.message}. The design is printed above." }
   }
 
-  Log.line("mosaic: your unsaved changes are kept, and will be there when you open it again")
+  output.send_rest()
+  if step is :write {
+    Log.line("mosaic: your unsaved changes are kept, and will be there when you open it again")
+  }
+}
+
+fn settle_draft(app: App, path: Path, step: DraftStep) {
+  match step {
+    :write => folder.keep_draft(path, app.design())
+    :remove => folder.drop_draft(path)
+    :take_back => folder.take_back_draft(path)
+    :leave => {}
+  }
 }
 
 fn edit_design(path: Path) -> ui.Ending {
@@ -100,13 +117,13 @@ fn edit_design(path: Path) -> ui.Ending {
   app.shows_digits = terminal.palette(:output) is :plain | :no_color | :ansi16
 
   // Signals are caught until the changes are safe, so a second Ctrl-C can't cut that short.
-  sockets.receive_signals(ending_signals, signals => {
+  sockets.receive_signals(ending_signals, signals => with output.Unsent = output.Queue {} {
     ending = run_on_screen(edit app, path, signals) catch e {
-      settle_draft(app, path, :interrupted)
+      finish_editing(app, path, :interrupted)
       fail folder.Failure { message: "can't use the terminal: {e}" }
     }
 
-    settle_draft(app, path, ending)
+    finish_editing(app, path, ending)
     ending
   })
 }
