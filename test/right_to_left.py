@@ -1,0 +1,60 @@
+#!/usr/bin/env python3
+"""Lays out the built program's charts with FriBidi, which follows Unicode's rules for direction."""
+import ctypes, os, signal, sys
+from pathlib import Path
+from editor import Editor
+
+signal.alarm(120)
+try:
+    fribidi = ctypes.CDLL("libfribidi.so.0")
+except OSError:
+    Path(os.environ["SKIP_FILE"]).write_text("FriBidi isn't installed")
+    sys.exit()
+
+MARKS = "\u061c\u200e\u200f\u202a\u202b\u202c\u202d\u202e\u2066\u2067\u2068\u2069"
+
+
+def laid_out(line):
+    """What shows of the line, from left to right. Its direction is taken from its own text."""
+    codes = (ctypes.c_uint32 * len(line))(*map(ord, line))
+    order = (ctypes.c_int * len(line))()
+    direction = ctypes.c_uint32(0x40)  # FRIBIDI_PAR_ON
+    fribidi.fribidi_log2vis(codes, len(line), ctypes.byref(direction), None, None, order, None)
+    return "".join(line[at] for at in order if line[at] not in MARKS)
+
+
+def chart_after(folder, keys):
+    assert Editor(folder).finish(f"{keys}sq")[1] == 0
+    assert not set(MARKS) & set(Path(folder, "design.json").read_text("utf-8"))
+    return Path(folder, "setting-chart.txt").read_text("utf-8")
+
+
+def warns(folder):
+    editor = Editor(folder)
+    editor.finish("q")
+    return b"chart out of date" in editor.first_screen
+
+
+WHITE, BLUE, RED, NAME = "לבן", "כחול", "אדום", "أزرق 12"
+PAINT = "1 l3 l "
+
+chart = chart_after("hebrew", f"0n{WHITE}\r1n{BLUE}\r3n{RED}\rb12 x 1\rw60 x 1\r{PAINT}")
+lines = [laid_out(line) for line in chart.splitlines()]
+white, blue, red = WHITE[::-1], BLUE[::-1], RED[::-1]
+assert lines[-1] == f"Row 1: 5 times [1 {blue}, 2 {red}, 9 {white}]", lines[-1]
+assert lines[9:13] == [
+    "Color  Need  Spare  Order",
+    f"{white}      45      5     50",
+    f"{blue}      5      1      6",
+    f"{red}     10      1     11",
+]
+assert not warns("hebrew")
+Path("hebrew/setting-chart.txt").write_text("".join(c for c in chart if c not in MARKS), "utf-8")
+assert warns("hebrew")
+
+chart = chart_after("arabic", f"n{NAME}\rb12 x 1\rw30 x 1\r{PAINT}o2 x 1 at 1, 13\r")
+lines = [laid_out(line) for line in chart.splitlines()]
+name = f'"12 {NAME[3::-1]}"'
+assert lines[-1] == (f"Row 1: 1 {name}, 2 Terracotta, 9 Ivory; skip 2; "
+                     f"1 Terracotta, 9 Ivory, 1 {name}, 2 Terracotta, 3 Ivory")
+assert f"{name}      2      1      3" in lines
