@@ -1,6 +1,6 @@
 #!/usr/bin/env python3
 """Lays out the built program's charts with FriBidi, which follows Unicode's rules for direction."""
-import ctypes, os, signal, sys
+import ctypes, json, os, random, re, signal, sys, unicodedata
 from pathlib import Path
 from editor import Editor
 
@@ -58,3 +58,47 @@ name = f'"12 {NAME[3::-1]}"'
 assert lines[-1] == (f"Row 1: 1 {name}, 2 Terracotta, 9 Ivory; skip 2; "
                      f"1 Terracotta, 9 Ivory, 1 {name}, 2 Terracotta, 3 Ivory")
 assert f"{name}      2      1      3" in lines
+
+# Names are drawn from each class of character that the rules tell apart, in every script.
+by_class = {}
+for char in map(chr, range(0x20, 0x20000)):
+    if unicodedata.category(char)[0] in "LMNPS":
+        by_class.setdefault(unicodedata.bidirectional(char), []).append(char)
+POOLS = [*by_class.values(), " ", '"()[]', "0123456789"]
+PLAIN_NAMES = [f"Plain{letter}" for letter in "ABCDEFGHIJ"]
+rng = random.Random(1)
+
+
+def draw_names():
+    names = {}
+    while len(names) < len(PLAIN_NAMES):
+        name = "".join(rng.choice(rng.choice(POOLS)) for _ in range(rng.randint(1, 6))).strip()
+        if name:
+            names[unicodedata.normalize("NFKC", name).casefold()] = name
+    return list(names.values())
+
+
+def chart_with(names):
+    """The lines of a chart that has every color, brackets, a gap and a row of one color."""
+    design = json.loads(Path("mixed/design.json").read_text("utf-8"))
+    for swatch, name in zip(design["palette"]["swatches"], names):
+        swatch["name"] = name
+    Path("mixed/design.json").write_text(json.dumps(design))
+    return chart_after("mixed", "").split("\n")
+
+
+chart_after("mixed", "b10 x 2\rw49 x 4\ro2 x 1 at 1, 26\r" + " l".join("0123456789") + " ")
+plain_chart = chart_with(PLAIN_NAMES)
+for _ in range(200):
+    names = draw_names()
+
+    # Each line reads as it does with plain names, and each name as it does by itself.
+    for line, plain_line in zip(chart_with(names), plain_chart, strict=True):
+        expected = " +".join(map(re.escape, plain_line.split()))
+        for plain, name in zip(PLAIN_NAMES, names):
+            alone = re.escape(laid_out(name.replace('"', '""')))
+            expected = expected.replace(plain, f'({alone}|"{alone}")')
+        assert re.fullmatch(expected, laid_out(line)), ascii(line)
+
+        if not any(unicodedata.bidirectional(char) in ("R", "AL") for char in line):
+            assert not set(MARKS) & set(line), ascii(line)
