@@ -16,6 +16,7 @@
 13. The chart gives each of the wall's rows exactly once, in order, by itself or in a range.
 14. A line with "as" points only to earlier rows that are spelled out, and to as many as it stands for.
 15. Unless I discard it, quitting or a signal that can be caught never loses my only copy of a design, so long as the folder can take a draft and no other design has replaced mine.
+16. A setter reads each count beside its own color, whatever script the names are in.
 
 ## Other rules
 - A wall's sides go up to 10,000 tiles, and a block's up to 1,000.
@@ -36,11 +37,12 @@
 - The chart spells out the first repeat down the wall. A later one is a single line with "as" if each of its rows has the same gaps as that row of the first, even if other openings make them. Otherwise all of its rows are spelled out, since "as" always points to the first repeat.
 - A repeat that the bottom edge cuts off names, and is compared by, only the rows that it has. A single row is `Row 37: as row 1`, with its first number padded like any row's. Numbers in a range aren't padded, and none has commas.
 - A blank line comes before the first repeat, and before each later one unless the block is one row tall or it would part two lines with "as". The instructions end by explaining "as" only if there is such a line.
-- A chart that spells out every row, exactly as earlier versions wrote it for the saved design, isn't out of date. It's left as it is until the next save, which writes the shorter one.
+- A chart that spells out every row, exactly as earlier versions wrote it for the saved design, isn't out of date unless it has right-to-left text. It's left as it is until the next save, which writes the shorter one.
 - A design without openings is saved exactly as it was before there were openings. So older drafts still belong to it.
 - If the symmetry doesn't fit a new block, the design becomes a plain repeat, and the editor says so.
 - The allowance is a whole percentage from 0 to 100. It's rounded up for each color separately, and the ground is counted like any other color.
 - There are always ten colors, and no two have the same name, even in another case. The chart leaves out unused ones, and quotes a name that has more than letters, spaces and hyphens, or is Color or Total.
+- In the chart, a name that has a right-to-left character is put between U+200E U+2068 and U+2069 U+200E, inside any quotes. It reads in the direction of its first letter. Digits and signs of such a script, as in `No. ١٢`, get marks only if the name also has a `[`, with which they could reorder the row. A chart that has such a name without its marks is out of date.
 - Undo goes back as far as when the design was opened, even past a save. A new change ends what can be redone.
 - Quitting with unsaved changes asks first. After Ctrl-C, a closed terminal or a signal that can be caught, they're kept in the folder's `draft.json`, and opened next time. An editor that's busy has ten minutes to do that. A terminal that has stopped taking output doesn't hold that up, so a small design on a working disk takes under five seconds, though keys that haven't been acted on may be left out, and exiting still waits for the terminal. An editor that Ctrl-Z has stopped gets its signal when it's continued. A kill or a power cut loses them, and so does a second `kill -INT` while the editor is still on the screen.
 - Quitting goes by what's in the folder at that moment. If the design that was opened or saved is missing, the screen's counts as unsaved: `q` asks unless the draft holds it, and an interruption keeps it as a draft. A `design.json` that's damaged, can't be read or isn't a file counts as missing. One that holds another design doesn't.

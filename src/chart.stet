@@ -1,6 +1,7 @@
 // The setting chart: the tiles to order, and then each row of the wall for the setter to follow.
 import unicode
 import ./design { Design }
+import ./direction
 import ./grid { Wall, WallIndex, WallSide }
 import ./opening { Opening, has_edge_above, open_places }
 import ./palette { Color, Palette, color_count }
@@ -126,7 +127,17 @@ fn order_table(orders: [Order], colors: Palette) -> Text {
   lines.push(
     order_line(total_label, orders.sum(order => order.needed), orders.sum(order => order.ordered))
   )
-  unicode.format_table(lines, [:left, :right, :right, :right])
+
+  // The library's table would replace the marks around a right-to-left name.
+  label_width =
+    lines.map(line => unicode.display_width(line[0])).max() else panic("there's a heading")
+  numbers = unicode.format_table(lines.map(line => copy line[1..]), [:right, :right, :right])
+  var text = ""
+  for at, row in numbers.lines() {
+    text.add("{unicode.pad_end(lines[at][0], label_width)}  {row}\n")
+  }
+
+  text
 }
 
 fn order_line(name: Str, needed: Int, ordered: Int) -> List<Text> {
@@ -178,5 +189,9 @@ fn written_name(colors: Palette, color: Color) -> Text {
   is_plain = name.char_list().all(char => unicode.is_letter(char) or char is ' ' | '-')
     and not name.equals_no_case_ascii(heading_label)
     and not name.equals_no_case_ascii(total_label)
-  if is_plain { name } else { "\"{name.replace("\"", "\"\"")}\"" }
+  if is_plain {
+    direction.isolated(name)
+  } else {
+    "\"{direction.isolated(name.replace("\"", "\"\""))}\""
+  }
 }

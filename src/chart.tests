@@ -452,3 +452,21 @@ test "no two lines of the order have one label, whichever of the chart's words n
   labels = chart_of(design).split_text("\n\n").list()[3].lines().map(line => line.cut(' ').0)
   expect labels.size == 4 and Set.of(labels.map(label => label.lower_ascii())).size == 4
 }
+
+test "a right-to-left name is set apart inside its quotes, and the order still lines up" {
+  design = painted_wall(12, 1, [
+    :set_block(Block { width: 12, height: 1 }),
+    :rename(0, "לבן"),
+    :rename(1, "أزرق 12"),
+  ])
+  white = "\u{200e}\u{2068}לבן\u{2069}\u{200e}"
+  blue = "\"\u{200e}\u{2068}أزرق 12\u{2069}\u{200e}\""
+  lines = chart_of(design).lines().map(line => "{line}")
+  expect lines.last() == "Row 1: 1 {blue}, 1 Terracotta, 10 {white}"
+  expect lines[9..13] == [
+    "Color       Need  Spare  Order",
+    "{white}           10      1     11",
+    "{blue}      1      1      2",
+    "Terracotta     1      1      2",
+  ]
+}

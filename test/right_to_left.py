@@ -1,26 +1,37 @@
 #!/usr/bin/env python3
-"""Lays out the built program's charts with FriBidi, which follows Unicode's rules for direction."""
-import ctypes, json, os, random, re, signal, sys, unicodedata
+"""Lays out the built program's charts with ICU, which follows Unicode's rules for direction."""
+import ctypes, ctypes.util, json, os, random, re, signal, sys, unicodedata
 from pathlib import Path
 from editor import Editor
 
 signal.alarm(120)
-try:
-    fribidi = ctypes.CDLL("libfribidi.so.0")
-except OSError:
-    Path(os.environ["SKIP_FILE"]).write_text("FriBidi isn't installed")
+library = ctypes.util.find_library("icuuc")
+if not library or ".so." not in library:
+    Path(os.environ["SKIP_FILE"]).write_text("ICU isn't installed")
     sys.exit()
+icu = ctypes.CDLL(library)
+
+
+def ubidi(name, *arguments, result=ctypes.c_int):
+    function = icu[f"ubidi_{name}_{library.partition('.so.')[2]}"]
+    function.restype = result
+    return function(*arguments)
+
 
 MARKS = "\u061c\u200e\u200f\u202a\u202b\u202c\u202d\u202e\u2066\u2067\u2068\u2069"
+DIRECTION_OF_TEXT = 0xFE  # UBIDI_DEFAULT_LTR
 
 
 def laid_out(line):
     """What shows of the line, from left to right. Its direction is taken from its own text."""
-    codes = (ctypes.c_uint32 * len(line))(*map(ord, line))
-    order = (ctypes.c_int * len(line))()
-    direction = ctypes.c_uint32(0x40)  # FRIBIDI_PAR_ON
-    fribidi.fribidi_log2vis(codes, len(line), ctypes.byref(direction), None, None, order, None)
-    return "".join(line[at] for at in order if line[at] not in MARKS)
+    text, status = line.encode("utf-16-le"), ctypes.c_int()
+    shown = ctypes.create_string_buffer(len(text) + 2)
+    layout = ctypes.c_void_p(ubidi("open", result=ctypes.c_void_p))
+    ubidi("setPara", layout, text, len(text) // 2, DIRECTION_OF_TEXT, None, ctypes.byref(status))
+    size = ubidi("writeReordered", layout, shown, len(shown) // 2, 0, ctypes.byref(status))
+    ubidi("close", layout)
+    assert status.value == 0
+    return "".join(char for char in shown[:2 * size].decode("utf-16-le") if char not in MARKS)
 
 
 def chart_after(folder, keys):
@@ -78,6 +89,19 @@ def draw_names():
     return list(names.values())
 
 
+def classes_of(text):
+    return set(map(unicodedata.bidirectional, text))
+
+
+def pattern_of(name):
+    """A name with Arabic digits but no direction can pair a bracket with one outside it. That may
+    change its own order, and it only has to keep its place."""
+    has_bracket = any(unicodedata.category(char) in ("Ps", "Pe") for char in name)
+    if has_bracket and classes_of(name) & {"R", "AL", "AN"} == {"AN"}:
+        return f"[{re.escape(name)}]{{{len(name)}}}"
+    return re.escape(laid_out(name))
+
+
 def chart_with(names):
     """The lines of a chart that has every color, brackets, a gap and a row of one color."""
     design = json.loads(Path("mixed/design.json").read_text("utf-8"))
@@ -89,16 +113,14 @@ def chart_with(names):
 
 chart_after("mixed", "b10 x 2\rw49 x 4\ro2 x 1 at 1, 26\r" + " l".join("0123456789") + " ")
 plain_chart = chart_with(PLAIN_NAMES)
-for _ in range(200):
-    names = draw_names()
-
+for names in [PLAIN_NAMES[:9] + ["\u0660[\u0667"]] + [draw_names() for _ in range(200)]:
     # Each line reads as it does with plain names, and each name as it does by itself.
     for line, plain_line in zip(chart_with(names), plain_chart, strict=True):
         expected = " +".join(map(re.escape, plain_line.split()))
         for plain, name in zip(PLAIN_NAMES, names):
-            alone = re.escape(laid_out(name.replace('"', '""')))
+            alone = pattern_of(name.replace('"', '""'))
             expected = expected.replace(plain, f'({alone}|"{alone}")')
         assert re.fullmatch(expected, laid_out(line)), ascii(line)
 
-        if not any(unicodedata.bidirectional(char) in ("R", "AL") for char in line):
-            assert not set(MARKS) & set(line), ascii(line)
+        for marked in re.findall("\u2068(.*?)\u2069", line):
+            assert classes_of(marked) & {"R", "AL"} or "[" in marked, ascii(line)
