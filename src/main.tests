@@ -1383,3 +1383,120 @@ test "a signal at any step of a save doesn't lose the changes" with scenarios {
     expect operation > 10
   })
 }
+
+test "names that only look alike are accepted, and each has its own line in the order"
+    with scenarios {
+  on_a_machine(() => {
+    editor = start_editor()
+    names = "1nKırmızı\r2nKIRMIZI\r3nSky Blue\r4nSky  Blue\r"
+    lines = chart_after(editor, "{names}1 l2 l3 l4 ")
+    expect lines[9..15] == [
+      "Color       Need  Spare  Order",
+      "Ivory      1,740    174  1,914",
+      "Kırmızı       60      6     66",
+      "KIRMIZI      120     12    132",
+      "Sky Blue     120     12    132",
+      "Sky  Blue    120     12    132",
+    ]
+    press(editor, "5nSKY BLUE\r", "Color 3 already has that name.")
+  })
+}
+
+test "a note that's added to the chart makes it out of date, and a save removes the note"
+    with scenarios {
+  on_a_machine(() => {
+    finish(start_editor(), " sq")
+    written = io.read_text(hall_chart)
+    write_file("hall/setting-chart.txt", "{written}Grout: grey\n")
+    editor = start_editor()
+    expect warns(editor)
+    press(editor, "s", "Saved the design")
+    expect not warns(editor) and io.read_text(hall_chart) == written
+  })
+}
+
+test "a design that's a link out of the folder is refused, and nothing is changed" with scenarios {
+  on_a_machine(() => {
+    finish(start_editor(), " sq")
+    expect edit_in("other", "w120 x 48\rjj4 sq") == 0
+    io.remove("hall/design.json")
+    file_details.make_symlink("../other/design.json", "hall/design.json")
+    before = (io.list("hall"), io.list("other"), read_file("other/design.json"))
+    result = run_command("hall")
+    expect result.exit_code == 1 and result.stderr.contains("can't read the design")
+    expect (io.list("hall"), io.list("other"), read_file("other/design.json")) == before
+  })
+}
+
+test "the command line takes exactly one folder" with scenarios {
+  on_a_machine(() => {
+    expect run_command("").exit_code == 2 and run_command("hall other").exit_code == 2
+    help = run_command("--help")
+    expect help.exit_code == 0 and help.stdout.contains("usage: mosaic FOLDER")
+
+    write_file("notes.txt", "")
+    result = run_command("notes.txt")
+    expect result.exit_code == 1 and result.stderr.contains("can't use the folder")
+  })
+}
+
+test "paint that a smaller wall leaves out is saved, and comes back" with scenarios {
+  on_a_machine(() => {
+    first = start_editor()
+    press(first, "ttlllll w3 x 3\r", "Wall      3 × 3")
+    expect needs(first) == "Ivory 9" and screen(first).lines()[7].trim().ends_with(" 10")
+    finish(first, "sq")
+
+    second = start_editor()
+    press(second, "w60 x 36\r", "2,360")
+    expect needs(second) == "Ivory 2,145, Cobalt 15"
+    expect screen(second).lines()[8].trim().ends_with(" 17")
+  })
+}
+
+test "changes that would replace somebody else's draft are printed, and open as a design"
+    with scenarios {
+  on_a_machine(() => {
+    finish(start_editor(), " sq")
+    expect edit_in("other", "w120 x 48\rjj4 sq") == 0
+    editor = start_editor()
+    press(editor, "l3 ", "unsaved")
+    copy_file("other/design.json", "hall/draft.json")
+    before = files_in_hall()
+    editor.type_text("\x03")
+    expect editor.wait_for_exit(1s) == 1 and files_in_hall() == before
+
+    output = editor.terminal_output()
+    expect output.contains("can't keep your changes")
+    (_, some(rest)) = output.cut_text(`{"wall"`) else panic("the design wasn't printed")
+    write_file("mine/design.json", `{"wall"` + rest.lines()[0])
+    expect needs(open_editor("mine")) == "Ivory 1,980, Cobalt 60, Terracotta 120"
+  })
+}
+
+test "a draft that's removed while it's open makes q ask, and Ctrl-C brings it back"
+    with scenarios {
+  on_a_machine(() => {
+    expect edit_in("hall", " \x03") == 130
+    editor = open_editor("hall")
+    io.remove("hall/draft.json")
+    press(editor, "q", "The folder no longer has the design that you had there.")
+    editor.type_text("\x1b")
+    expect becomes_true(1s, () => not screen(editor).contains(question))
+    editor.type_text("\x03")
+    expect editor.wait_for_exit(1s) == 130 and io.exists("hall/draft.json")
+    expect needs(open_editor("hall")) == "Ivory 2,100, Cobalt 60"
+  })
+}
+
+test "after only looking around, q doesn't ask, and leaves a new folder empty" with scenarios {
+  on_a_machine(() => {
+    editor = start_editor()
+    press(editor, "?", "Move one tile")
+    press(editor, "?lLLLLLJJJ", "Row 36, column 60")
+    expect not screen(editor).contains("Move one tile")
+    press(editor, "HK", "Row 24, column 48")
+    finish(editor, "q")
+    expect files_in_hall().is_empty()
+  })
+}
