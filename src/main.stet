@@ -11,7 +11,12 @@ import unix
 import extra/term_ui as ui
 import ./app { App }
 import ./design { Design }
-import ./folder
+import ./folder/chart_check
+import ./folder/files { Failure }
+import ./folder/leaving
+import ./folder/loading
+import ./folder/reservation { Reserved, reserve }
+import ./folder/saving
 import ./output
 import ./quitting { DraftStep, Ending, Situation }
 import ./view
@@ -59,7 +64,7 @@ fn run_view(edit app: App, path: Path) -> ui.Ending {
     (edit draft, edit provider) => with ui.View = edit provider {
       view.show(
         edit draft,
-        design => folder.save(path, design),
+        design => saving.save(path, design),
         current => situation(current, path),
       )
     },
@@ -67,9 +72,9 @@ fn run_view(edit app: App, path: Path) -> ui.Ending {
 }
 
 fn open_design(path: Path) -> App {
-  found = folder.load(path)
+  found = loading.load(path)
   var app = App.new(found.draft else found.saved else Design.new())
-  app.is_chart_stale = folder.is_chart_stale(path, found.saved)
+  app.is_chart_stale = chart_check.is_stale(path, found.saved)
   if found.draft is not none {
     app.saved = found.saved
     app.notice = "These are the changes that you hadn't saved last time."
@@ -79,7 +84,7 @@ fn open_design(path: Path) -> App {
 }
 
 fn situation(app: App, path: Path) -> Situation {
-  folder.situation(path, app.design(), app.has_unsaved_changes())
+  leaving.situation(path, app.design(), app.has_unsaved_changes())
 }
 
 // The draft comes first, since anything that's printed may wait forever.
@@ -94,7 +99,7 @@ fn finish_editing(app: App, path: Path, how: ui.Ending) {
     output.send_rest()
     if step is not :write { fail failure }
     Console.print(app.design().to_json())
-    fail folder.Failure { message: "{failure.message}. The design is printed above." }
+    fail Failure { message: "{failure.message}. The design is printed above." }
   }
 
   output.send_rest()
@@ -105,9 +110,9 @@ fn finish_editing(app: App, path: Path, how: ui.Ending) {
 
 fn settle_draft(app: App, path: Path, step: DraftStep) {
   match step {
-    :write => folder.keep_draft(path, app.design())
-    :remove => folder.drop_draft(path)
-    :take_back => folder.take_back_draft(path)
+    :write => leaving.keep_draft(path, app.design())
+    :remove => leaving.drop_draft(path)
+    :take_back => leaving.take_back_draft(path)
     :leave => {}
   }
 }
@@ -120,7 +125,7 @@ fn edit_design(path: Path) -> ui.Ending {
   sockets.receive_signals(ending_signals, signals => with output.Unsent = output.Queue {} {
     ending = run_on_screen(edit app, path, signals) catch e {
       finish_editing(app, path, :interrupted)
-      fail folder.Failure { message: "can't use the terminal: {e}" }
+      fail Failure { message: "can't use the terminal: {e}" }
     }
 
     finish_editing(app, path, ending)
@@ -131,7 +136,7 @@ fn edit_design(path: Path) -> ui.Ending {
 fn main() -> u8 {
   options = cli.read<Options>("mosaic") catch e { return cli.report(e) }
   path = options.folder.path()
-  ending = with folder.Reserved = folder.reserve(path) { edit_design(path) } catch failure {
+  ending = with Reserved = reserve(path) { edit_design(path) } catch failure {
     return io.report(1, "mosaic: {failure.message}")
   }
 

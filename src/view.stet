@@ -5,7 +5,7 @@ import ./app { App, Prompt }
 import ./design { Design }
 import ./dialogs
 import ./entry { Field }
-import ./folder
+import ./folder/saving { SaveFailure }
 import ./palette { color_count }
 import ./quitting { Situation }
 import ./side_panel
@@ -19,11 +19,7 @@ table Direction | arrow: Key | letter: Char | dx: Int | dy: Int {
 }
 
 // This runs several times for each key, so only a key's handler may change the design.
-pub fn show(
-  edit app: App,
-  write: fn(Design) fails folder.SaveFailure,
-  situation: fn(App) -> Situation,
-) {
+pub fn show(edit app: App, write: fn(Design) fails SaveFailure, situation: fn(App) -> Situation) {
   // A notice lasts until the next key, which is then handled as usual.
   ui.intercept_keys(_ => {
     app.notice.clear()
@@ -62,7 +58,7 @@ pub fn show(
 }
 
 // Returns whether both the design and its chart were saved.
-fn save(edit app: App, write: fn(Design) fails folder.SaveFailure) -> Bool {
+fn save(edit app: App, write: fn(Design) fails SaveFailure) -> Bool {
   write(app.design()) catch failure {
     app.notice = "{failure.message}"
     match failure.progress {

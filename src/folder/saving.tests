@@ -1,12 +1,15 @@
 import colors
 import sim
 import system { FakeDisk }
-import ./grid { Block, Cell, Wall }
-import ./opening { Openings }
-import ./palette { Name }
-import ./pattern { Stroke }
-import ./symmetry { Symmetry }
-import ./tally { Percent }
+import ../grid { Block, Cell, Wall }
+import ../opening { Openings }
+import ../palette { Name }
+import ../pattern { Stroke }
+import ../symmetry { Symmetry }
+import ../tally { Percent }
+import ./leaving { keep_draft }
+import ./loading { load }
+import ./reservation { reserve }
 
 with Fs, Disk, FileInfo, FileControl = FakeDisk.new(), Reserved = reserve("hall")
 

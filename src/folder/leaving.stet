@@ -1,0 +1,66 @@
+// Looks the folder over for quitting, and leaves the draft as src/quitting.stet decides.
+import json
+import ../design { Design }
+import ../draft { Draft }
+import ../quitting { Place, Situation }
+import ./drafts { remove_own_draft, write_draft }
+import ./files { Failure, design_file, draft_file, read_if_present, readable_contents }
+import ./reservation { Reserved }
+
+// Looks for the screen's design in the folder as it is now.
+pub fn situation(folder: Path, design: Design, has_unsaved_changes: Bool) -> Situation {
+  claim never uses files except [files.read]
+
+  kept = readable_contents(draft_file(folder))
+  has_own_draft = kept is some(contents) and Reserved.owns(contents)
+  earlier = if kept is some(contents) { Reserved.before_failed_saves(contents) } else { none }
+  is_in_draft = design_in(kept) == design
+  Situation {
+    place: place_of_design(folder, has_own_draft),
+    has_unsaved_changes,
+    has_own_draft,
+    is_in_draft,
+    is_in_earlier_draft: if earlier == kept { is_in_draft } else { design_in(earlier) == design },
+  }
+}
+
+fn place_of_design(folder: Path, has_own_draft: Bool) -> Place {
+  saved = readable_contents(design_file(folder))
+  if (saved is some(contents) and Reserved.owns(contents)) or design_in(saved) is not none {
+    return :saved
+  }
+
+  if Reserved.had_design() { return :missing }
+  if Reserved.had_draft() and not has_own_draft { :draft_missing } else { :never_saved }
+}
+
+fn design_in(contents: List<u8>?) -> Design? {
+  json.decode_saved<Draft>(try contents).design.value catch _ { none }
+}
+
+pub fn keep_draft(folder: Path, design: Design) {
+  write_draft(folder, draft.to_json(design, Reserved.origins()).bytes) catch e {
+    fail Failure { message: "can't keep your changes: {e}" }
+  }
+}
+
+// If a save that failed has left its draft, puts back the one that was opened, if any.
+pub fn take_back_draft(folder: Path) {
+  contents = readable_contents(draft_file(folder)) else return
+  earlier = Reserved.before_failed_saves(contents) else return drop_draft(folder)
+  if earlier == contents { return }
+  write_draft(folder, earlier) catch e {
+    fail Failure { message: "can't put the draft back as it was: {e}" }
+  }
+}
+
+// Somebody else's draft is left where it is, and a folder that's gone isn't made again.
+pub fn drop_draft(folder: Path) {
+  {
+    if read_if_present(draft_file(folder)) is some(contents) and Reserved.owns(contents) {
+      remove_own_draft(folder)
+    }
+  } catch e {
+    fail Failure { message: "can't remove the draft: {e}" }
+  }
+}

@@ -1,0 +1,240 @@
+// Saves the design and its chart.
+import file_details
+import io
+import ../chart
+import ../design { Design }
+import ../draft { fingerprint }
+import ./drafts { remove_own_draft, write_draft }
+import ./files {
+  chart_file, design_file, draft_file, old_chart, put_in_place, read_if_present, staged_chart,
+  staged_design, staged_draft,
+}
+import ./reservation { OthersWork, Reserved, check_may_replace, renew_reservation }
+
+// How far a save got before it failed.
+pub type Progress =
+  | refused      // The design is read-only, so nothing was touched.
+  | unfinished   // The design may be the old one or the new, and the chart is as it was.
+  | no_chart     // The same, but the chart is gone.
+  | design_only  // The design is saved, and its chart isn't.
+
+pub data SaveFailure { message: LogLine, progress: Progress }
+
+// The file was found to be this editor's own, or missing, after all that has been written so far.
+spec fn is_checked_since_writing(folder: Path, file: Path) -> Bool {
+  last check_may_replace(folder, file) returned _
+    and (after io.stage returned _ { check_may_replace(folder, file) returned _ })
+    and (after io.stage_with returned _ { check_may_replace(folder, file) returned _ })
+}
+
+// Tiles are ordered from the chart, so the old one is removed before the design changes. After a
+// crash the chart may be missing, but it's never that of another design.
+//
+// The design is written as the draft first, so an older draft can't outlast a save, and one that a
+// crash leaves either belongs to the old design or is the same as the new one.
+pub fn save(folder: Path, design: Design) {
+  // The design file is only replaced by this whole design, and only once the old chart is gone. The
+  // chart is only put in place after that, once it's written in full. The draft becomes this
+  // design, or after a refusal what it was.
+  claim before io.rename(from, to, _) {
+    (from == staged_draft(folder)
+        and to == draft_file(folder)
+        and last Reserved.origins returned origins
+        and last io.stage(_, bytes, from, _) returned _
+        and (bytes == draft.to_json(design, origins).bytes
+          or (remove_chart_and_check failed _ and any read_if_present(file) returned found {
+            file == to and found is some(earlier) and earlier == bytes
+          })))
+      or (from == staged_design(folder)
+        and to == design_file(folder)
+        and last io.stage(_, staged, from, _) returned _
+        and staged == design.to_json().bytes
+        and io.rename(staged_draft(folder), draft_file(folder), _) returned _
+        and remove_chart_and_check returned _
+        and (io.rename(chart_file(folder), old_chart(folder), _) returned _
+          or io.remove(chart_file(folder), _) returned _))
+      or (from == chart_file(folder) and to == old_chart(folder))
+      or (from == staged_chart(folder)
+        and to == chart_file(folder)
+        and io.rename(staged_design(folder), design_file(folder), _) returned _
+        and io.stage_with(at: from) returned _)
+  }
+
+  // The old chart only comes back if the design was left alone.
+  claim before io.rename_new(from, to, _) {
+    from == old_chart(folder)
+      and to == chart_file(folder)
+      and remove_chart_and_check never returned _
+  }
+
+  claim before io.rename(_, to, _) { to == draft_file(folder) or io.rename_new never called }
+  claim before chart.write(charted, form, _) { charted == design and form == :short }
+
+  // Nothing else writes or removes the design, and it's only replaced if it's this editor's own.
+  claim never uses files except [
+    files.read,
+    reservation.lock_folder,
+    io.stage,
+    io.stage_with,
+    io.rename,
+    io.rename_new,
+    io.remove,
+    io.sync,
+    io.sync_parent,
+    file_details.chmod,
+  ]
+  claim before file_details.chmod(file, _) { file == staged_design(folder) }
+  claim before io.remove(file, _) {
+    file == chart_file(folder)
+      or file == old_chart(folder)
+      or file == staged_chart(folder)
+      or file == staged_draft(folder)
+      or file == staged_design(folder)
+      or (file == draft_file(folder)
+        and is_checked_since_writing(folder, file)
+        and (io.rename(staged_design(folder), design_file(folder), _) returned _
+          or (remove_chart_and_check failed _
+            and read_if_present(draft_file(folder)) returned none)))
+  }
+
+  // A durable rename would sync first, and a file could arrive meanwhile.
+  claim before io.rename(_, to, is_durable) {
+    to == chart_file(folder)
+      or to == old_chart(folder)
+      or (is_checked_since_writing(folder, to) and not is_durable)
+  }
+
+  // No file is replaced or removed unless the design was found to be writable or missing.
+  claim before io.rename(_, _, _) { read_only_mode(design_file(folder)) returned none }
+  claim before io.remove(_, _) { read_only_mode(design_file(folder)) returned none }
+
+  // It reports success only if both are in place.
+  claim if succeeds {
+    io.rename(staged_design(folder), design_file(folder), _) returned _
+      and io.rename(staged_chart(folder), chart_file(folder), _) returned _
+  }
+
+  check_writable(folder)
+  contents = design.to_json().into_bytes()
+  draft_contents = draft.to_json(design, Reserved.origins()).into_bytes()
+  origin = fingerprint(design)
+  var chart_failure: io.Error? = none
+  {
+    check_may_replace(folder, design_file(folder))
+    earlier_draft = read_if_present(draft_file(folder))
+    write_draft(folder, draft_contents)
+    stage_design(folder, contents)
+
+    // The design is saved even if there's no room for its chart.
+    stage_chart(folder, design) catch e { chart_failure = e }
+    remove_chart_and_check(folder) catch OthersWork(refusal) {
+      withdraw_save(folder, earlier_draft) catch _ {}  // The refusal is the failure to report.
+      fail refusal
+    }
+
+    put_in_place(staged_design(folder), design_file(folder)) catch e {
+      // A rename that fails may have been made.
+      Reserved.add_own(contents)
+      Reserved.add_origin(origin)
+      fail e
+    }
+  } catch e {
+    Reserved.add_failed_save(draft_contents)
+    progress: Progress = if lacks_chart(folder) { :no_chart } else { :unfinished }
+    fail SaveFailure { message: "Not saved: {e}", progress }
+  }
+
+  Reserved.start_from(origin, [contents, draft_contents])
+  {
+    remove_own_draft(folder)
+    io.remove(old_chart(folder), durable: false)
+    if chart_failure is some(e) { fail e }
+    io.rename(staged_chart(folder), chart_file(folder))
+  } catch e {
+    fail SaveFailure {
+      message: "The design is saved, but its chart isn't: {e}",
+      progress: :design_only,
+    }
+  }
+}
+
+// The last steps before the design is replaced. Removing the chart has to wait for the disk, so the
+// checks come after that, and the chart is put back if they fail.
+fn remove_chart_and_check(folder: Path) {
+  renew_reservation(folder)
+  has_chart = io.stat_no_follow(chart_file(folder)) is some(found) and found.kind != :folder
+  if has_chart {
+    io.rename(chart_file(folder), old_chart(folder))
+  } else {
+    io.remove(chart_file(folder))
+  }
+
+  {
+    check_may_replace(folder, draft_file(folder))
+    check_may_replace(folder, design_file(folder))
+  } catch e {
+    // This fails if another chart has arrived, which is then the one to keep.
+    if has_chart {
+      io.rename_new(old_chart(folder), chart_file(folder)) catch _ {}
+    }
+
+    fail e
+  }
+}
+
+// Takes back what a save had written by the time that it was refused.
+fn withdraw_save(folder: Path, earlier_draft: List<u8>?) {
+  io.remove(staged_chart(folder))
+  io.remove(staged_design(folder))
+  io.remove(old_chart(folder))
+  match earlier_draft {
+    some(contents) => write_draft(folder, contents)
+    none => remove_own_draft(folder)
+  }
+}
+
+// Whether there's a design with no chart beside it, or that can't be ruled out.
+fn lacks_chart(folder: Path) -> Bool {
+  (io.exists(design_file(folder)) and not io.exists(chart_file(folder))) catch _ { true }
+}
+
+// This goes by the permissions, since they stop neither a rename nor root.
+fn check_writable(folder: Path) {
+  mode = read_only_mode(design_file(folder)) catch e {
+    fail SaveFailure { message: "Not saved: {e}", progress: :unfinished }
+  }
+
+  if mode is not none {
+    fail SaveFailure {
+      message: "Not saved: the design is read-only. Allow writing to design.json first.",
+      progress: :refused,
+    }
+  }
+}
+
+const owner_may_write = 0o200
+
+// Returns the file's permissions, if it's there and they don't let its owner write.
+fn read_only_mode(file: Path) -> Int? {
+  mode = try file_details.metadata(file, follow: true)?.mode
+  if mode & owner_may_write == 0 { mode } else { none }
+}
+
+// The new design gets the draft's permissions. Those may be from a read-only design that has since
+// been moved away, and the user hasn't protected this one.
+fn stage_design(folder: Path, contents: [u8]) {
+  io.remove(staged_design(folder))
+  io.stage(draft_file(folder), contents, at: staged_design(folder))
+  if read_only_mode(staged_design(folder)) is some(mode) {
+    file_details.chmod(staged_design(folder), mode | owner_may_write)
+    io.sync(staged_design(folder))
+  }
+}
+
+// The new chart gets the permissions of the old one, or of the design if that's missing or a link.
+fn stage_chart(folder: Path, design: Design) {
+  has_chart = io.stat_no_follow(chart_file(folder))?.kind == :file
+  like = if has_chart { chart_file(folder) } else { staged_design(folder) }
+  io.remove(staged_chart(folder))
+  io.stage_with(like, at: staged_chart(folder), add => chart.write(design, :short, add))
+}
