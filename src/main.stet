@@ -15,6 +15,7 @@ import ./folder/chart_check
 import ./folder/files { Failure }
 import ./folder/leaving
 import ./folder/loading
+import ./folder/memory { Memory, Remembered }
 import ./folder/reservation { Reserved, reserve }
 import ./folder/saving
 import ./output
@@ -136,7 +137,9 @@ fn edit_design(path: Path) -> ui.Ending {
 fn main() -> u8 {
   options = cli.read<Options>("mosaic") catch e { return cli.report(e) }
   path = options.folder.path()
-  ending = with Reserved = reserve(path) { edit_design(path) } catch failure {
+  ending = with Reserved = reserve(path), Remembered = Memory.new() {
+    edit_design(path)
+  } catch failure {
     return io.report(1, "mosaic: {failure.message}")
   }
 

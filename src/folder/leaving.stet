@@ -5,6 +5,7 @@ import ../draft { Draft }
 import ../quitting { Place, Situation }
 import ./drafts { remove_own_draft, write_draft }
 import ./files { Failure, design_file, draft_file, read_if_present, readable_contents }
+import ./memory { Remembered }
 import ./reservation { Reserved }
 
 // Looks for the screen's design in the folder as it is now.
@@ -13,7 +14,7 @@ pub fn situation(folder: Path, design: Design, has_unsaved_changes: Bool) -> Sit
 
   kept = readable_contents(draft_file(folder))
   has_own_draft = kept is some(contents) and Reserved.owns(contents)
-  earlier = if kept is some(contents) { Reserved.before_failed_saves(contents) } else { none }
+  earlier = if kept is some(contents) { Remembered.before_failed_saves(contents) } else { none }
   is_in_draft = design_in(kept) == design
   Situation {
     place: place_of_design(folder, has_own_draft),
@@ -30,8 +31,8 @@ fn place_of_design(folder: Path, has_own_draft: Bool) -> Place {
     return :saved
   }
 
-  if Reserved.had_design() { return :missing }
-  if Reserved.had_draft() and not has_own_draft { :draft_missing } else { :never_saved }
+  if Remembered.has_had_design() { return :missing }
+  if Remembered.has_opened_draft() and not has_own_draft { :draft_missing } else { :never_saved }
 }
 
 fn design_in(contents: List<u8>?) -> Design? {
@@ -47,7 +48,7 @@ pub fn keep_draft(folder: Path, design: Design) {
 // If a save that failed has left its draft, puts back the one that was opened, if any.
 pub fn take_back_draft(folder: Path) {
   contents = readable_contents(draft_file(folder)) else return
-  earlier = Reserved.before_failed_saves(contents) else return drop_draft(folder)
+  earlier = Remembered.before_failed_saves(contents) else return drop_draft(folder)
   if earlier == contents { return }
   write_draft(folder, earlier) catch e {
     fail Failure { message: "can't put the draft back as it was: {e}" }

@@ -3,6 +3,7 @@ import json
 import ../design { Design }
 import ../draft { Draft, fingerprint }
 import ./files { Failure, design_file, draft_file, read_if_present }
+import ./memory { Remembered }
 import ./reservation { Reserved }
 
 // `saved` is none if nothing has been saved there yet.
@@ -23,7 +24,7 @@ pub fn load(folder: Path) -> Contents {
     Reserved.add_origin(fingerprint(design))
   }
 
-  Reserved.note_opened(saved is not none, opened?.bytes)
+  Remembered.note_opened(saved is not none, opened?.bytes)
   Contents { saved, draft: unsaved?.design.value }
 }
 

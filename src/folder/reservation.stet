@@ -16,12 +16,6 @@ pub type Reservation {
   own_contents: List<List<u8>> = [],
   // The saved designs that this editor's drafts belong to, as a `Draft` lists them.
   made_from: List<Fingerprint> = [],
-  // Whether this editor has opened or saved a design, and not just a draft.
-  has_design: Bool = false,
-  // The draft that this editor opened, until a save takes its place.
-  opened_draft: List<u8>? = none,
-  // The drafts of the saves that have failed since then.
-  failed_saves: Set<List<u8>> = Set(),
 }
 
 // A port, because saves are made in the view's task and drafts outside it.
@@ -32,11 +26,6 @@ pub shared port Reserved = Reservation {
   add_own,
   add_origin,
   origins,
-  note_opened,
-  had_design,
-  had_draft,
-  add_failed_save,
-  before_failed_saves,
   start_from,
 }
 
@@ -52,25 +41,9 @@ fn Reservation.add_origin(edit self, origin: Fingerprint) { @made_from.push_uniq
 
 fn Reservation.origins(self) -> List<Fingerprint> { @made_from }
 
-fn Reservation.note_opened(edit self, has_design: Bool, take opened_draft: List<u8>?) {
-  (@has_design, @opened_draft) = (has_design, opened_draft)
-}
-
-fn Reservation.had_design(self) -> Bool { @has_design }
-
-fn Reservation.had_draft(self) -> Bool { @opened_draft is not none }
-
-fn Reservation.add_failed_save(edit self, contents: [u8]) { @failed_saves.add(contents) }
-
-// What the draft that has these contents would be if no save had failed.
-fn Reservation.before_failed_saves(self, contents: [u8]) -> List<u8>? {
-  if @failed_saves.has(contents) { @opened_draft } else { contents }
-}
-
 // A design has been saved, and is in these files. What came before is no longer this editor's.
 fn Reservation.start_from(edit self, origin: Fingerprint, take files: List<List<u8>>) {
   (@own_contents, @made_from) = (files, [origin])
-  (@has_design, @opened_draft, @failed_saves) = (true, none, Set())
 }
 
 // Makes the folder if it's new, and keeps other editors out until the result is dropped, so that

@@ -9,6 +9,7 @@ import ./files {
   chart_file, design_file, draft_file, old_chart, put_in_place, read_if_present, staged_chart,
   staged_design, staged_draft,
 }
+import ./memory { Remembered }
 import ./reservation { OthersWork, Reserved, check_may_replace, renew_reservation }
 
 // How far a save got before it failed.
@@ -139,12 +140,13 @@ pub fn save(folder: Path, design: Design) {
       fail e
     }
   } catch e {
-    Reserved.add_failed_save(draft_contents)
+    Remembered.note_failed_save(draft_contents)
     progress: Progress = if lacks_chart(folder) { :no_chart } else { :unfinished }
     fail SaveFailure { message: "Not saved: {e}", progress }
   }
 
   Reserved.start_from(origin, [contents, draft_contents])
+  Remembered.note_saved()
   {
     remove_own_draft(folder)
     io.remove(old_chart(folder), durable: false)

@@ -9,9 +9,11 @@ import ../symmetry { Symmetry }
 import ../tally { Percent }
 import ./leaving { keep_draft }
 import ./loading { load }
+import ./memory { Memory }
 import ./reservation { reserve }
 
 with Fs, Disk, FileInfo, FileControl = FakeDisk.new(), Reserved = reserve("hall")
+with Remembered = Memory.new()
 
 fn painted(color: Int) -> Design {
   var design = Design.new()
