@@ -12,14 +12,14 @@ import extra/term_ui as ui
 import ./app { App }
 import ./design { Design }
 import ./folder/chart_check
-import ./folder/files { Failure }
+import ./folder/disk { Failure }
 import ./folder/leaving
 import ./folder/loading
 import ./folder/memory { Memory, Remembered }
 import ./folder/reservation { Reserved, reserve }
 import ./folder/saving
 import ./output
-import ./quitting { DraftStep, Ending, Situation }
+import ./quitting { Ending, Situation }
 import ./view
 
 // Designs a mosaic that repeats across a wall. The design and its setting chart are saved in
@@ -96,7 +96,7 @@ fn finish_editing(app: App, path: Path, how: ui.Ending) {
   }
 
   step = situation(app, path).draft_step(ending)
-  settle_draft(app, path, step) catch failure {
+  leaving.settle_draft(path, app.design(), step) catch failure {
     output.send_rest()
     if step is not :write { fail failure }
     Console.print(app.design().to_json())
@@ -106,15 +106,6 @@ fn finish_editing(app: App, path: Path, how: ui.Ending) {
   output.send_rest()
   if step is :write {
     Log.line("mosaic: your unsaved changes are kept, and will be there when you open it again")
-  }
-}
-
-fn settle_draft(app: App, path: Path, step: DraftStep) {
-  match step {
-    :write => leaving.keep_draft(path, app.design())
-    :remove => leaving.drop_draft(path)
-    :take_back => leaving.take_back_draft(path)
-    :leave => {}
   }
 }
 

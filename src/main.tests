@@ -1500,3 +1500,17 @@ test "after only looking around, q doesn't ask, and leaves a new folder empty" w
     expect files_in_hall().is_empty()
   })
 }
+
+test "discarding after a refused save leaves another editor's draft, even of the same changes"
+    with scenarios {
+  on_a_machine(() => {
+    first = start_editor()
+    io.remove_tree("hall")
+    expect edit_in("hall", " \x03") == 130
+    _second = open_editor("hall")
+    before = files_in_hall()
+    press(first, " s", "Not saved")
+    finish(first, "qD")
+    expect files_in_hall() == before
+  })
+}

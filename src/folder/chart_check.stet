@@ -2,7 +2,7 @@
 import io
 import ../chart
 import ../design { Design }
-import ./files { chart_file }
+import ./disk { chart_file }
 
 // Whether the chart is anything but what saving this design writes, or wrote in earlier versions,
 // or can't be read. With no saved design there should be no chart.

@@ -2,9 +2,9 @@
 import json
 import ../design { Design }
 import ../draft { Draft }
-import ../quitting { Place, Situation }
-import ./drafts { remove_own_draft, write_draft }
-import ./files { Failure, design_file, draft_file, read_if_present, readable_contents }
+import ../quitting { DraftStep, Place, Situation }
+import ./drafts
+import ./disk { Failure, design_file, draft_file, read_if_present, readable_contents }
 import ./memory { Remembered }
 import ./reservation { Reserved }
 
@@ -39,29 +39,43 @@ fn design_in(contents: List<u8>?) -> Design? {
   json.decode_saved<Draft>(try contents).design.value catch _ { none }
 }
 
-pub fn keep_draft(folder: Path, design: Design) {
-  write_draft(folder, draft.to_json(design, Reserved.origins()).bytes) catch e {
+// `design` is the one on the screen.
+pub fn settle_draft(folder: Path, design: Design, step: DraftStep) {
+  match step {
+    :write => keep_as_draft(folder, design)
+    :remove => delete_draft(folder)
+    :take_back => undo_failed_saves(folder)
+    :leave => {}
+  }
+}
+
+fn keep_as_draft(folder: Path, design: Design) {
+  drafts.write(folder, draft.to_json(design, Reserved.origins()).bytes) catch e {
     fail Failure { message: "can't keep your changes: {e}" }
   }
 }
 
-// If a save that failed has left its draft, puts back the one that was opened, if any.
-pub fn take_back_draft(folder: Path) {
-  contents = readable_contents(draft_file(folder)) else return
-  earlier = Remembered.before_failed_saves(contents) else return drop_draft(folder)
-  if earlier == contents { return }
-  write_draft(folder, earlier) catch e {
-    fail Failure { message: "can't put the draft back as it was: {e}" }
-  }
-}
-
-// Somebody else's draft is left where it is, and a folder that's gone isn't made again.
-pub fn drop_draft(folder: Path) {
+// This looks before it writes, so that with nothing to delete, a folder that's gone isn't made
+// again and one that another editor has isn't an error.
+fn delete_draft(folder: Path) {
   {
     if read_if_present(draft_file(folder)) is some(contents) and Reserved.owns(contents) {
-      remove_own_draft(folder)
+      drafts.remove_if_own(folder)
     }
   } catch e {
     fail Failure { message: "can't remove the draft: {e}" }
+  }
+}
+
+// If a save that failed has left its draft, goes back to the one that was opened, or to none.
+fn undo_failed_saves(folder: Path) {
+  found = readable_contents(draft_file(folder)) else return
+  earlier = Remembered.before_failed_saves(found)
+
+  // A save can fail before it writes, so a draft that's the same as its own may be somebody else's.
+  if earlier == found or (earlier is none and not Reserved.owns(found)) { return }
+  drafts.restore(folder, earlier) catch e {
+    if earlier is none { fail Failure { message: "can't remove the draft: {e}" } }
+    fail Failure { message: "can't put the draft back as it was: {e}" }
   }
 }

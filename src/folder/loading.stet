@@ -2,7 +2,7 @@
 import json
 import ../design { Design }
 import ../draft { Draft, fingerprint }
-import ./files { Failure, design_file, draft_file, read_if_present }
+import ./disk { Failure, design_file, draft_file, read_if_present }
 import ./memory { Remembered }
 import ./reservation { Reserved }
 

@@ -1,7 +1,7 @@
 // Keeps this editor from writing over the work of another editor, or of any other program.
 import io
 import ../draft { Fingerprint }
-import ./files { Failure, read_if_present }
+import ./disk { Failure, read_if_present }
 
 // Keeps other editors out of one folder until it's dropped. It follows that folder, and not its
 // name.

@@ -4,8 +4,8 @@ import io
 import ../chart
 import ../design { Design }
 import ../draft { fingerprint }
-import ./drafts { remove_own_draft, write_draft }
-import ./files {
+import ./drafts
+import ./disk {
   chart_file, design_file, draft_file, old_chart, put_in_place, read_if_present, staged_chart,
   staged_design, staged_draft,
 }
@@ -123,13 +123,13 @@ pub fn save(folder: Path, design: Design) {
   {
     check_may_replace(folder, design_file(folder))
     earlier_draft = read_if_present(draft_file(folder))
-    write_draft(folder, draft_contents)
+    drafts.write(folder, draft_contents)
     stage_design(folder, contents)
 
     // The design is saved even if there's no room for its chart.
     stage_chart(folder, design) catch e { chart_failure = e }
     remove_chart_and_check(folder) catch OthersWork(refusal) {
-      withdraw_save(folder, earlier_draft) catch _ {}  // The refusal is the failure to report.
+      clear_refused_save(folder, earlier_draft) catch _ {}  // The refusal is the failure to report.
       fail refusal
     }
 
@@ -148,7 +148,7 @@ pub fn save(folder: Path, design: Design) {
   Reserved.start_from(origin, [contents, draft_contents])
   Remembered.note_saved()
   {
-    remove_own_draft(folder)
+    drafts.remove_if_own(folder)
     io.remove(old_chart(folder), durable: false)
     if chart_failure is some(e) { fail e }
     io.rename(staged_chart(folder), chart_file(folder))
@@ -185,14 +185,11 @@ fn remove_chart_and_check(folder: Path) {
 }
 
 // Takes back what a save had written by the time that it was refused.
-fn withdraw_save(folder: Path, earlier_draft: List<u8>?) {
+fn clear_refused_save(folder: Path, earlier_draft: List<u8>?) {
   io.remove(staged_chart(folder))
   io.remove(staged_design(folder))
   io.remove(old_chart(folder))
-  match earlier_draft {
-    some(contents) => write_draft(folder, contents)
-    none => remove_own_draft(folder)
-  }
+  drafts.restore(folder, earlier_draft)
 }
 
 // Whether there's a design with no chart beside it, or that can't be ruled out.

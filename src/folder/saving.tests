@@ -7,7 +7,7 @@ import ../palette { Name }
 import ../pattern { Stroke }
 import ../symmetry { Symmetry }
 import ../tally { Percent }
-import ./leaving { keep_draft }
+import ./leaving { settle_draft }
 import ./loading { load }
 import ./memory { Memory }
 import ./reservation { reserve }
@@ -20,6 +20,8 @@ fn painted(color: Int) -> Design {
   design.apply(:paint(Cell { x: 1, y: 0 }, color))
   design
 }
+
+fn keep_draft(folder: Path, design: Design) { settle_draft(folder, design, :write) }
 
 fn chart_of(design: Design) -> List<u8> {
   var bytes = List<u8>()
