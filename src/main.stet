@@ -19,7 +19,7 @@ import ./folder/memory { Memory, Remembered }
 import ./folder/reservation { Reserved, reserve }
 import ./folder/saving
 import ./output
-import ./quitting { Ending, Situation }
+import ./quitting { Exit, Situation }
 import ./view
 
 // Designs a mosaic that repeats across a wall. The design and its setting chart are saved in
@@ -62,11 +62,11 @@ fn run_view(edit app: App, path: Path) -> ui.Ending {
   ui.run(
     edit app,
     ui.Options { uses_mouse: false, uses_alt: false },
-    (edit draft, edit provider) => with ui.View = edit provider {
+    (edit shown_app, edit provider) => with ui.View = edit provider {
       view.show(
-        edit draft,
+        edit shown_app,
         design => saving.save(path, design),
-        current => situation(current, path),
+        current_app => situation(current_app, path),
       )
     },
   )
@@ -89,13 +89,13 @@ fn situation(app: App, path: Path) -> Situation {
 }
 
 // The draft comes first, since anything that's printed may wait forever.
-fn finish_editing(app: App, path: Path, how: ui.Ending) {
-  ending: Ending = match how {
+fn finish_editing(app: App, path: Path, ending: ui.Ending) {
+  exit: Exit = match ending {
     :interrupted => :interrupted
     :quit => if app.discarded_at is some(question) { :discarded(question) } else { :quit }
   }
 
-  step = situation(app, path).draft_step(ending)
+  step = situation(app, path).draft_step(exit)
   leaving.settle_draft(path, app.design(), step) catch failure {
     output.send_rest()
     if step is not :write { fail failure }

@@ -1,23 +1,27 @@
 // Whether quitting asks first, and what becomes of the draft. Files can come and go while the
 // editor is open, so this goes by what's in the folder at that moment.
 
-pub type Place =
+pub type FolderState =
   // design.json holds a design, which may have taken the place of this editor's.
-  | saved
+  | has_saved_design
   // The design that this editor opened or saved is no longer there.
-  | missing
-  // There was only a draft, which is no longer there.
-  | draft_missing
+  | lost_saved_design
+  // This editor opened only a draft, which is no longer there.
+  | lost_opened_draft
+  // This editor hasn't had a saved design, and the folder has lost nothing.
   | never_saved
 
 // What would be left of the screen's design if the editor ended now.
 pub data Situation {
-  place: Place,
+  folder: FolderState,
   has_unsaved_changes: Bool,
+  // There's a draft, and it's one that this editor opened or wrote.
   has_own_draft: Bool,
+  // The draft holds the screen's design, as it is now.
   is_in_draft: Bool,
-  // The same, once a draft that a failed save wrote has been taken back.
-  is_in_earlier_draft: Bool,
+  // The draft would hold the screen's design after the step `:restore`. This differs from
+  // `is_in_draft` only when a save has failed, since a save writes the draft first.
+  is_in_restored_draft: Bool,
 }
 
 // Why `q` asks, and what the user has to know before discarding.
@@ -27,44 +31,72 @@ pub table Question | warning: Str? {
   last_copy        | "The folder no longer has the design that you had there."
 }
 
+// Returns none if quitting would lose nothing.
 pub fn Situation.question(self) -> Question? {
-  if @place is :saved {
-    if not @has_unsaved_changes { return none }
-    return if @has_own_draft { :deletes_draft } else { :changes }
-  }
+  match @folder {
+    :has_saved_design if not @has_unsaved_changes => none
 
-  if @is_in_earlier_draft or (@place is :missing and @is_in_draft) { return none }
-  if @place is not :never_saved { return :last_copy }
-  if @has_unsaved_changes { :changes } else { none }
+    // Discarding goes back to the saved design, so a draft beside it has to go too.
+    :has_saved_design => if @has_own_draft { :deletes_draft } else { :changes }
+
+    // With no saved design the draft is never removed, so a design that's in it is safe.
+    _ if @is_in_restored_draft => none
+
+    // So is one that a failed save left there, since that draft stands in for the lost design.
+    :lost_saved_design if @is_in_draft => none
+
+    // The screen may have the last copy, even if nothing on it has changed.
+    :lost_saved_design | :lost_opened_draft => :last_copy
+
+    // A new design that's still blank isn't worth a question.
+    :never_saved => if @has_unsaved_changes { :changes } else { none }
+  }
 }
 
-pub type Ending = interrupted | quit | discarded(Question)
+// How the user left the editor.
+pub type Exit =
+  | interrupted          // By Ctrl-C, a signal or a closed terminal, with no chance to ask.
+  | quit                 // By `q` when there was no question, or by "save and quit".
+  | discarded(Question)  // By answering this question with "discard".
 
 pub type DraftStep =
   | write  // The screen's design becomes the draft.
   | remove
-  | take_back  // Only what a failed save did to the draft is undone.
+  | restore  // A failed save's draft goes back to the one that was opened, if any. Another stays.
   | leave
 
-pub fn Situation.draft_step(self, ending: Ending) -> DraftStep {
+pub fn Situation.draft_step(self, exit: Exit) -> DraftStep {
   // Unless I discard it, the screen's design ends up in the draft, or has no need to.
-  claim ending is :discarded(_)
+  claim exit is :discarded(_)
     or result is :write
     or (result is :leave and @is_in_draft)
-    or (result is :take_back and @is_in_earlier_draft)
-    or (not @has_unsaved_changes and @place is :saved | :never_saved)
+    or (result is :restore and @is_in_restored_draft)
+    or (not @has_unsaved_changes and @folder is :has_saved_design | :never_saved)
 
   // A draft is only removed beside a saved design, and with unsaved changes only if I was told.
   claim if result is :remove {
-    @place is :saved and (not @has_unsaved_changes or ending is :discarded(:deletes_draft))
+    @folder is :has_saved_design
+      and (not @has_unsaved_changes or exit is :discarded(:deletes_draft))
   }
 
-  match ending {
-    :discarded(:deletes_draft) if @place is :saved => :remove
-    :discarded(_) => :take_back
+  match exit {
+    // The user was warned, but the saved design could have gone while the question was open.
+    :discarded(:deletes_draft) if @folder is :has_saved_design => :remove
+
+    // Only this visit's changes are discarded, and a failed save may have put them in the draft.
+    :discarded(_) => :restore
+
+    // There's something to lose, and the user hasn't agreed to lose it.
     _ if @question() is not none => :write
-    _ if @place is :saved => :remove
-    :interrupted if @has_unsaved_changes or @place is :missing => :write
-    else => if @is_in_earlier_draft { :take_back } else { :leave }
+
+    // Nothing is unsaved, so a draft would only bring back changes that have been taken out.
+    _ if @folder is :has_saved_design => :remove
+
+    // There's no saved design to fall back on, so an interruption always keeps what it cut short,
+    // even if the draft has it already.
+    :interrupted if @has_unsaved_changes or @folder is :lost_saved_design => :write
+
+    // `q` didn't ask, because one form of the draft holds the design or it's blank. Keep that form.
+    else => if @is_in_restored_draft { :restore } else { :leave }
   }
 }

@@ -11,11 +11,11 @@ fn Editor.new(size: (Int, Int) = (80, 24)) -> Editor {
 
 fn beside_saved_design(app: App) -> Situation {
   Situation {
-    place: :saved,
+    folder: :has_saved_design,
     has_unsaved_changes: app.has_unsaved_changes(),
     has_own_draft: false,
     is_in_draft: false,
-    is_in_earlier_draft: false,
+    is_in_restored_draft: false,
   }
 }
 

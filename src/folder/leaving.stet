@@ -2,7 +2,7 @@
 import json
 import ../design { Design }
 import ../draft { Draft }
-import ../quitting { DraftStep, Place, Situation }
+import ../quitting { DraftStep, FolderState, Situation }
 import ./drafts
 import ./disk { Failure, design_file, draft_file, read_if_present, readable_contents }
 import ./memory { Remembered }
@@ -12,27 +12,34 @@ import ./reservation { Reserved }
 pub fn situation(folder: Path, design: Design, has_unsaved_changes: Bool) -> Situation {
   claim never uses files except [files.read]
 
-  kept = readable_contents(draft_file(folder))
-  has_own_draft = kept is some(contents) and Reserved.owns(contents)
-  earlier = if kept is some(contents) { Remembered.before_failed_saves(contents) } else { none }
-  is_in_draft = design_in(kept) == design
+  found = readable_contents(draft_file(folder))
+  has_own_draft = found is some(contents) and Reserved.owns(contents)
+  restored = if found is some(contents) { Remembered.before_failed_saves(contents) } else { none }
+
+  // A large draft is slow to decode, so the same one isn't decoded twice.
+  is_in_draft = design_in(found) == design
+  is_in_restored_draft = if restored == found { is_in_draft } else { design_in(restored) == design }
   Situation {
-    place: place_of_design(folder, has_own_draft),
+    folder: state_of(folder, has_own_draft),
     has_unsaved_changes,
     has_own_draft,
     is_in_draft,
-    is_in_earlier_draft: if earlier == kept { is_in_draft } else { design_in(earlier) == design },
+    is_in_restored_draft,
   }
 }
 
-fn place_of_design(folder: Path, has_own_draft: Bool) -> Place {
+fn state_of(folder: Path, has_own_draft: Bool) -> FolderState {
   saved = readable_contents(design_file(folder))
   if (saved is some(contents) and Reserved.owns(contents)) or design_in(saved) is not none {
-    return :saved
+    return :has_saved_design
   }
 
-  if Remembered.has_had_design() { return :missing }
-  if Remembered.has_opened_draft() and not has_own_draft { :draft_missing } else { :never_saved }
+  if Remembered.has_had_design() { return :lost_saved_design }
+  if Remembered.has_opened_draft() and not has_own_draft {
+    :lost_opened_draft
+  } else {
+    :never_saved
+  }
 }
 
 fn design_in(contents: List<u8>?) -> Design? {
@@ -44,7 +51,7 @@ pub fn settle_draft(folder: Path, design: Design, step: DraftStep) {
   match step {
     :write => keep_as_draft(folder, design)
     :remove => delete_draft(folder)
-    :take_back => undo_failed_saves(folder)
+    :restore => undo_failed_saves(folder)
     :leave => {}
   }
 }
