@@ -6,6 +6,7 @@ import ./history { History, is_recorded, is_redone, is_undone }
 import ./palette { Color, color_count, ground }
 import ./pattern { Pattern }
 import ./quitting { Question }
+import ./save_state { SaveFailure, SaveState }
 import ./symmetry { Symmetry }
 import ./tally { Counts, counts_cover_the_wall, is_just_enough, places_left_out, tiles_on_wall }
 
@@ -16,14 +17,9 @@ pub data Prompt { field: Field, typed: Text = "", problem: Text = "" }
 
 pub type App {
   history: History,
-  // The design as it was opened or last saved. There's none if only a draft was opened, and after a
-  // save that failed it may not be known.
-  pub saved: Design?,
+  pub readonly save_state: SaveState,
   // The question that the user answered with "discard".
   pub discarded_at: Question? = none,
-  // Whether the folder's chart was found not to be the saved design's, and hasn't been written
-  // since.
-  pub is_chart_stale: Bool = false,
   pub readonly pattern: Pattern,
   pub readonly counts: Counts,
   pub dialog: Dialog? = none,
@@ -54,21 +50,39 @@ pub type App {
     @history.design.openings == old @history.design.openings
   }
 
-pub fn App.new(design: Design) -> App {
-  claim result.design() == design
+const draft_notice = "These are the changes that you hadn't saved last time."
 
+// The arguments are what was found in the folder. A draft opens in place of the saved design.
+pub fn App.new(saved: Design? = none, draft: Design? = none, is_chart_stale: Bool = false) -> App {
+  claim result.design() == (draft else saved else Design.new())
+
+  design = draft else saved else Design.new()
   pattern = design.pattern()
   App {
     history: History.new(design),
-    saved: design,
+    save_state: SaveState.new(saved, has_draft: draft is not none, is_chart_stale),
     pattern,
     counts: tally.count(pattern, design.wall, design.openings),
+    notice: if draft is none { "" } else { draft_notice },
   }
 }
 
 pub fn App.design(self) -> read Design { @history.design }
 
-pub fn App.has_unsaved_changes(self) -> Bool { @saved != @history.design }
+pub fn App.has_unsaved_changes(self) -> Bool { @save_state.is_unsaved(@history.design) }
+
+// Returns whether both the design and its chart were saved.
+pub fn App.save(edit self, write: fn(Design) fails SaveFailure) -> Bool {
+  write(@history.design) catch failure {
+    @save_state.note_failed_save(@history.design, failure.progress)
+    @notice = "{failure.message}"
+    return false
+  }
+
+  @save_state.note_saved(@history.design)
+  @notice = "Saved the design and its setting chart."
+  true
+}
 
 // How many tiles of each color to order.
 pub fn App.orders(self) -> Counts {

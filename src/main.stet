@@ -10,7 +10,6 @@ import terminal
 import unix
 import extra/term_ui as ui
 import ./app { App }
-import ./design { Design }
 import ./folder/chart_check
 import ./folder/disk { Failure }
 import ./folder/leaving
@@ -74,14 +73,7 @@ fn run_view(edit app: App, path: Path) -> ui.Ending {
 
 fn open_design(path: Path) -> App {
   found = loading.load(path)
-  var app = App.new(found.draft else found.saved else Design.new())
-  app.is_chart_stale = chart_check.is_stale(path, found.saved)
-  if found.draft is not none {
-    app.saved = found.saved
-    app.notice = "These are the changes that you hadn't saved last time."
-  }
-
-  app
+  App.new(found.saved, found.draft, chart_check.is_stale(path, found.saved))
 }
 
 fn situation(app: App, path: Path) -> Situation {

@@ -13,6 +13,7 @@ import server/scenarios {
   write_file,
 }
 import ./chart
+import ./design { Design }
 
 fn on_a_machine(scene: fn()) { scenarios.run(main, autostart: false, scene) }
 

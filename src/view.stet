@@ -5,9 +5,9 @@ import ./app { App, Prompt }
 import ./design { Design }
 import ./dialogs
 import ./entry { Field }
-import ./folder/saving { SaveFailure }
 import ./palette { color_count }
 import ./quitting { Situation }
+import ./save_state { SaveFailure }
 import ./side_panel
 import ./wall_view
 
@@ -46,7 +46,7 @@ pub fn show(edit app: App, write: fn(Design) fails SaveFailure, situation: fn(Ap
 
   if ui.is_pressed(:char('O')) { app.remove_opening() }
   if ui.is_pressed(:char('?')) { app.dialog = :help }
-  if ui.is_pressed(:char('s')) { _ = save(edit app, write) }
+  if ui.is_pressed(:char('s')) { _ = app.save(write) }
   if ui.is_pressed(:char('q')) {
     match situation(app).question() {
       some(question) => app.dialog = :quit(question)
@@ -54,26 +54,7 @@ pub fn show(edit app: App, write: fn(Design) fails SaveFailure, situation: fn(Ap
     }
   }
 
-  dialogs.show(edit app, save: (edit current) => save(edit current, write))
-}
-
-// Returns whether both the design and its chart were saved.
-fn save(edit app: App, write: fn(Design) fails SaveFailure) -> Bool {
-  write(app.design()) catch failure {
-    app.notice = "{failure.message}"
-    match failure.progress {
-      :refused => {}
-      :unfinished => app.saved = none
-      :no_chart => (app.saved, app.is_chart_stale) = (none, true)
-      :design_only => (app.saved, app.is_chart_stale) = (app.design(), true)
-    }
-
-    return false
-  }
-
-  (app.saved, app.is_chart_stale) = (app.design(), false)
-  app.notice = "Saved the design and its setting chart."
-  true
+  dialogs.show(edit app, save: (edit current) => current.save(write))
 }
 
 // The warning has room of its own, so that neither a notice nor a long name can hide it.
@@ -85,7 +66,7 @@ fn status_line(app: App) {
       ui.text(app.notice, style: Style { bold: true }, width: :fill)
     }
 
-    if app.is_chart_stale {
+    if app.save_state.is_chart_stale {
       ui.label("chart out of date", style: Style { color: :red, bold: true })
     }
   })

@@ -1,12 +1,11 @@
 // A Session runs the view with no terminal.
 import extra/tui { Frame }
-import ./design { Design }
 import ./model { Action, Hole, Model }
 
 type Editor { app: App, session: ui.Session }
 
 fn Editor.new(size: (Int, Int) = (80, 24)) -> Editor {
-  Editor { app: App.new(Design.new()), session: ui.Session.new(size) }
+  Editor { app: App.new(), session: ui.Session.new(size) }
 }
 
 fn beside_saved_design(app: App) -> Situation {

@@ -11,6 +11,7 @@ import io
 import ../chart
 import ../design { Design }
 import ../draft { Fingerprint, fingerprint }
+import ../save_state { Progress, SaveFailure }
 import ./drafts
 import ./disk {
   chart_file, design_file, draft_file, old_chart, put_in_place, read_if_present, staged_chart,
@@ -18,15 +19,6 @@ import ./disk {
 }
 import ./memory { Remembered }
 import ./reservation { OthersWork, Reserved, check_may_replace, renew_reservation }
-
-// How far a save got before it failed.
-pub type Progress =
-  | refused      // The design is read-only, so nothing was touched.
-  | unfinished   // The design may be the old one or the new, and the chart is as it was.
-  | no_chart     // The same, but the chart is gone.
-  | design_only  // The design is saved, and its chart isn't.
-
-pub data SaveFailure { message: LogLine, progress: Progress }
 
 // The design that's being saved, as each file will hold it.
 data Encoded { design: List<u8>, draft: List<u8>, fingerprint: Fingerprint }
