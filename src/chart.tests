@@ -1,19 +1,8 @@
 import ./design { Change }
 import ./grid { Block, Cell, Spot }
+import ./samples { chart_of, design_after, opening }
 import ./symmetry
 import ./tally { Percent }
-
-fn design_after(changes: [Change]) -> Design {
-  var design = Design.new()
-  for change in changes { design.apply(change) }
-  design
-}
-
-fn chart_of(design: Design, form: Form = :short) -> Text {
-  var bytes = List<u8>()
-  write(design, form, piece => bytes.extend(piece))
-  bytes.into_text() else panic("a chart is text")
-}
 
 test "a whole chart, in the long form" {
   design = design_after([
@@ -51,20 +40,16 @@ test "a whole chart, in the long form" {
     """
 }
 
-fn opening(width: Int, height: Int, row: Int, column: Int) -> Change {
-  :add_opening(Opening { top_left: Spot { x: column - 1, y: row - 1 }, width, height })
-}
-
 test "a whole chart with openings that touch, run past the edge and miss the wall" {
   design = design_after([
     :set_wall(Wall { width: 9, height: 4 }),
     :set_block(Block { width: 3, height: 3 }),
     :paint(Cell { x: 1, y: 1 }, 4),
-    opening(5, 5, 3, 8),
-    opening(1, 1, 5, 1),
-    opening(1, 2, 1, 1),
-    opening(2, 1, 3, 6),
-    opening(1, 1, 1, 5),
+    :add_opening(opening(5, 5, 3, 8)),
+    :add_opening(opening(1, 1, 5, 1)),
+    :add_opening(opening(1, 2, 1, 1)),
+    :add_opening(opening(2, 1, 3, 6)),
+    :add_opening(opening(1, 1, 1, 5)),
   ])
   expect chart_of(design, each(Form.all)) == """
     SETTING CHART
@@ -165,11 +150,11 @@ test "a repeat with other gaps than the first is spelled out, among those that a
   design = design_after([
     :set_wall(Wall { width: 9, height: 13 }),
     :set_block(Block { width: 2, height: 2 }),
-    opening(2, 1, 2, 1),
-    opening(2, 1, 4, 1),
-    opening(3, 1, 8, 4),
-    opening(2, 1, 10, 1),
-    opening(2, 1, 12, 1),
+    :add_opening(opening(2, 1, 2, 1)),
+    :add_opening(opening(2, 1, 4, 1)),
+    :add_opening(opening(3, 1, 8, 4)),
+    :add_opening(opening(2, 1, 10, 1)),
+    :add_opening(opening(2, 1, 12, 1)),
   ])
   expect chart_of(design).cut_text("rest of the row.\n").1 == """
     Where it says "skip", leave that many places empty for an opening.
@@ -197,8 +182,8 @@ test "the row after an as line has its own gaps, and not those of the last that 
   // Rows 25 to 36 are as the first twelve, and the opening that begins in them runs on below.
   design = design_after([
     :set_wall(Wall { width: 60, height: 48 }),
-    opening(5, 2, 11, 3),
-    opening(5, 6, 35, 3),
+    :add_opening(opening(5, 2, 11, 3)),
+    :add_opening(opening(5, 6, 35, 3)),
   ])
   expect chart_of(design).contains("as rows 1 to 12\n\nRow 37: 2 Ivory; skip 5; 53 Ivory\n")
   expect_chart_to_set(design)
@@ -206,7 +191,8 @@ test "the row after an as line has its own gaps, and not those of the last that 
 
 test "an opening that doesn't reach the wall leaves no trace in the chart" {
   (row, column) = each((37, 1), (1, 61), (37, 61))
-  expect chart_of(design_after([opening(5, 5, row, column)])) == chart_of(Design.new())
+  expect chart_of(design_after([:add_opening(opening(5, 5, row, column))]))
+    == chart_of(Design.new())
 }
 
 test "a name is quoted if it could be read as a count, another run or a repeat" {
@@ -301,7 +287,7 @@ test "following the chart sets the wall that's on the screen, with just the tile
 
   expect_chart_to_set(design)
   for (width, height, row, column) in openings.first_items(100) {
-    design.apply(opening(width, height, row, column))
+    design.apply(:add_opening(opening(width, height, row, column)))
   }
 
   expect_chart_to_set(design)
@@ -322,14 +308,14 @@ test "following the chart sets a larger wall too, with no two rows of the block 
   expect_chart_to_set(design)
 
   // Some of these are more than a block tall, and leave stretches of more than two blocks.
-  for change in [opening(3, 60, 2, 5), opening(30, 2, 15, 7), opening(99, 99, 30, 62)] {
-    design.apply(change)
+  for added in [opening(3, 60, 2, 5), opening(30, 2, 15, 7), opening(99, 99, 30, 62)] {
+    design.apply(:add_opening(added))
     expect_chart_to_set(design)
   }
 }
 
 test "a color named skip isn't taken for a gap" {
-  expect_chart_to_set(design_after([:rename(0, "skip"), opening(5, 14, 1, 27)]))
+  expect_chart_to_set(design_after([:rename(0, "skip"), :add_opening(opening(5, 14, 1, 27))]))
 }
 
 // The rows that "row 3" or "rows 3 to 5" names.

@@ -1,8 +1,4 @@
-fn design_after(changes: [Change]) -> Design {
-  var design = Design.new()
-  for change in changes { design.apply(change) }
-  design
-}
+import ./samples { design_after, opening }
 
 fn block(width: Int, height: Int) -> Change { :set_block(Block { width, height }) }
 
@@ -70,12 +66,8 @@ test "erasing keeps the paint that's covered on other cells, and which is on top
   expect design.picture() == "1002"
 }
 
-fn square(x: Int, y: Int, side: Int) -> Opening {
-  Opening { top_left: Spot { x, y }, width: side, height: side }
-}
-
 test "removing takes the newest opening at a spot, and adding one again doesn't make it newer" {
-  (first, second, apart) = (square(0, 0, 4), square(3, 3, 2), square(9, 9, 1))
+  (first, second, apart) = (opening(4, 4, 1, 1), opening(2, 2, 4, 4), opening(1, 1, 10, 10))
   var design = design_after([first, second, apart, first].map(it => Change.add_opening(it)))
   expect design.openings == [first, second, apart]
 
@@ -91,11 +83,12 @@ test "removing takes the newest opening at a spot, and adding one again doesn't 
 
 test "an opening is kept whole, whatever else changes" {
   change = each(Change.set_wall(Wall { width: 2, height: 2 }), block(5, 3), paint(7, 7, 1))
-  expect design_after([:add_opening(square(7, 7, 99)), change]).openings == [square(7, 7, 99)]
+  expect design_after([:add_opening(opening(99, 99, 8, 8)), change]).openings
+    == [opening(99, 99, 8, 8)]
 }
 
 test "a file with more than 100 openings, or one with no size, isn't a design" {
-  full = design_after(List.filled_by(100, x => Change.add_opening(square(x, 0, 1))))
+  full = design_after(List.filled_by(100, x => Change.add_opening(opening(1, 1, 1, x + 1))))
   expect json.try_decode<Design>(full.to_json()) == full
 
   (from, to) = each(

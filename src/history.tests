@@ -1,7 +1,7 @@
 import colors
 import ./grid { Block, Cell, Spot, Wall }
-import ./opening { Opening }
 import ./palette { Color }
+import ./samples { opening }
 import ./symmetry
 import ./tally { Percent }
 
@@ -35,8 +35,7 @@ test "undo and redo give the same designs as keeping a copy at every step" (step
       :set_allowance(allowance) => :set_allowance(allowance)
       :rename(color, batch) => :rename(color, "Color {color}, batch {batch}")
       :set_shade(color, red) => :set_shade(color, colors.rgb(red, 0, 0))
-      :add_opening(x, y, size) =>
-        :add_opening(Opening { top_left: Spot { x, y }, width: size + 1, height: size + 1 })
+      :add_opening(x, y, size) => :add_opening(opening(size + 1, size + 1, y + 1, x + 1))
       :remove_opening(x, y) => :remove_opening(Spot { x, y })
       :undo => {
         expect history.undo() == (at > 0)

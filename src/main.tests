@@ -14,6 +14,7 @@ import server/scenarios {
 }
 import ./chart
 import ./design { Design }
+import ./samples { chart_of, design_after }
 
 fn on_a_machine(scene: fn()) { scenarios.run(main, autostart: false, scene) }
 
@@ -595,11 +596,7 @@ test "a draft that's renamed to design.json opens as the saved design" with scen
 // In these tests a design is known by its allowance. There are few, so that they often coincide.
 type Version = Int where 10 <= it <= 12
 
-fn design_with(allowance: Version) -> Design {
-  var design = Design.new()
-  design.apply(:set_allowance(allowance))
-  design
-}
+fn design_with(allowance: Version) -> Design { design_after([:set_allowance(allowance)]) }
 
 // Opens `hall`, sets an allowance and saves it if there's one to save, and then is interrupted.
 data Visit { saves: Version?, leaves: Version }
@@ -747,10 +744,8 @@ test "after a save that leaves no chart, the editor stays open and warns, but q 
 
 const hall_chart: Path = "hall/setting-chart.txt"
 
-fn saved_chart(form: chart.Form) -> List<u8> {
-  var bytes = List<u8>()
-  chart.write(json.decode<Design>(io.read("hall/design.json")), form, piece => bytes.extend(piece))
-  bytes
+fn saved_chart(form: chart.Form) -> Text {
+  chart_of(json.decode<Design>(io.read("hall/design.json")), form)
 }
 
 // Leaves the folder as a version without "as" lines would have saved it.
@@ -760,7 +755,7 @@ fn make_chart_long() { write_file("hall/setting-chart.txt", saved_chart(:long)) 
 fn has_wrong_chart() -> Bool {
   if not io.exists("hall/design.json") { return io.exists(hall_chart) }
   found = io.read(hall_chart) catch _ { return true }
-  found != saved_chart(:short) and found != saved_chart(:long)
+  found != saved_chart(:short).bytes and found != saved_chart(:long).bytes
 }
 
 type Damage =

@@ -1,10 +1,6 @@
-import ./grid { Spot }
+import ./samples { opening }
 
 const square = Block { width: 12, height: 12 }
-
-fn opening(width: Int, height: Int, row: Int, column: Int) -> Opening {
-  Opening { top_left: Spot { x: column - 1, y: row - 1 }, width, height }
-}
 
 test "the bottom edge cuts off the last repeat" {
   expect down_wall(Wall { width: 60, height: 28 }, square, []) == [

@@ -1,13 +1,10 @@
 import ./grid { Block, Cell, Spot }
 import ./pattern { Stroke }
+import ./samples { opening }
 import ./symmetry
 
 type Small = Int where 1 <= it <= 8
 type Medium = Int where 1 <= it <= 20
-
-fn opening_at(x: Int, y: Int, width: Int, height: Int) -> Opening {
-  Opening { top_left: Spot { x, y }, width, height }
-}
 
 test "the counts are those of a walk over the whole wall" (
   wall_size: (Medium, Medium),
@@ -18,7 +15,7 @@ test "the counts are those of a walk over the whole wall" (
   wall = Wall { width: wall_size.0, height: wall_size.1 }
   block = Block { width: block_size.0, height: block_size.1 }
   strokes = painted.map(((x, y, color)) => Stroke { cell: Cell { x: x - 1, y: y - 1 }, color })
-  openings = holes.map(((x, y, width, height)) => opening_at(x - 1, y - 1, width, height))
+  openings = holes.map(((x, y, width, height)) => opening(width, height, y, x))
   var open = Set<(Int, Int)>()
   for (left, top, width, height) in holes {
     for y in 0..height {
@@ -60,9 +57,9 @@ test "the largest openings leave just the tiles that are outside them all" {
   corner = Stroke { cell: Cell { x: 0, y: 0 }, color: 1 }
   pattern = Pattern.new([corner], :plain, Block { width: 3, height: 3 })
   wall = Wall { width: 10_000, height: 10_000 }
-  (below, last) = (opening_at(0, 1, 10_000, 10_000), opening_at(9999, 0, 10_000, 10_000))
+  (below, last) = (opening(10_000, 10_000, 2, 1), opening(10_000, 10_000, 1, 10_000))
   expect count(pattern, wall, [below, last])[..2] == [6666, 3333]
-  expect count(pattern, wall, [below, opening_at(0, 0, 10_000, 10_000)]) == [0; 10]
+  expect count(pattern, wall, [below, opening(10_000, 10_000, 1, 1)]) == [0; 10]
 }
 
 test "the allowance is rounded up, and an unused color needs none" {

@@ -5,6 +5,7 @@ import ../grid { Block, Cell, Wall }
 import ../opening { Openings }
 import ../palette { Name }
 import ../pattern { Stroke }
+import ../samples { chart_of, design_after }
 import ../symmetry { Symmetry }
 import ../tally { Percent }
 import ./leaving { settle_draft }
@@ -15,19 +16,9 @@ import ./reservation { reserve }
 with Fs, Disk, FileInfo, FileControl = FakeDisk.new(), Reserved = reserve("hall")
 with Remembered = Memory.new()
 
-fn painted(color: Int) -> Design {
-  var design = Design.new()
-  design.apply(:paint(Cell { x: 1, y: 0 }, color))
-  design
-}
+fn painted(color: Int) -> Design { design_after([:paint(Cell { x: 1, y: 0 }, color)]) }
 
 fn keep_draft(folder: Path, design: Design) { settle_draft(folder, design, :write) }
-
-fn chart_of(design: Design) -> List<u8> {
-  var bytes = List<u8>()
-  chart.write(design, :short, piece => bytes.extend(piece))
-  bytes
-}
 
 test "any design that's saved loads as it was" (
   wall: Wall,
@@ -83,7 +74,7 @@ test "whatever fails in a save, the design is the old one or the new, and any ch
   found = load("hall").saved else panic("the design is gone")
   expect found == after or (found == before and not is_saved)
   expect if Fs.files.get("hall/setting-chart.txt") is some(text) {
-    text == chart_of(found)
+    text == chart_of(found).bytes
   } else {
     not is_saved
   }
@@ -101,7 +92,7 @@ test "a power cut at any point of a save never leaves the chart of another desig
 
   found = load("hall").saved else panic("the design is gone")
   expect found == painted(1) or found == painted(2)
-  if Fs.files.get("hall/setting-chart.txt") is some(text) { expect text == chart_of(found) }
+  if Fs.files.get("hall/setting-chart.txt") is some(text) { expect text == chart_of(found).bytes }
 }
 
 fn mode_of(file: Path) -> Int? { file_details.metadata(file, follow: true)?.mode }
@@ -125,7 +116,7 @@ test "a save keeps each file's permissions, and a new draft or chart gets the de
 
   save("hall", painted(3))
   expect load("hall").saved == painted(3)
-    and io.read("hall/setting-chart.txt") == chart_of(painted(3))
+    and io.read_text("hall/setting-chart.txt") == chart_of(painted(3))
   expect mode_of("hall/design.json") == design_mode
   expect mode_of("hall/setting-chart.txt") == chart_mode
 
@@ -167,5 +158,5 @@ test "a chart that's a link to somewhere out of reach is replaced like any other
   file_details.make_symlink("../elsewhere/chart.txt", "hall/setting-chart.txt")
   file_details.chmod("elsewhere", 0)
   save("hall", painted(1))
-  expect io.read("hall/setting-chart.txt") == chart_of(painted(1))
+  expect io.read_text("hall/setting-chart.txt") == chart_of(painted(1))
 }
