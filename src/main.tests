@@ -14,6 +14,7 @@ import server/scenarios {
 }
 import ./chart
 import ./design { Design }
+import ./folder/saving { changes_in_a_save }
 import ./samples { chart_of, design_after }
 
 fn on_a_machine(scene: fn()) { scenarios.run(main, autostart: false, scene) }
@@ -644,9 +645,6 @@ test "whatever has happened to a folder, a draft opens only if it can't replace 
   })
 }
 
-// More than the changes that a save makes to the disk.
-const changes_in_a_save = 40
-
 // What's left in `hall` before a save: nothing, a design, a draft, or both.
 const earlier_visits = ["q", "a20\rsq", "a21\r\x03", "a20\rsa21\r\x03"]
 
@@ -828,7 +826,7 @@ test "wherever a save fails, there's a warning after it exactly if the chart is 
     expect edit_in("hall", " sq") == 0
     editor = open_editor("hall")
     main_host().edit_disk(disk => disk.failing_changes = [failing])
-    press(editor, "2 s", "aved")
+    press(editor, "2 s", if failing == changes_in_a_save { "Saved the design" } else { "aved" })
     main_host().edit_disk(disk => disk.failing_changes = [])
 
     // A chart that's in place may not have reached the disk, so the editor can't call it written.

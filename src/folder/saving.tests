@@ -9,7 +9,7 @@ import ../samples { chart_of, design_after }
 import ../symmetry { Symmetry }
 import ../tally { Percent }
 import ./leaving { settle_draft }
-import ./loading { load }
+import ./loading { Contents, load }
 import ./memory { Memory }
 import ./reservation { reserve }
 
@@ -20,7 +20,7 @@ fn painted(color: Int) -> Design { design_after([:paint(Cell { x: 1, y: 0 }, col
 
 fn keep_draft(folder: Path, design: Design) { settle_draft(folder, design, :write) }
 
-test "any design that's saved loads as it was" (
+test "any design loads as it was, whether it's kept as a draft or saved" (
   wall: Wall,
   block: Block,
   chosen: Symmetry,
@@ -44,7 +44,10 @@ test "any design that's saved loads as it was" (
   for opening in openings { design.apply(:add_opening(opening)) }
 
   keep_draft("hall", design)
-  expect load("hall").draft == design
+  expect load("hall") == Contents { saved: none, draft: design }
+
+  save("hall", design)
+  expect load("hall") == Contents { saved: design, draft: none }
 }
 
 test "a save keeps the paint that's covered or outside the block, in its order" {
@@ -84,10 +87,15 @@ test "whatever fails in a save, the design is the old one or the new, and any ch
   expect if found == after { kept is none or kept == after } else { kept == draft or kept == after }
 }
 
+// More than the changes that a save makes to the disk. Each test that tries a fault at every change
+// checks that a fault this late misses the save.
+pub const changes_in_a_save = 40
+
 test "a power cut at any point of a save never leaves the chart of another design" {
   save("hall", painted(1))
-  Disk.power_loss_after = each(0..20)
-  save("hall", painted(2)) catch _ {}
+  changes = each(0..=changes_in_a_save)
+  Disk.power_loss_after = changes
+  save("hall", painted(2)) catch _ { expect changes < changes_in_a_save }
   Disk.restart(each(0..6))
 
   found = load("hall").saved else panic("the design is gone")
