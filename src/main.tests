@@ -7,7 +7,6 @@ import sha256
 import sim
 import tasks
 import unix
-import extra/tui
 import server/scenarios {
   HostProcess, becomes_true, main_host, read_file, read_file_bytes, run_command, start_command,
   write_file,
@@ -16,51 +15,31 @@ import ./chart
 import ./design { Design }
 import ./folder/saving { changes_in_a_save }
 import ./samples { chart_of, design_after }
+import ./scenes/editor {
+  ctrl_c, draft_notice, finish, has_left_the_screen, interrupt, needs, no_notice, open_editor,
+  paint_two_colors, press, question, screen, two_color_needs, warns,
+}
 
 fn on_a_machine(scene: fn()) { scenarios.run(main, autostart: false, scene) }
 
-fn screen(editor: HostProcess) -> Text {
-  var pane = tui.Pane.new(80, 24, 0)
-  _ = pane.push(editor.terminal_output().bytes)
-  pane.frame(0).text()
-}
-
-// Types the keys, and waits for the screen to show the text.
-fn press(editor: HostProcess, keys: Str, expected: Str) {
-  editor.type_text(keys)
-  expect becomes_true(1s, () => screen(editor).contains(expected))
-}
-
-fn start_editor() -> HostProcess {
-  editor = start_command("hall", has_terminal: true)
-  press(editor, "", "Row 1, column 1")
-  editor
-}
-
-fn has_left_the_screen(editor: HostProcess) -> Bool {
-  editor.terminal_output().contains("\x1b[?1049l")
-}
-
 test "q quits, and the terminal is put back" with scenarios {
   on_a_machine(() => {
-    editor = start_editor()
+    editor = open_editor(showing: no_notice)
     press(editor, "l", "Row 1, column 2")
-    editor.type_text("q")
-    expect editor.wait_for_exit(1s) == 0 and has_left_the_screen(editor)
+    expect finish(editor, "q") == 0 and has_left_the_screen(editor)
   })
 }
 
 test "Ctrl-C isn't a success" with scenarios {
   on_a_machine(() => {
-    editor = start_editor()
-    editor.type_text("\x03")
-    expect editor.wait_for_exit(1s) == 130
+    editor = open_editor()
+    expect finish(editor, ctrl_c) == 130
   })
 }
 
 test "the terminal is put back after SIGTERM" with scenarios {
   on_a_machine(() => {
-    editor = start_editor()
+    editor = open_editor()
     editor.signal(:term)
     expect editor.wait_for_exit(1s) == 143 and has_left_the_screen(editor)
   })
@@ -81,31 +60,24 @@ test "tiles show their digits from the start only if the terminal has few colors
     ("TERM=xterm COLORTERM=truecolor", false),
   )
   on_a_machine(() => {
-    editor = start_command("{variables} hall", has_terminal: true)
-    press(editor, "", "Row 1, column 1")
+    editor = open_editor("{variables} hall", showing: no_notice)
     press(editor, "lj7 l", "Row 2, column 3")
     expect screen(editor).lines()[1].starts_with("│ 7 []") == has_digits
   })
 }
 
-// Ends the editor with these keys.
-fn finish(editor: HostProcess, keys: Str) {
-  editor.type_text(keys)
-  expect editor.wait_for_exit(1s) == 0
-}
-
 test "a saved design opens as it was, hidden paint and all, and has its chart" with scenarios {
   on_a_machine(() => {
-    first = start_editor()
+    first = open_editor()
     press(first, "w5 2\rb4 1\rnLapis\r lll2 ttHs", "Saved the design")
     press(first, "h", "column 1: Turquoise")
     before = screen(first)
     expect before.contains("1 painted cell is hidden")
-    finish(first, "q")
+    expect finish(first, "q") == 0
     chart = read_file("hall/setting-chart.txt") else panic("there's no chart")
     expect chart.ends_with("Row 1: 1 Turquoise, 2 Ivory, 2 Turquoise\nRow 2: as row 1\n")
 
-    second = start_editor()
+    second = open_editor(showing: no_notice)
     press(second, "2", "▶ 2")
     expect screen(second) == before
     press(second, "TT", "column 1: Lapis")
@@ -114,32 +86,32 @@ test "a saved design opens as it was, hidden paint and all, and has its chart" w
 
 test "discarded changes aren't saved" with scenarios {
   on_a_machine(() => {
-    finish(start_editor(), " s2 qD")
-    press(start_editor(), "", "column 1: Cobalt")
+    expect finish(open_editor(), " s2 qD") == 0
+    _ = open_editor(showing: "Row 1, column 1: Cobalt")
   })
 }
 
 test "a full disk doesn't end the editor, and the save can be tried again" with scenarios {
   on_a_machine(() => {
-    editor = start_editor()
+    editor = open_editor()
     main_host().edit_disk(disk => disk.free_bytes = 0)
     press(editor, " qs", "Not saved")
     press(editor, "l", "(unsaved changes)")
     main_host().edit_disk(disk => disk.free_bytes = 1_000_000)
-    finish(editor, "qs")
-    press(start_editor(), "", "column 1: Cobalt")
+    expect finish(editor, "qs") == 0
+    _ = open_editor(showing: "Row 1, column 1: Cobalt")
   })
 }
 
 test "a second editor is kept out until the first has finished" with scenarios {
   on_a_machine(() => {
-    first = start_editor()
+    first = open_editor()
     second = start_command("hall", has_terminal: true)
     expect second.wait_for_exit(1s) == 1
     expect (second.stderr() + second.terminal_output()).contains("open in another editor")
 
-    finish(first, " sq")
-    press(start_editor(), "", "column 1: Cobalt")
+    expect finish(first, " sq") == 0
+    _ = open_editor(showing: "Row 1, column 1: Cobalt")
   })
 }
 
@@ -163,7 +135,7 @@ test "a file that isn't a valid design is refused and left alone" with scenarios
     ("]}", ""),
   )
   on_a_machine(() => {
-    finish(start_editor(), " sq")
+    expect finish(open_editor(), " sq") == 0
     damaged = (read_file("hall/design.json") else panic("it wasn't saved")).replace(from, to)
     write_file("hall/design.json", damaged)
     result = run_command("hall")
@@ -174,7 +146,7 @@ test "a file that isn't a valid design is refused and left alone" with scenarios
 
 test "a damaged draft is refused, and both it and the design are left alone" with scenarios {
   on_a_machine(() => {
-    finish(start_editor(), " sq")
+    expect finish(open_editor(), " sq") == 0
     saved = read_file("hall/design.json") else panic("it wasn't saved")
     write_file("hall/draft.json", saved[..saved.size / 2])
     result = run_command("hall")
@@ -186,7 +158,7 @@ test "a damaged draft is refused, and both it and the design are left alone" wit
 
 test "a design that can't be read isn't taken for a new one" with scenarios {
   on_a_machine(() => {
-    finish(start_editor(), " sq")
+    expect finish(open_editor(), " sq") == 0
     main_host().edit_disk(disk => disk.denied = ["hall/design.json"])
     result = run_command("hall")
     expect result.exit_code == 1 and result.stderr.contains("can't read the design")
@@ -196,7 +168,7 @@ test "a design that can't be read isn't taken for a new one" with scenarios {
 test "a save that leaves no chart says so, and isn't finished until it's tried again"
     with scenarios {
   on_a_machine(() => {
-    editor = start_editor()
+    editor = open_editor()
     press(editor, "w60 9999\r s", "Saved the design")
 
     // There's room for the design, but not for its chart.
@@ -205,31 +177,29 @@ test "a save that leaves no chart says so, and isn't finished until it's tried a
     expect read_file("hall/setting-chart.txt") is none
 
     // This is the design that was last saved in full, but it's no longer the one in the file.
-    press(editor, "uq", "Save your changes?")
+    press(editor, "uq", question)
     main_host().edit_disk(disk => disk.max_file_size = 1_000_000)
-    finish(editor, "s")
+    expect finish(editor, "s") == 0
     chart = read_file("hall/setting-chart.txt") else panic("there's no chart")
     expect chart.contains("Row    1: 5 times [1 Cobalt, 10 Ivory, 1 Cobalt]\n")
-    press(start_editor(), "", "column 1: Cobalt")
+    _ = open_editor(showing: "Row 1, column 1: Cobalt")
   })
 }
 
 test "a draft outlasts runs that end before it's saved or discarded" with scenarios {
   on_a_machine(() => {
-    first = start_editor()
-    first.type_text(" \x03")
-    expect first.wait_for_exit(1s) == 130
+    first = open_editor()
+    expect finish(first, " {ctrl_c}") == 130
     draft = read_file("hall/draft.json") else panic("there's no draft")
 
     expect run_command("hall").exit_code == 1
     for signal in [unix.SignalKind.term, unix.SignalKind.kill] {
-      editor = start_command("hall", has_terminal: true)
-      press(editor, "", "the changes that you hadn't saved")
+      editor = open_editor(showing: draft_notice)
       editor.signal(signal)
       expect editor.wait_for_exit(1s) is not none and read_file("hall/draft.json") == draft
     }
 
-    last = start_command("hall", has_terminal: true)
+    last = open_editor()
     press(last, "s", "Saved the design")
     expect read_file("hall/design.json") == draft.replace(`"made_from":[],`, "")
     expect read_file("hall/draft.json") is none
@@ -239,12 +209,10 @@ test "a draft outlasts runs that end before it's saved or discarded" with scenar
 test "a draft doesn't come back once its changes have been taken out" with scenarios {
   has_design = each(true, false)
   on_a_machine(() => {
-    if has_design { finish(start_editor(), "sq") }
-    for keys in [" \x03", "x\x03"] {
-      editor = start_command("hall", has_terminal: true)
-      press(editor, "", "Kaleidoscope")
-      editor.type_text(keys)
-      expect editor.wait_for_exit(1s) == 130
+    if has_design { expect finish(open_editor(), "sq") == 0 }
+    for keys in [" {ctrl_c}", "x{ctrl_c}"] {
+      editor = open_editor()
+      expect finish(editor, keys) == 130
     }
 
     // With no saved design, the blank wall is what's kept.
@@ -256,25 +224,23 @@ test "a draft doesn't come back once its changes have been taken out" with scena
 test "changes outlast an interruption, without replacing the saved design" with scenarios {
   signal = each(none, some(unix.SignalKind.term), some(unix.SignalKind.hup))
   on_a_machine(() => {
-    first = start_editor()
+    first = open_editor()
     press(first, " s2 ", "column 1: Turquoise")
     interrupt(first, signal)
     expect first.wait_for_exit(1s) is some(code) and code > 128
 
-    second = start_command("hall", has_terminal: true)
-    press(second, "", "the changes that you hadn't saved")
+    second = open_editor(showing: draft_notice)
     press(second, "h", "column 1: Turquoise  (unsaved changes)")
-    finish(second, "qD")
-    press(start_editor(), "", "column 1: Cobalt")
+    expect finish(second, "qD") == 0
+    _ = open_editor(showing: "Row 1, column 1: Cobalt")
   })
 }
 
 test "changes that can't be kept are printed" with scenarios {
   on_a_machine(() => {
-    editor = start_editor()
+    editor = open_editor()
     main_host().edit_disk(disk => disk.free_bytes = 0)
-    editor.type_text(" \x03")
-    expect editor.wait_for_exit(1s) == 1 and editor.terminal_output().contains(`"strokes":[{`)
+    expect finish(editor, " {ctrl_c}") == 1 and editor.terminal_output().contains(`"strokes":[{`)
   })
 }
 
@@ -286,16 +252,14 @@ fn set_stalled(is_stalled: Bool) {
 }
 
 // The first cell has this color when the folder is next opened.
-fn expect_to_reopen_with(color: Str) {
-  press(start_command("hall", has_terminal: true), "h", "column 1: {color}")
-}
+fn expect_to_reopen_with(color: Str) { press(open_editor(), "h", "column 1: {color}") }
 
 test "a second Ctrl-C doesn't stop the changes from being kept" with scenarios {
   on_a_machine(() => {
-    editor = start_editor()
+    editor = open_editor()
     press(editor, " ", "column 1: Cobalt")
     set_stalled(true)
-    editor.type_text("\x03")
+    editor.type_text(ctrl_c)
     expect becomes_true(1s, () => has_left_the_screen(editor))
 
     // The terminal is back to normal, so it turns the key into a signal.
@@ -308,7 +272,7 @@ test "a second Ctrl-C doesn't stop the changes from being kept" with scenarios {
 
 test "an editor that's busy when its terminal closes still keeps the changes" with scenarios {
   on_a_machine(() => {
-    editor = start_editor()
+    editor = open_editor()
     press(editor, " ", "column 1: Cobalt")
     set_stalled(true)
     editor.type_text("s")
@@ -323,7 +287,7 @@ test "an editor that's busy when its terminal closes still keeps the changes" wi
 
 test "the warning of a power failure doesn't lose the changes" with scenarios {
   on_a_machine(() => {
-    editor = start_editor()
+    editor = open_editor()
     press(editor, " ", "column 1: Cobalt")
     editor.signal(:pwr)
     expect editor.wait_for_exit(1s) is some(code) and code > 128
@@ -334,16 +298,11 @@ test "the warning of a power failure doesn't lose the changes" with scenarios {
 // By default these do nothing, or only suspend a program.
 const harmless_signals: List<unix.SignalKind> = [:winch, :chld, :cont, :urg, :tstp]
 
-// Presses Ctrl-C if there's no signal.
-fn interrupt(editor: HostProcess, signal: unix.SignalKind?) {
-  if signal is some(kind) { editor.signal(kind) } else { editor.type_text("\x03") }
-}
-
 test "the changes are kept after every signal that can be caught" with scenarios {
   signal =
     each(unix.SignalKind.all.filter(it => it.can_be_received and not harmless_signals.has(it)))
   on_a_machine(() => {
-    editor = start_editor()
+    editor = open_editor()
     press(editor, " ", "column 1: Cobalt")
     editor.signal(signal)
     expect editor.wait_for_exit(1s) is some(code) and code > 128 and has_left_the_screen(editor)
@@ -354,7 +313,7 @@ test "the changes are kept after every signal that can be caught" with scenarios
 test "a signal that wouldn't end another program doesn't end the editor" with scenarios {
   signal = each(harmless_signals.filter(it => it != :tstp))
   on_a_machine(() => {
-    editor = start_editor()
+    editor = open_editor()
     editor.signal(signal)
     expect editor.wait_for_exit(1s) is none
     press(editor, "l", "Row 1, column 2")
@@ -365,7 +324,7 @@ test "the changes are kept after any two interruptions, even on a very slow disk
   first: unix.SignalKind? = each(none, some(:int), some(:term), some(:hup), some(:pwr))
   second: unix.SignalKind = each(:int, :term, :hup, :quit, :xcpu, :usr1)
   on_a_machine(() => {
-    editor = start_editor()
+    editor = open_editor()
     press(editor, " ", "column 1: Cobalt")
     set_stalled(true)
     interrupt(editor, first)
@@ -383,14 +342,13 @@ test "the changes are kept after any two interruptions, even on a very slow disk
 test "an editor whose folder was renamed doesn't save over a new design of that name"
     with scenarios {
   on_a_machine(() => {
-    first = start_editor()
+    first = open_editor()
     press(first, " s", "Saved the design")
     io.rename("hall", "old-hall")
-    finish(start_editor(), "4 sq")
+    expect finish(open_editor(), "4 sq") == 0
 
     press(first, "2 s", "Not saved")
-    first.type_text("qD")
-    expect first.wait_for_exit(1s) is not none
+    expect finish(first, "qD") is not none
     expect_to_reopen_with("Gold")
   })
 }
@@ -404,18 +362,17 @@ fn files_in_hall() -> List<(Text, Text?)> {
 }
 
 // Each way that an editor comes to write or remove a file, and then ends.
-const last_keys = ["q", "sqD", "2 sqD", "2 qD", "2 \x03", "\x03"]
+const last_keys = ["q", "sqD", "2 sqD", "2 qD", "2 {ctrl_c}", ctrl_c]
 
 test "however an editor ends, it leaves the work that another has put in its folder"
     with scenarios {
-  (is_renamed, others_keys, keys) = (each(true, false), each("4 sq", "4 \x03"), each(last_keys))
+  (is_renamed, others_keys, keys) = (each(true, false), each("4 sq", "4 {ctrl_c}"), each(last_keys))
   on_a_machine(() => {
-    first = start_editor()
+    first = open_editor()
     press(first, " s", "Saved the design")
     take_folder_away(is_renamed)
-    second = start_editor()
-    second.type_text(others_keys)
-    expect second.wait_for_exit(1s) is not none
+    second = open_editor()
+    expect finish(second, others_keys) is not none
     others_files = files_in_hall()
 
     first.type_text(keys)
@@ -432,12 +389,11 @@ test "however an editor ends, it leaves the work that another has put in its fol
 test "an editor writes nothing in a folder that another has open" with scenarios {
   (is_renamed, keys) = (each(true, false), each(last_keys))
   on_a_machine(() => {
-    first = start_editor()
+    first = open_editor()
     take_folder_away(is_renamed)
-    second = start_editor()
-    first.type_text(keys)
-    expect first.wait_for_exit(1s) is not none and files_in_hall().is_empty()
-    finish(second, " sq")
+    second = open_editor()
+    expect finish(first, keys) is not none and files_in_hall().is_empty()
+    expect finish(second, " sq") == 0
   })
 }
 
@@ -445,7 +401,7 @@ test "a file that's replaced while it's open is kept, and moving it away lets me
     with scenarios {
   name = each("design.json", "draft.json")
   on_a_machine(() => {
-    editor = start_editor()
+    editor = open_editor()
     press(editor, "4 s", "Saved the design")
     backup = read_file("hall/design.json") else panic("it wasn't saved")
     press(editor, "2 ", "unsaved")
@@ -456,7 +412,7 @@ test "a file that's replaced while it's open is kept, and moving it away lets me
     expect files_in_hall() == before
 
     io.rename("hall/{name}", "kept.json")
-    finish(editor, "sq")
+    expect finish(editor, "sq") == 0
     expect_to_reopen_with("Cobalt")
   })
 }
@@ -464,7 +420,7 @@ test "a file that's replaced while it's open is kept, and moving it away lets me
 test "a save still works if the folder is gone or is a copy, and keeps others out" with scenarios {
   (is_renamed, is_copied_back) = (each(true, false), each(true, false))
   on_a_machine(() => {
-    editor = start_editor()
+    editor = open_editor()
     press(editor, " s", "Saved the design")
     files = files_in_hall()
     take_folder_away(is_renamed)
@@ -477,37 +433,19 @@ test "a save still works if the folder is gone or is a copy, and keeps others ou
     press(editor, "4 ", "unsaved")
     press(editor, "s", "Saved the design")
     expect run_command("hall").stderr.contains("open in another editor")
-    finish(editor, "q")
+    expect finish(editor, "q") == 0
     expect_to_reopen_with("Gold")
   })
 }
 
-// Presses the keys, the last of which end the editor, and returns its exit code.
-fn edit_in(name: Str, keys: Str) -> Int? {
-  editor = open_editor(name)
-  editor.type_text(keys)
-  editor.wait_for_exit(1s)
-}
-
-fn open_editor(name: Str) -> HostProcess {
-  editor = start_command(name, has_terminal: true)
-  press(editor, "", "Kaleidoscope")
-  editor
-}
-
 // `hall` has a saved design and a draft. `other` has a saved design of a larger wall.
 fn make_hall_and_other() {
-  expect edit_in("hall", " sl3 \x03") == 130 and edit_in("other", "w120 x 48\rjj4 sq") == 0
+  expect finish(open_editor(), " sl3 {ctrl_c}") == 130
+    and finish(open_editor("other"), "w120 x 48\rjj4 sq") == 0
 }
 
 fn copy_file(from: Str, to: Str) {
   write_file(to, read_file_bytes(from) else panic("{from} is missing"))
-}
-
-// The colors that the panel has a count for, each with the number under Need.
-fn needs(editor: HostProcess) -> Text {
-  rows = screen(editor).lines()[7..17].map(line => line.words().list().last_items(3).join(" "))
-  rows.filter(row => not row.ends_with(" 0 0")).map(row => row.cut_last(' ').0).join(", ")
 }
 
 fn expect_hall_to_be_refused() {
@@ -529,8 +467,8 @@ test "a draft doesn't open beside a design from elsewhere, and each opens by its
     io.rename("hall/draft.json", "mine/draft.json")
     mine = open_editor("mine")
     press(mine, "l", "(unsaved changes)")
-    expect needs(mine) == "Ivory 1,980, Cobalt 60, Terracotta 120" and not warns(mine)
-    expect needs(open_editor("hall")) == "Ivory 5,440, Gold 320"
+    expect needs(mine) == two_color_needs and not warns(mine)
+    expect needs(open_editor()) == "Ivory 5,440, Gold 320"
   })
 }
 
@@ -545,18 +483,19 @@ test "a copy of a folder opens with its draft, even if the design is then the la
 
     editor = open_editor("copy")
     press(editor, "l", "(unsaved changes)")
-    expect needs(editor) == "Ivory 1,980, Cobalt 60, Terracotta 120" and not warns(editor)
+    expect needs(editor) == two_color_needs and not warns(editor)
   })
 }
 
 test "a draft of a design that was never saved doesn't open beside a saved one" with scenarios {
   on_a_machine(() => {
-    expect edit_in("hall", "3 \x03") == 130 and edit_in("other", "w120 x 48\rjj4 sq") == 0
+    expect finish(open_editor(), "3 {ctrl_c}") == 130
+      and finish(open_editor("other"), "w120 x 48\rjj4 sq") == 0
     copy_file("other/design.json", "hall/design.json")
     expect_hall_to_be_refused()
 
     io.rename("hall/design.json", "kept.json")
-    expect needs(open_editor("hall")) == "Ivory 2,100, Terracotta 60"
+    expect needs(open_editor()) == "Ivory 2,100, Terracotta 60"
   })
 }
 
@@ -564,11 +503,10 @@ test "a draft doesn't belong to a design that was put there while its editor was
     with scenarios {
   on_a_machine(() => {
     make_hall_and_other()
-    editor = open_editor("hall")
+    editor = open_editor()
     copy_file("other/design.json", "hall/design.json")
     press(editor, "s", "Not saved")
-    editor.type_text("\x03")
-    expect editor.wait_for_exit(1s) == 130
+    expect finish(editor, ctrl_c) == 130
     expect_hall_to_be_refused()
     expect read_file("hall/design.json") == read_file("other/design.json")
   })
@@ -578,8 +516,8 @@ test "a draft that doesn't say what it was made from opens beside any design" wi
   on_a_machine(() => {
     make_hall_and_other()
     copy_file("other/design.json", "hall/draft.json")
-    editor = open_editor("hall")
-    press(editor, "", "the changes that you hadn't saved")
+    editor = open_editor()
+    press(editor, "", draft_notice)
     expect needs(editor) == "Ivory 5,440, Gold 320"
   })
 }
@@ -588,9 +526,9 @@ test "a draft that's renamed to design.json opens as the saved design" with scen
   on_a_machine(() => {
     make_hall_and_other()
     io.rename("hall/draft.json", "hall/design.json")
-    editor = open_editor("hall")
-    expect needs(editor) == "Ivory 1,980, Cobalt 60, Terracotta 120"
-    finish(editor, "q")
+    editor = open_editor()
+    expect needs(editor) == two_color_needs
+    expect finish(editor, "q") == 0
   })
 }
 
@@ -627,15 +565,14 @@ test "whatever has happened to a folder, a draft opens only if it can't replace 
           if draft is not none and saved is not none and saved != draft and saved != made_from =>
             expect_hall_to_be_refused()
         :visit(visit) => {
-          editor = open_editor("hall")
+          editor = open_editor()
           expect screen(editor).contains("Breakage  {draft else saved else 10}%")
           if visit.saves is some(version) {
             press(editor, "a{version}\rs", "Saved the design")
             saved = version
           }
 
-          editor.type_text("a{visit.leaves}\r\x03")
-          expect editor.wait_for_exit(1s) == 130
+          expect finish(editor, "a{visit.leaves}\r{ctrl_c}") == 130
           is_blank = saved is none and draft is none and visit.leaves == 10
           draft = if visit.leaves == saved or is_blank { none } else { visit.leaves }
           made_from = saved
@@ -646,7 +583,7 @@ test "whatever has happened to a folder, a draft opens only if it can't replace 
 }
 
 // What's left in `hall` before a save: nothing, a design, a draft, or both.
-const earlier_visits = ["q", "a20\rsq", "a21\r\x03", "a20\rsa21\r\x03"]
+const earlier_visits = ["q", "a20\rsq", "a21\r{ctrl_c}", "a20\rsa21\r{ctrl_c}"]
 
 test "a draft that a failed save leaves opens beside its own design, and beside no other"
     with scenarios {
@@ -654,8 +591,8 @@ test "a draft that a failed save leaves opens beside its own design, and beside 
   (earlier, failing) = (each(earlier_visits), each(0..=changes_in_a_save))
   ending = each("power cut", "kill", "another change")
   on_a_machine(() => {
-    expect edit_in("hall", earlier) is not none
-    editor = open_editor("hall")
+    expect finish(open_editor(), earlier) is not none
+    editor = open_editor()
     main_host().edit_disk(disk => {
       if ending == "power cut" {
         disk.power_loss_after = failing
@@ -669,11 +606,11 @@ test "a draft that a failed save leaves opens beside its own design, and beside 
     match ending {
       "power cut" => main_host().power_loss()
       "kill" => editor.signal(:kill)
-      else => editor.type_text("a23\r\x03")
+      else => editor.type_text("a23\r{ctrl_c}")
     }
 
     expect editor.wait_for_exit(1s) is not none
-    reopened = open_editor("hall")
+    reopened = open_editor()
     if ending == "another change" { expect screen(reopened).contains("Breakage  23%") }
     reopened.signal(:kill)
     expect reopened.wait_for_exit(1s) is not none
@@ -682,10 +619,6 @@ test "a draft that a failed save leaves opens beside its own design, and beside 
     if read_file("hall/draft.json") is not none { expect_hall_to_be_refused() }
   })
 }
-
-const warning = "chart out of date"
-
-fn warns(editor: HostProcess) -> Bool { screen(editor).contains(warning) }
 
 // The last line of the order in `hall`'s chart.
 fn chart_total() -> Text {
@@ -699,14 +632,14 @@ test "the chart of a design that was replaced is out of date until it's saved" w
     make_hall_and_other()
     copy_file("other/design.json", "hall/design.json")
     io.remove("hall/draft.json")
-    first = open_editor("hall")
+    first = open_editor()
     expect warns(first)
     press(first, "l", "column 2")
     expect warns(first)
-    finish(first, "q")
+    expect finish(first, "q") == 0
     expect chart_total() == "Total 2,160 216 2,376"
 
-    second = open_editor("hall")
+    second = open_editor()
     press(second, "sl", "column 2")
     expect not warns(second) and chart_total() == "Total 5,760 576 6,336"
   })
@@ -714,16 +647,16 @@ test "the chart of a design that was replaced is out of date until it's saved" w
 
 test "unsaved changes don't make the chart out of date, but deleting it does" with scenarios {
   on_a_machine(() => {
-    expect edit_in("hall", "w120 x 48\rjj4 sq") == 0
-    first = open_editor("hall")
+    expect finish(open_editor(), "w120 x 48\rjj4 sq") == 0
+    first = open_editor()
     press(first, " ", "unsaved")
     expect not warns(first)
-    finish(first, "qD")
+    expect finish(first, "qD") == 0
 
     io.remove("hall/setting-chart.txt")
-    second = open_editor("hall")
+    second = open_editor()
     expect warns(second)
-    finish(second, "q")
+    expect finish(second, "q") == 0
     expect read_file("hall/setting-chart.txt") is none
   })
 }
@@ -731,12 +664,12 @@ test "unsaved changes don't make the chart out of date, but deleting it does" wi
 test "after a save that leaves no chart, the editor stays open and warns, but q doesn't ask"
     with scenarios {
   on_a_machine(() => {
-    editor = start_editor()
+    editor = open_editor()
     main_host().edit_disk(disk => disk.max_file_size = 5000)
     press(editor, "w60 9999\r qs", "The design is saved, but its chart isn't")
     expect warns(editor)
-    finish(editor, "q")
-    expect warns(start_editor())
+    expect finish(editor, "q") == 0
+    expect warns(open_editor(showing: no_notice))
   })
 }
 
@@ -805,14 +738,14 @@ test "whatever is in a folder, it opens with the warning exactly if its chart is
   (damage, has_design, has_draft) = (each(damages), each(true, false), each(true, false))
   is_long = each(true, false)
   on_a_machine(() => {
-    expect edit_in("hall", if has_draft { " sl3 \x03" } else { " sq" }) is not none
+    expect finish(open_editor(), if has_draft { " sl3 {ctrl_c}" } else { " sq" }) is not none
     if is_long { make_chart_long() }
     damage_chart(damage)
     if not has_design { io.remove("hall/design.json") }
     before = io.list("hall")
 
     // Neither the notice of a draft nor a long name may hide it.
-    editor = open_editor("hall")
+    editor = open_editor()
     expect warns(editor) == has_wrong_chart()
     press(editor, "n{"Lapis ".repeat(20)}blue\r ", "column 1: Lapis")
     expect warns(editor) == has_wrong_chart() and io.list("hall") == before
@@ -823,8 +756,8 @@ test "wherever a save fails, there's a warning after it exactly if the chart is 
     with scenarios {
   failing = each(0..=changes_in_a_save)
   on_a_machine(() => {
-    expect edit_in("hall", " sq") == 0
-    editor = open_editor("hall")
+    expect finish(open_editor(), " sq") == 0
+    editor = open_editor()
     main_host().edit_disk(disk => disk.failing_changes = [failing])
     press(editor, "2 s", if failing == changes_in_a_save { "Saved the design" } else { "aved" })
     main_host().edit_disk(disk => disk.failing_changes = [])
@@ -840,19 +773,19 @@ test "wherever a save fails, there's a warning after it exactly if the chart is 
 
 test "a read-only design isn't replaced until I allow it" with scenarios {
   on_a_machine(() => {
-    expect edit_in("hall", "w120 x 48\rjj4 sq") == 0
+    expect finish(open_editor(), "w120 x 48\rjj4 sq") == 0
     file_details.chmod("hall/design.json", 0o444)
     before = files_in_hall()
-    editor = open_editor("hall")
+    editor = open_editor()
     press(editor, " s", "the design is read-only")
     expect files_in_hall() == before
-    press(editor, "q", "Save your changes?")
+    press(editor, "q", question)
     press(editor, "s", "the design is read-only")
 
     file_details.chmod("hall/design.json", 0o644)
     press(editor, "s", "Saved the design")
-    finish(editor, "q")
-    expect needs(open_editor("hall")) == "Ivory 5,280, Cobalt 160, Gold 320"
+    expect finish(editor, "q") == 0
+    expect needs(open_editor()) == "Ivory 5,280, Cobalt 160, Gold 320"
   })
 }
 
@@ -862,8 +795,8 @@ test "whoever saves, only a design that its owner may write is replaced, and no 
   (is_link, keys) = (each(true, false), each("s", "2 s", "2 qs", "2 ss"))
   on_a_machine(() => {
     main_host().edit_disk(disk => disk.ignores_modes = is_root)
-    expect edit_in("hall", " sq") == 0
-    editor = open_editor("hall")
+    expect finish(open_editor(), " sq") == 0
+    editor = open_editor()
     file_details.chmod("hall/setting-chart.txt", 0o444)
     file_details.chmod("hall/design.json", mode)
     if is_link {
@@ -872,8 +805,7 @@ test "whoever saves, only a design that its owner may write is replaced, and no 
     }
 
     before = io.list("hall")
-    editor.type_text("{keys}\x03")
-    expect editor.wait_for_exit(1s) is not none
+    expect finish(editor, "{keys}{ctrl_c}") is not none
     (is_protected, has_changes) = (mode & 0o200 == 0, keys != "s")
     for entry in before {
       expect io.list("hall").has(entry) == (is_protected or entry.name == "approved.json")
@@ -887,19 +819,19 @@ test "whoever saves, only a design that its owner may write is replaced, and no 
 test "the draft of a read-only design can be saved again and again once that's moved away"
     with scenarios {
   on_a_machine(() => {
-    expect edit_in("hall", " sq") == 0
+    expect finish(open_editor(), " sq") == 0
     file_details.chmod("hall/design.json", 0o400)
-    expect edit_in("hall", "2 \x03") == 130
+    expect finish(open_editor(), "2 {ctrl_c}") == 130
     io.rename("hall/design.json", "approved.json")
-    expect edit_in("hall", "s4 sq") == 0
+    expect finish(open_editor(), "s4 sq") == 0
     expect file_details.metadata("hall/design.json", follow: true)?.mode == 0o600
   })
 }
 
 // A wall of 60 by 36, with 1,980 Ivory, 60 Cobalt and 120 Terracotta.
 fn start_painted() -> HostProcess {
-  editor = start_editor()
-  press(editor, " l3 h", "1,980")
+  editor = open_editor()
+  press(editor, paint_two_colors, "1,980")
   editor
 }
 
@@ -924,9 +856,9 @@ test "an opening is skipped in the saved chart, and is there when the design is 
       "Row  2: 2 times [1 Terracotta, 10 Ivory, 1 Terracotta], then 1 Terracotta, 1 Ivory; skip 5; 2 times [4 Ivory, 2 Terracotta, 6 Ivory], then 4 Ivory, 1 Terracotta"
     )
     expect lines.has("Row 15: 60 Ivory") and chart_total() == "Total 2,090 209 2,299"
-    finish(first, "q")
+    expect finish(first, "q") == 0
 
-    second = start_editor()
+    second = open_editor(showing: no_notice)
     expect needs(second) == needs_with_window and not warns(second)
     expect chart_after(second, "o10 x 4 at 11, 30\r").has(
       "Row 11: 2 times [1 Terracotta, 10 Ivory, 1 Terracotta], then 1 Terracotta, 1 Ivory; skip 13; 8 Ivory, 2 Terracotta, 10 Ivory, 1 Terracotta"
@@ -945,9 +877,9 @@ test "what a smaller wall leaves out of an opening is saved, and comes back" wit
 
     expect not chart_after(first, "w40 x 36\r").any(it => it.starts_with("Opening"))
     expect chart_total() == "Total 1,440 146 1,586"
-    finish(first, "q")
+    expect finish(first, "q") == 0
 
-    second = start_editor()
+    second = open_editor(showing: no_notice)
     press(second, "w72 x 48\r", " 480 tiles left out")
     expect needs(second) == "Ivory 2,716, Cobalt 88, Terracotta 172"
   })
@@ -972,7 +904,7 @@ test "a wall that's all opening saves, and its chart orders nothing" with scenar
 test "the largest wall, with an opening that leaves only its border" with scenarios {
   set_time_limit(120s)
   on_a_machine(() => {
-    editor = start_editor()
+    editor = open_editor()
     lines = chart_after(editor, "w10000\rb1000\ro9998 at 2, 2\r")
     expect needs(editor) == "Ivory 39,996" and screen(editor).contains("43,996")
     expect lines.has("Row     1: 10000 Ivory")
@@ -985,7 +917,7 @@ fn sum_of(name: Str) -> Text {
 }
 
 // What sha256sum gave for the files that the last version without openings left after these keys.
-const older_keys = " sl3 \x03"
+const older_keys = " sl3 {ctrl_c}"
 
 const older_files = [
   ("design.json", "b789aebe77b244f16c1c4b06f534e45e8c5ba60be58facc46a67379a0806637e"),
@@ -996,17 +928,16 @@ const older_files = [
 test "a folder from before there were openings opens as it did, and its draft keeps a new one"
     with scenarios {
   on_a_machine(() => {
-    expect edit_in("hall", older_keys) == 130
+    expect finish(open_editor(), older_keys) == 130
     make_chart_long()
     for (name, sum) in older_files { expect sum_of(name) == sum }
 
-    first = open_editor("hall")
+    first = open_editor()
     press(first, "h", "(unsaved changes)")
-    expect needs(first) == "Ivory 1,980, Cobalt 60, Terracotta 120" and not warns(first)
-    first.type_text("o5 x 14 at 1, 27\r\x03")
-    expect first.wait_for_exit(1s) == 130
+    expect needs(first) == two_color_needs and not warns(first)
+    expect finish(first, "o5 x 14 at 1, 27\r{ctrl_c}") == 130
 
-    second = open_editor("hall")
+    second = open_editor()
     expect needs(second) == needs_with_window and not warns(second)
   })
 }
@@ -1014,12 +945,13 @@ test "a folder from before there were openings opens as it did, and its draft ke
 test "a design that differs only in its openings has another chart, and other drafts"
     with scenarios {
   on_a_machine(() => {
-    expect edit_in("hall", " sl3 \x03") == 130 and edit_in("other", " o5\rsq") == 0
+    expect finish(open_editor(), " sl3 {ctrl_c}") == 130
+      and finish(open_editor("other"), " o5\rsq") == 0
     copy_file("other/design.json", "hall/design.json")
     expect_hall_to_be_refused()
 
     io.remove("hall/draft.json")
-    expect warns(open_editor("hall"))
+    expect warns(open_editor())
   })
 }
 
@@ -1033,15 +965,15 @@ test "a saved chart has one line for each later repeat, and isn't out of date" w
 
     expect lines.has(`Where it says "as", set those rows again, in the same order.`)
     expect lines.last_items(2) == two_repeats
-    finish(editor, "q")
-    expect not warns(start_editor())
+    expect finish(editor, "q") == 0
+    expect not warns(open_editor(showing: no_notice))
   })
 }
 
 test "the largest wall's chart spells out one repeat" with scenarios {
   set_time_limit(120s)
   on_a_machine(() => {
-    lines = chart_after(start_editor(), "w10000\rb1000\r")
+    lines = chart_after(open_editor(), "w10000\rb1000\r")
     expect lines.count(it => it.starts_with("Row ")) == 1000
     expect lines.last_items(11).first_items(3)
       == ["Row  1000: 10000 Ivory", "", "Rows 1001 to 2000: as rows 1 to 1000"]
@@ -1056,7 +988,8 @@ test "a wall that's no taller than its block has the chart that it always had" w
     ("w60 x 7\r", "4d161827cc48bcf8049f9422d9e38e7e07ffa5291ed76c8bf1b3eb58c220af88"),
   )
   on_a_machine(() => {
-    expect edit_in("hall", " l3 h{keys}sq") == 0 and sum_of("setting-chart.txt") == sum
+    expect finish(open_editor(), "{paint_two_colors}{keys}sq") == 0
+      and sum_of("setting-chart.txt") == sum
   })
 }
 
@@ -1066,31 +999,29 @@ test "an older chart isn't out of date, and is kept until a save shortens it" wi
     ("o5 x 3 at 14, 27\r", "02009a99d139c7b005e3e200b5b60ef1e51d7bdd0577cf9d45cf9ed4d96fa40f"),
   )
   on_a_machine(() => {
-    expect edit_in("hall", " l3 h{keys}sq") == 0
+    expect finish(open_editor(), "{paint_two_colors}{keys}sq") == 0
     short = io.read_text(hall_chart)
     make_chart_long()
-    editor = start_editor()
+    editor = open_editor(showing: no_notice)
     expect not warns(editor) and sum_of("setting-chart.txt") == sum
 
     press(editor, "s", "Saved the design")
-    finish(editor, "q")
+    expect finish(editor, "q") == 0
     expect io.read_text(hall_chart) == short and short.ends_with("\n{two_repeats[1]}\n")
 
     write_file("hall/setting-chart.txt", short.trim_suffix("{two_repeats[1]}\n"))
-    expect warns(start_editor())
+    expect warns(open_editor(showing: no_notice))
   })
 }
 
 test "a chart that says as where an opening makes the rows differ is out of date" with scenarios {
   on_a_machine(() => {
-    expect edit_in("hall", " l3 ho5 x 3 at 14, 27\rsq") == 0
+    expect finish(open_editor(), "{paint_two_colors}o5 x 3 at 14, 27\rsq") == 0
     (first_repeat, _) = io.read_text(hall_chart).cut_text("Row 13: ")
     write_file("hall/setting-chart.txt", "{first_repeat}{two_repeats.join("\n")}\n")
-    expect warns(start_editor())
+    expect warns(open_editor(showing: no_notice))
   })
 }
-
-const question = "Save your changes?"
 
 // Moves hall's draft to the empty folder `mine`, and returns its text.
 fn make_mine() -> Text {
@@ -1103,7 +1034,7 @@ fn make_mine() -> Text {
 test "looking at a draft by itself leaves it as it was" with scenarios {
   on_a_machine(() => {
     draft = make_mine()
-    expect edit_in("mine", "lq") == 0
+    expect finish(open_editor("mine"), "lq") == 0
     expect io.list_names("mine") == ["draft.json"] and read_file("mine/draft.json") == draft
   })
 }
@@ -1113,10 +1044,10 @@ test "changes to a draft by itself can be discarded, kept or saved" with scenari
     draft = make_mine()
     first = open_editor("mine")
     press(first, "jj4 q", question)
-    finish(first, "D")
+    expect finish(first, "D") == 0
     expect read_file("mine/draft.json") == draft
 
-    expect edit_in("mine", "jj4 \x03") == 130
+    expect finish(open_editor("mine"), "jj4 {ctrl_c}") == 130
     last = open_editor("mine")
     expect needs(last) == "Ivory 1,860, Cobalt 60, Terracotta 120, Gold 120"
     press(last, "s", "Saved the design")
@@ -1127,12 +1058,12 @@ test "changes to a draft by itself can be discarded, kept or saved" with scenari
 test "beside a saved design, the question says that discarding deletes the draft" with scenarios {
   on_a_machine(() => {
     make_hall_and_other()
-    first = open_editor("hall")
+    first = open_editor()
     press(first, "q", "Discarding deletes the draft")
-    finish(first, "D")
+    expect finish(first, "D") == 0
     expect read_file("hall/draft.json") is none
 
-    second = open_editor("hall")
+    second = open_editor()
     expect needs(second) == "Ivory 2,100, Cobalt 60"
     press(second, "l q", question)
     expect not screen(second).contains("draft")
@@ -1146,11 +1077,10 @@ test "a design that's removed while it's open counts as unsaved" with scenarios 
     first = open_editor("other")
     io.remove("other/design.json")
     if is_interrupted {
-      first.type_text("\x03")
-      expect first.wait_for_exit(1s) == 130
+      expect finish(first, ctrl_c) == 130
     } else {
       press(first, "q", "no longer has the design")
-      finish(first, "s")
+      expect finish(first, "s") == 0
     }
 
     second = open_editor("other")
@@ -1161,13 +1091,12 @@ test "a design that's removed while it's open counts as unsaved" with scenarios 
 }
 
 test "a design that another has replaced doesn't count as unsaved" with scenarios {
-  (key, exit_code) = each(("q", 0), ("\x03", 130))
+  (key, exit_code) = each(("q", 0), (ctrl_c, 130))
   on_a_machine(() => {
     make_hall_and_other()
     editor = open_editor("other")
     copy_file("hall/design.json", "other/design.json")
-    editor.type_text(key)
-    expect editor.wait_for_exit(1s) == exit_code and read_file("other/draft.json") is none
+    expect finish(editor, key) == exit_code and read_file("other/draft.json") is none
   })
 }
 
@@ -1235,21 +1164,20 @@ test "whatever happens to a folder, ending the editor loses only what I chose to
   (earlier, work, mishap) = (each(earlier_visits), each(Work.all), each(Mishap.all))
   is_interrupted = each(false, true)
   on_a_machine(() => {
-    expect edit_in("hall", earlier) is not none
+    expect finish(open_editor(), earlier) is not none
     opened = allowance_in("hall/draft.json") else allowance_in("hall/design.json")
     opened_draft = read_file("hall/draft.json")
-    editor = open_editor("hall")
+    editor = open_editor()
     shown = work.do_in(editor, opened else 10)
     had_design = io.exists("hall/design.json")
     mishap.happen()
     (saved, draft) = (allowance_in("hall/design.json"), allowance_in("hall/draft.json"))
 
-    editor.type_text(if is_interrupted { "\x03" } else { "q" })
-    is_asked = editor.wait_for_exit(1s) is none
+    is_asked = finish(editor, if is_interrupted { ctrl_c } else { "q" }) is none
     if is_asked {
       expect screen(editor).contains(question)
       expect screen(editor).contains("draft") == (saved is not none and draft is not none)
-      finish(editor, "D")
+      expect finish(editor, "D") == 0
       expect read_file("hall/draft.json")
         == if saved is none and draft is not none { opened_draft } else { none }
     } else {
@@ -1275,12 +1203,13 @@ test "D deletes a draft only if the question said so, and a saved design is stil
     with scenarios {
   (has_design, mishap) = (each(true, false), each(Mishap.all))
   on_a_machine(() => {
-    expect edit_in("hall", if has_design { "a20\rsa21\r\x03" } else { "a21\r\x03" }) == 130
-    editor = open_editor("hall")
+    expect finish(open_editor(), if has_design { "a20\rsa21\r{ctrl_c}" } else { "a21\r{ctrl_c}" })
+      == 130
+    editor = open_editor()
     press(editor, "a22\rq", question)
     mishap.happen()
     draft = read_file("hall/draft.json")
-    finish(editor, "D")
+    expect finish(editor, "D") == 0
     is_deleted = has_design and allowance_in("hall/design.json") is not none
     expect read_file("hall/draft.json") == if is_deleted { none } else { draft }
   })
@@ -1325,15 +1254,15 @@ test "whenever a file arrives, it's kept as if it had come before, or after my d
   // A file is looked at just before the rename or removal that depends on it. Each such instant is
   // allowed, so long as nothing is written or synced in it.
   (keys, name, instants) =
-    each(("s", "design.json", 1), ("s", "draft.json", 3), ("\x03", "draft.json", 1))
+    each(("s", "design.json", 1), ("s", "draft.json", 3), (ctrl_c, "draft.json", 1))
   arrival = design_with(11).to_json()
   on_a_machine(() => {
     var missed_at = Set<Int>(), operation = 0
     loop {
       operation += 1
       io.remove_tree("hall")
-      expect edit_in("hall", earlier) is not none
-      editor = open_editor("hall")
+      expect finish(open_editor(), earlier) is not none
+      editor = open_editor()
       (before, start) = (files_in_hall(), disk_changes())
       (changes, was_in_place) = at_file_operation(editor, "a22\r{keys}", operation, () => {
         seen = (disk_changes() - start, allowance_in("hall/design.json") == 22)
@@ -1364,8 +1293,8 @@ test "a signal at any step of a save doesn't lose the changes" with scenarios {
     loop {
       operation += 1
       io.remove_tree("hall")
-      expect edit_in("hall", "sq") == 0
-      editor = open_editor("hall")
+      expect finish(open_editor(), "sq") == 0
+      editor = open_editor()
       if at_file_operation(editor, "a22\rs", operation, () => editor.signal(:term)) is none {
         break
       }
@@ -1381,7 +1310,7 @@ test "a signal at any step of a save doesn't lose the changes" with scenarios {
 test "names that only look alike are accepted, and each has its own line in the order"
     with scenarios {
   on_a_machine(() => {
-    editor = start_editor()
+    editor = open_editor()
     names = "1nKırmızı\r2nKIRMIZI\r3nSky Blue\r4nSky  Blue\r"
     lines = chart_after(editor, "{names}1 l2 l3 l4 ")
     expect lines[9..15] == [
@@ -1399,10 +1328,10 @@ test "names that only look alike are accepted, and each has its own line in the 
 test "a note that's added to the chart makes it out of date, and a save removes the note"
     with scenarios {
   on_a_machine(() => {
-    finish(start_editor(), " sq")
+    expect finish(open_editor(), " sq") == 0
     written = io.read_text(hall_chart)
     write_file("hall/setting-chart.txt", "{written}Grout: grey\n")
-    editor = start_editor()
+    editor = open_editor(showing: no_notice)
     expect warns(editor)
     press(editor, "s", "Saved the design")
     expect not warns(editor) and io.read_text(hall_chart) == written
@@ -1411,8 +1340,8 @@ test "a note that's added to the chart makes it out of date, and a save removes 
 
 test "a design that's a link out of the folder is refused, and nothing is changed" with scenarios {
   on_a_machine(() => {
-    finish(start_editor(), " sq")
-    expect edit_in("other", "w120 x 48\rjj4 sq") == 0
+    expect finish(open_editor(), " sq") == 0
+    expect finish(open_editor("other"), "w120 x 48\rjj4 sq") == 0
     io.remove("hall/design.json")
     file_details.make_symlink("../other/design.json", "hall/design.json")
     before = (io.list("hall"), io.list("other"), read_file("other/design.json"))
@@ -1436,12 +1365,12 @@ test "the command line takes exactly one folder" with scenarios {
 
 test "paint that a smaller wall leaves out is saved, and comes back" with scenarios {
   on_a_machine(() => {
-    first = start_editor()
+    first = open_editor()
     press(first, "ttlllll w3 x 3\r", "Wall      3 × 3")
     expect needs(first) == "Ivory 9" and screen(first).lines()[7].trim().ends_with(" 10")
-    finish(first, "sq")
+    expect finish(first, "sq") == 0
 
-    second = start_editor()
+    second = open_editor(showing: no_notice)
     press(second, "w60 x 36\r", "2,360")
     expect needs(second) == "Ivory 2,145, Cobalt 15"
     expect screen(second).lines()[8].trim().ends_with(" 17")
@@ -1451,46 +1380,44 @@ test "paint that a smaller wall leaves out is saved, and comes back" with scenar
 test "changes that would replace somebody else's draft are printed, and open as a design"
     with scenarios {
   on_a_machine(() => {
-    finish(start_editor(), " sq")
-    expect edit_in("other", "w120 x 48\rjj4 sq") == 0
-    editor = start_editor()
+    expect finish(open_editor(), " sq") == 0
+    expect finish(open_editor("other"), "w120 x 48\rjj4 sq") == 0
+    editor = open_editor(showing: no_notice)
     press(editor, "l3 ", "unsaved")
     copy_file("other/design.json", "hall/draft.json")
     before = files_in_hall()
-    editor.type_text("\x03")
-    expect editor.wait_for_exit(1s) == 1 and files_in_hall() == before
+    expect finish(editor, ctrl_c) == 1 and files_in_hall() == before
 
     output = editor.terminal_output()
     expect output.contains("can't keep your changes")
     (_, some(rest)) = output.cut_text(`{"wall"`) else panic("the design wasn't printed")
     write_file("mine/design.json", `{"wall"` + rest.lines()[0])
-    expect needs(open_editor("mine")) == "Ivory 1,980, Cobalt 60, Terracotta 120"
+    expect needs(open_editor("mine")) == two_color_needs
   })
 }
 
 test "a draft that's removed while it's open makes q ask, and Ctrl-C brings it back"
     with scenarios {
   on_a_machine(() => {
-    expect edit_in("hall", " \x03") == 130
-    editor = open_editor("hall")
+    expect finish(open_editor(), " {ctrl_c}") == 130
+    editor = open_editor()
     io.remove("hall/draft.json")
     press(editor, "q", "The folder no longer has the design that you had there.")
     editor.type_text("\x1b")
     expect becomes_true(1s, () => not screen(editor).contains(question))
-    editor.type_text("\x03")
-    expect editor.wait_for_exit(1s) == 130 and io.exists("hall/draft.json")
-    expect needs(open_editor("hall")) == "Ivory 2,100, Cobalt 60"
+    expect finish(editor, ctrl_c) == 130 and io.exists("hall/draft.json")
+    expect needs(open_editor()) == "Ivory 2,100, Cobalt 60"
   })
 }
 
 test "after only looking around, q doesn't ask, and leaves a new folder empty" with scenarios {
   on_a_machine(() => {
-    editor = start_editor()
+    editor = open_editor()
     press(editor, "?", "Move one tile")
     press(editor, "?lLLLLLJJJ", "Row 36, column 60")
     expect not screen(editor).contains("Move one tile")
     press(editor, "HK", "Row 24, column 48")
-    finish(editor, "q")
+    expect finish(editor, "q") == 0
     expect files_in_hall().is_empty()
   })
 }
@@ -1498,13 +1425,13 @@ test "after only looking around, q doesn't ask, and leaves a new folder empty" w
 test "discarding after a refused save leaves another editor's draft, even of the same changes"
     with scenarios {
   on_a_machine(() => {
-    first = start_editor()
+    first = open_editor()
     io.remove_tree("hall")
-    expect edit_in("hall", " \x03") == 130
-    _second = open_editor("hall")
+    expect finish(open_editor(), " {ctrl_c}") == 130
+    _second = open_editor()
     before = files_in_hall()
     press(first, " s", "Not saved")
-    finish(first, "qD")
+    expect finish(first, "qD") == 0
     expect files_in_hall() == before
   })
 }
