@@ -2,7 +2,6 @@
 import codec
 import file_details
 import io
-import json
 import sha256
 import sim
 import tasks
@@ -11,13 +10,15 @@ import server/scenarios {
   HostProcess, becomes_true, main_host, read_file, read_file_bytes, run_command, start_command,
   write_file,
 }
-import ./chart
-import ./design { Design }
 import ./folder/saving { changes_in_a_save }
-import ./samples { chart_of, design_after }
+import ./scenes/hall {
+  allowance_in, chart_total, copy_file, design_with, earlier_visits, expect_hall_to_be_refused,
+  expect_to_reopen_with, files_in_hall, gold_wall_needs, hall_chart, hall_design, hall_draft,
+  hall_needs, make_chart_long, make_gold_wall, make_hall, make_hall_with_draft, saved_chart,
+}
 import ./scenes/editor {
-  ctrl_c, draft_notice, finish, has_left_the_screen, interrupt, needs, no_notice, open_editor,
-  paint_two_colors, press, question, screen, two_color_needs, warns,
+  make_chart_large, ctrl_c, draft_notice, finish, has_left_the_screen, interrupt, needs, no_notice,
+  open_editor, paint_two_colors, press, question, screen, two_color_needs, warns,
 }
 
 fn on_a_machine(scene: fn()) { scenarios.run(main, autostart: false, scene) }
@@ -74,7 +75,7 @@ test "a saved design opens as it was, hidden paint and all, and has its chart" w
     before = screen(first)
     expect before.contains("1 painted cell is hidden")
     expect finish(first, "q") == 0
-    chart = read_file("hall/setting-chart.txt") else panic("there's no chart")
+    chart = read_file(hall_chart) else panic("there's no chart")
     expect chart.ends_with("Row 1: 1 Turquoise, 2 Ivory, 2 Turquoise\nRow 2: as row 1\n")
 
     second = open_editor(showing: no_notice)
@@ -135,31 +136,31 @@ test "a file that isn't a valid design is refused and left alone" with scenarios
     ("]}", ""),
   )
   on_a_machine(() => {
-    expect finish(open_editor(), " sq") == 0
-    damaged = (read_file("hall/design.json") else panic("it wasn't saved")).replace(from, to)
-    write_file("hall/design.json", damaged)
+    make_hall()
+    damaged = (read_file(hall_design) else panic("it wasn't saved")).replace(from, to)
+    write_file(hall_design, damaged)
     result = run_command("hall")
     expect result.exit_code == 1 and result.stderr.contains("isn't a valid design")
-    expect read_file("hall/design.json") == damaged
+    expect read_file(hall_design) == damaged
   })
 }
 
 test "a damaged draft is refused, and both it and the design are left alone" with scenarios {
   on_a_machine(() => {
-    expect finish(open_editor(), " sq") == 0
-    saved = read_file("hall/design.json") else panic("it wasn't saved")
-    write_file("hall/draft.json", saved[..saved.size / 2])
+    make_hall()
+    saved = read_file(hall_design) else panic("it wasn't saved")
+    write_file(hall_draft, saved[..saved.size / 2])
     result = run_command("hall")
     expect result.exit_code == 1 and result.stderr.contains(`draft.json" isn't a valid design`)
-    expect read_file("hall/draft.json") == saved[..saved.size / 2]
-    expect read_file("hall/design.json") == saved
+    expect read_file(hall_draft) == saved[..saved.size / 2]
+    expect read_file(hall_design) == saved
   })
 }
 
 test "a design that can't be read isn't taken for a new one" with scenarios {
   on_a_machine(() => {
-    expect finish(open_editor(), " sq") == 0
-    main_host().edit_disk(disk => disk.denied = ["hall/design.json"])
+    make_hall()
+    main_host().edit_disk(disk => disk.denied = [hall_design])
     result = run_command("hall")
     expect result.exit_code == 1 and result.stderr.contains("can't read the design")
   })
@@ -169,18 +170,18 @@ test "a save that leaves no chart says so, and isn't finished until it's tried a
     with scenarios {
   on_a_machine(() => {
     editor = open_editor()
-    press(editor, "w60 9999\r s", "Saved the design")
+    press(editor, "{make_chart_large} s", "Saved the design")
 
     // There's room for the design, but not for its chart.
     main_host().edit_disk(disk => disk.max_file_size = 5000)
     press(editor, "2 s", "The design is saved, but its chart isn't")
-    expect read_file("hall/setting-chart.txt") is none
+    expect read_file(hall_chart) is none
 
     // This is the design that was last saved in full, but it's no longer the one in the file.
     press(editor, "uq", question)
     main_host().edit_disk(disk => disk.max_file_size = 1_000_000)
     expect finish(editor, "s") == 0
-    chart = read_file("hall/setting-chart.txt") else panic("there's no chart")
+    chart = read_file(hall_chart) else panic("there's no chart")
     expect chart.contains("Row    1: 5 times [1 Cobalt, 10 Ivory, 1 Cobalt]\n")
     _ = open_editor(showing: "Row 1, column 1: Cobalt")
   })
@@ -190,19 +191,19 @@ test "a draft outlasts runs that end before it's saved or discarded" with scenar
   on_a_machine(() => {
     first = open_editor()
     expect finish(first, " {ctrl_c}") == 130
-    draft = read_file("hall/draft.json") else panic("there's no draft")
+    draft = read_file(hall_draft) else panic("there's no draft")
 
     expect run_command("hall").exit_code == 1
     for signal in [unix.SignalKind.term, unix.SignalKind.kill] {
       editor = open_editor(showing: draft_notice)
       editor.signal(signal)
-      expect editor.wait_for_exit(1s) is not none and read_file("hall/draft.json") == draft
+      expect editor.wait_for_exit(1s) is not none and read_file(hall_draft) == draft
     }
 
     last = open_editor()
     press(last, "s", "Saved the design")
-    expect read_file("hall/design.json") == draft.replace(`"made_from":[],`, "")
-    expect read_file("hall/draft.json") is none
+    expect read_file(hall_design) == draft.replace(`"made_from":[],`, "")
+    expect read_file(hall_draft) is none
   })
 }
 
@@ -216,7 +217,7 @@ test "a draft doesn't come back once its changes have been taken out" with scena
     }
 
     // With no saved design, the blank wall is what's kept.
-    expect io.exists("hall/draft.json") == not has_design
+    expect io.exists(hall_draft) == not has_design
     expect_to_reopen_with("Ivory")
   })
 }
@@ -250,9 +251,6 @@ fn set_stalled(is_stalled: Bool) {
     _ = disk.stall(if is_stalled { "hall" } else { none })
   })
 }
-
-// The first cell has this color when the folder is next opened.
-fn expect_to_reopen_with(color: Str) { press(open_editor(), "h", "column 1: {color}") }
 
 test "a second Ctrl-C doesn't stop the changes from being kept" with scenarios {
   on_a_machine(() => {
@@ -357,10 +355,6 @@ fn take_folder_away(is_renamed: Bool) {
   if is_renamed { io.rename("hall", "old-hall") } else { io.remove_tree("hall") }
 }
 
-fn files_in_hall() -> List<(Text, Text?)> {
-  io.list_names("hall").map(name => (name, read_file("hall/{name}")))
-}
-
 // Each way that an editor comes to write or remove a file, and then ends.
 const last_keys = ["q", "sqD", "2 sqD", "2 qD", "2 {ctrl_c}", ctrl_c]
 
@@ -376,7 +370,7 @@ test "however an editor ends, it leaves the work that another has put in its fol
     others_files = files_in_hall()
 
     first.type_text(keys)
-    if keys == "q" and not io.exists("hall/design.json") {
+    if keys == "q" and not io.exists(hall_design) {
       press(first, "", question)
       first.type_text("D")
     }
@@ -403,7 +397,7 @@ test "a file that's replaced while it's open is kept, and moving it away lets me
   on_a_machine(() => {
     editor = open_editor()
     press(editor, "4 s", "Saved the design")
-    backup = read_file("hall/design.json") else panic("it wasn't saved")
+    backup = read_file(hall_design) else panic("it wasn't saved")
     press(editor, "2 ", "unsaved")
     press(editor, "s", "Saved the design")
     write_file("hall/{name}", backup)
@@ -438,44 +432,28 @@ test "a save still works if the folder is gone or is a copy, and keeps others ou
   })
 }
 
-// `hall` has a saved design and a draft. `other` has a saved design of a larger wall.
-fn make_hall_and_other() {
-  expect finish(open_editor(), " sl3 {ctrl_c}") == 130
-    and finish(open_editor("other"), "w120 x 48\rjj4 sq") == 0
-}
-
-fn copy_file(from: Str, to: Str) {
-  write_file(to, read_file_bytes(from) else panic("{from} is missing"))
-}
-
-fn expect_hall_to_be_refused() {
-  before = files_in_hall()
-  editor = start_command("hall", has_terminal: true)
-  expect editor.wait_for_exit(1s) == 1 and files_in_hall() == before
-  message = editor.stderr() + editor.terminal_output()
-  expect ["design.json", "draft.json", "Move one of them away"].all(it => message.contains(it))
-}
-
 test "a draft doesn't open beside a design from elsewhere, and each opens by itself"
     with scenarios {
   on_a_machine(() => {
-    make_hall_and_other()
-    copy_file("other/design.json", "hall/design.json")
+    make_hall_with_draft()
+    make_gold_wall("other")
+    copy_file("other/design.json", hall_design)
     expect_hall_to_be_refused()
 
     io.make_folders("mine")
-    io.rename("hall/draft.json", "mine/draft.json")
+    io.rename(hall_draft, "mine/draft.json")
     mine = open_editor("mine")
     press(mine, "l", "(unsaved changes)")
     expect needs(mine) == two_color_needs and not warns(mine)
-    expect needs(open_editor()) == "Ivory 5,440, Gold 320"
+    expect needs(open_editor()) == gold_wall_needs
   })
 }
 
 test "a copy of a folder opens with its draft, even if the design is then the later file"
     with scenarios {
   on_a_machine(() => {
-    make_hall_and_other()
+    make_hall_with_draft()
+    make_gold_wall("other")
     for name in ["draft.json", "setting-chart.txt", "design.json"] {
       main_host().edit_disk(disk => disk.time += 60_000_000_000)
       copy_file("hall/{name}", "copy/{name}")
@@ -490,11 +468,11 @@ test "a copy of a folder opens with its draft, even if the design is then the la
 test "a draft of a design that was never saved doesn't open beside a saved one" with scenarios {
   on_a_machine(() => {
     expect finish(open_editor(), "3 {ctrl_c}") == 130
-      and finish(open_editor("other"), "w120 x 48\rjj4 sq") == 0
-    copy_file("other/design.json", "hall/design.json")
+    make_gold_wall("other")
+    copy_file("other/design.json", hall_design)
     expect_hall_to_be_refused()
 
-    io.rename("hall/design.json", "kept.json")
+    io.rename(hall_design, "kept.json")
     expect needs(open_editor()) == "Ivory 2,100, Terracotta 60"
   })
 }
@@ -502,30 +480,33 @@ test "a draft of a design that was never saved doesn't open beside a saved one" 
 test "a draft doesn't belong to a design that was put there while its editor was open"
     with scenarios {
   on_a_machine(() => {
-    make_hall_and_other()
+    make_hall_with_draft()
+    make_gold_wall("other")
     editor = open_editor()
-    copy_file("other/design.json", "hall/design.json")
+    copy_file("other/design.json", hall_design)
     press(editor, "s", "Not saved")
     expect finish(editor, ctrl_c) == 130
     expect_hall_to_be_refused()
-    expect read_file("hall/design.json") == read_file("other/design.json")
+    expect read_file(hall_design) == read_file("other/design.json")
   })
 }
 
 test "a draft that doesn't say what it was made from opens beside any design" with scenarios {
   on_a_machine(() => {
-    make_hall_and_other()
-    copy_file("other/design.json", "hall/draft.json")
+    make_hall_with_draft()
+    make_gold_wall("other")
+    copy_file("other/design.json", hall_draft)
     editor = open_editor()
     press(editor, "", draft_notice)
-    expect needs(editor) == "Ivory 5,440, Gold 320"
+    expect needs(editor) == gold_wall_needs
   })
 }
 
 test "a draft that's renamed to design.json opens as the saved design" with scenarios {
   on_a_machine(() => {
-    make_hall_and_other()
-    io.rename("hall/draft.json", "hall/design.json")
+    make_hall_with_draft()
+    make_gold_wall("other")
+    io.rename(hall_draft, hall_design)
     editor = open_editor()
     expect needs(editor) == two_color_needs
     expect finish(editor, "q") == 0
@@ -534,8 +515,6 @@ test "a draft that's renamed to design.json opens as the saved design" with scen
 
 // In these tests a design is known by its allowance. There are few, so that they often coincide.
 type Version = Int where 10 <= it <= 12
-
-fn design_with(allowance: Version) -> Design { design_after([:set_allowance(allowance)]) }
 
 // Opens `hall`, sets an allowance and saves it if there's one to save, and then is interrupted.
 data Visit { saves: Version?, leaves: Version }
@@ -552,14 +531,12 @@ test "whatever has happened to a folder, a draft opens only if it can't replace 
     for event in events + [:visit(Visit { saves: none, leaves: 10 })] {
       match event {
         :copy_in(version) => {
-          write_file("hall/design.json", design_with(version).to_json())
+          write_file(hall_design, design_with(version).to_json())
           saved = version
         }
-        :move_design_away => if saved.take() is not none {
-          io.rename("hall/design.json", "kept.json")
-        }
-        :reformat_design => if read_file("hall/design.json") is some(text) {
-          write_file("hall/design.json", text.replace(",", ",\r\n"))
+        :move_design_away => if saved.take() is not none { io.rename(hall_design, "kept.json") }
+        :reformat_design => if read_file(hall_design) is some(text) {
+          write_file(hall_design, text.replace(",", ",\r\n"))
         }
         :visit(_)
           if draft is not none and saved is not none and saved != draft and saved != made_from =>
@@ -581,9 +558,6 @@ test "whatever has happened to a folder, a draft opens only if it can't replace 
     }
   })
 }
-
-// What's left in `hall` before a save: nothing, a design, a draft, or both.
-const earlier_visits = ["q", "a20\rsq", "a21\r{ctrl_c}", "a20\rsa21\r{ctrl_c}"]
 
 test "a draft that a failed save leaves opens beside its own design, and beside no other"
     with scenarios {
@@ -615,23 +589,17 @@ test "a draft that a failed save leaves opens beside its own design, and beside 
     reopened.signal(:kill)
     expect reopened.wait_for_exit(1s) is not none
 
-    write_file("hall/design.json", design_with(11).to_json())
-    if read_file("hall/draft.json") is not none { expect_hall_to_be_refused() }
+    write_file(hall_design, design_with(11).to_json())
+    if read_file(hall_draft) is not none { expect_hall_to_be_refused() }
   })
-}
-
-// The last line of the order in `hall`'s chart.
-fn chart_total() -> Text {
-  chart = read_file("hall/setting-chart.txt") else panic("there's no chart")
-  line = chart.lines().first_where(line => line.starts_with("Total")) else panic("no total")
-  line.words().list().join(" ")
 }
 
 test "the chart of a design that was replaced is out of date until it's saved" with scenarios {
   on_a_machine(() => {
-    make_hall_and_other()
-    copy_file("other/design.json", "hall/design.json")
-    io.remove("hall/draft.json")
+    make_hall_with_draft()
+    make_gold_wall("other")
+    copy_file("other/design.json", hall_design)
+    io.remove(hall_draft)
     first = open_editor()
     expect warns(first)
     press(first, "l", "column 2")
@@ -647,17 +615,17 @@ test "the chart of a design that was replaced is out of date until it's saved" w
 
 test "unsaved changes don't make the chart out of date, but deleting it does" with scenarios {
   on_a_machine(() => {
-    expect finish(open_editor(), "w120 x 48\rjj4 sq") == 0
+    make_gold_wall("hall")
     first = open_editor()
     press(first, " ", "unsaved")
     expect not warns(first)
     expect finish(first, "qD") == 0
 
-    io.remove("hall/setting-chart.txt")
+    io.remove(hall_chart)
     second = open_editor()
     expect warns(second)
     expect finish(second, "q") == 0
-    expect read_file("hall/setting-chart.txt") is none
+    expect read_file(hall_chart) is none
   })
 }
 
@@ -666,25 +634,16 @@ test "after a save that leaves no chart, the editor stays open and warns, but q 
   on_a_machine(() => {
     editor = open_editor()
     main_host().edit_disk(disk => disk.max_file_size = 5000)
-    press(editor, "w60 9999\r qs", "The design is saved, but its chart isn't")
+    press(editor, "{make_chart_large} qs", "The design is saved, but its chart isn't")
     expect warns(editor)
     expect finish(editor, "q") == 0
     expect warns(open_editor(showing: no_notice))
   })
 }
 
-const hall_chart: Path = "hall/setting-chart.txt"
-
-fn saved_chart(form: chart.Form) -> Text {
-  chart_of(json.decode<Design>(io.read("hall/design.json")), form)
-}
-
-// Leaves the folder as a version without "as" lines would have saved it.
-fn make_chart_long() { write_file("hall/setting-chart.txt", saved_chart(:long)) }
-
 // Whether the folder, as it is now, calls for the warning.
 fn has_wrong_chart() -> Bool {
-  if not io.exists("hall/design.json") { return io.exists(hall_chart) }
+  if not io.exists(hall_design) { return io.exists(hall_chart) }
   found = io.read(hall_chart) catch _ { return true }
   found != saved_chart(:short).bytes and found != saved_chart(:long).bytes
 }
@@ -701,7 +660,7 @@ type Damage =
 
 // A position is a percentage of the way through the chart.
 fn damage_chart(damage: Damage) {
-  var bytes = read_file_bytes("hall/setting-chart.txt") else panic("there's no chart")
+  var bytes = read_file_bytes(hall_chart) else panic("there's no chart")
   io.remove(hall_chart)
   match damage {
     :untouched | :unreadable => {}
@@ -713,7 +672,7 @@ fn damage_chart(damage: Damage) {
     :dead_link => return file_details.make_symlink("nowhere", hall_chart)
   }
 
-  write_file("hall/setting-chart.txt", bytes)
+  write_file(hall_chart, bytes)
   if damage is :unreadable { file_details.chmod(hall_chart, 0) }
 }
 
@@ -738,10 +697,10 @@ test "whatever is in a folder, it opens with the warning exactly if its chart is
   (damage, has_design, has_draft) = (each(damages), each(true, false), each(true, false))
   is_long = each(true, false)
   on_a_machine(() => {
-    expect finish(open_editor(), if has_draft { " sl3 {ctrl_c}" } else { " sq" }) is not none
+    if has_draft { make_hall_with_draft() } else { make_hall() }
     if is_long { make_chart_long() }
     damage_chart(damage)
-    if not has_design { io.remove("hall/design.json") }
+    if not has_design { io.remove(hall_design) }
     before = io.list("hall")
 
     // Neither the notice of a draft nor a long name may hide it.
@@ -756,7 +715,7 @@ test "wherever a save fails, there's a warning after it exactly if the chart is 
     with scenarios {
   failing = each(0..=changes_in_a_save)
   on_a_machine(() => {
-    expect finish(open_editor(), " sq") == 0
+    make_hall()
     editor = open_editor()
     main_host().edit_disk(disk => disk.failing_changes = [failing])
     press(editor, "2 s", if failing == changes_in_a_save { "Saved the design" } else { "aved" })
@@ -773,8 +732,8 @@ test "wherever a save fails, there's a warning after it exactly if the chart is 
 
 test "a read-only design isn't replaced until I allow it" with scenarios {
   on_a_machine(() => {
-    expect finish(open_editor(), "w120 x 48\rjj4 sq") == 0
-    file_details.chmod("hall/design.json", 0o444)
+    make_gold_wall("hall")
+    file_details.chmod(hall_design, 0o444)
     before = files_in_hall()
     editor = open_editor()
     press(editor, " s", "the design is read-only")
@@ -782,7 +741,7 @@ test "a read-only design isn't replaced until I allow it" with scenarios {
     press(editor, "q", question)
     press(editor, "s", "the design is read-only")
 
-    file_details.chmod("hall/design.json", 0o644)
+    file_details.chmod(hall_design, 0o644)
     press(editor, "s", "Saved the design")
     expect finish(editor, "q") == 0
     expect needs(open_editor()) == "Ivory 5,280, Cobalt 160, Gold 320"
@@ -795,13 +754,13 @@ test "whoever saves, only a design that its owner may write is replaced, and no 
   (is_link, keys) = (each(true, false), each("s", "2 s", "2 qs", "2 ss"))
   on_a_machine(() => {
     main_host().edit_disk(disk => disk.ignores_modes = is_root)
-    expect finish(open_editor(), " sq") == 0
+    make_hall()
     editor = open_editor()
-    file_details.chmod("hall/setting-chart.txt", 0o444)
-    file_details.chmod("hall/design.json", mode)
+    file_details.chmod(hall_chart, 0o444)
+    file_details.chmod(hall_design, mode)
     if is_link {
-      io.rename("hall/design.json", "hall/approved.json")
-      file_details.make_symlink("approved.json", "hall/design.json")
+      io.rename(hall_design, "hall/approved.json")
+      file_details.make_symlink("approved.json", hall_design)
     }
 
     before = io.list("hall")
@@ -811,7 +770,7 @@ test "whoever saves, only a design that its owner may write is replaced, and no 
       expect io.list("hall").has(entry) == (is_protected or entry.name == "approved.json")
     }
 
-    expect io.exists("hall/draft.json") == (is_protected and has_changes)
+    expect io.exists(hall_draft) == (is_protected and has_changes)
     expect_to_reopen_with(if has_changes { "Turquoise" } else { "Cobalt" })
   })
 }
@@ -819,12 +778,12 @@ test "whoever saves, only a design that its owner may write is replaced, and no 
 test "the draft of a read-only design can be saved again and again once that's moved away"
     with scenarios {
   on_a_machine(() => {
-    expect finish(open_editor(), " sq") == 0
-    file_details.chmod("hall/design.json", 0o400)
+    make_hall()
+    file_details.chmod(hall_design, 0o400)
     expect finish(open_editor(), "2 {ctrl_c}") == 130
-    io.rename("hall/design.json", "approved.json")
+    io.rename(hall_design, "approved.json")
     expect finish(open_editor(), "s4 sq") == 0
-    expect file_details.metadata("hall/design.json", follow: true)?.mode == 0o600
+    expect file_details.metadata(hall_design, follow: true)?.mode == 0o600
   })
 }
 
@@ -839,7 +798,7 @@ fn start_painted() -> HostProcess {
 fn chart_after(editor: HostProcess, keys: Str) -> List<Text> {
   press(editor, "{keys}0", "▶ 0")
   press(editor, "1s", "Saved the design")
-  (read_file("hall/setting-chart.txt") else panic("there's no chart")).lines().map(it => "{it}")
+  (read_file(hall_chart) else panic("there's no chart")).lines().map(it => "{it}")
 }
 
 const two_repeats: List<Text> = ["Rows 13 to 24: as rows 1 to 12", "Rows 25 to 36: as rows 1 to 12"]
@@ -916,9 +875,8 @@ fn sum_of(name: Str) -> Text {
   codec.hex(sha256.sha256(read_file_bytes("hall/{name}") else panic("no {name}")))
 }
 
-// What sha256sum gave for the files that the last version without openings left after these keys.
-const older_keys = " sl3 {ctrl_c}"
-
+// What sha256sum gave for the files that the last version without openings left after the keys of
+// `make_hall_with_draft`.
 const older_files = [
   ("design.json", "b789aebe77b244f16c1c4b06f534e45e8c5ba60be58facc46a67379a0806637e"),
   ("draft.json", "fb46db44efc067a74d30b0c3fb1e80bcb06819beea6005cd839ac9925187b560"),
@@ -928,7 +886,7 @@ const older_files = [
 test "a folder from before there were openings opens as it did, and its draft keeps a new one"
     with scenarios {
   on_a_machine(() => {
-    expect finish(open_editor(), older_keys) == 130
+    make_hall_with_draft()
     make_chart_long()
     for (name, sum) in older_files { expect sum_of(name) == sum }
 
@@ -945,12 +903,12 @@ test "a folder from before there were openings opens as it did, and its draft ke
 test "a design that differs only in its openings has another chart, and other drafts"
     with scenarios {
   on_a_machine(() => {
-    expect finish(open_editor(), " sl3 {ctrl_c}") == 130
-      and finish(open_editor("other"), " o5\rsq") == 0
-    copy_file("other/design.json", "hall/design.json")
+    make_hall_with_draft()
+    expect finish(open_editor("other"), " o5\rsq") == 0
+    copy_file("other/design.json", hall_design)
     expect_hall_to_be_refused()
 
-    io.remove("hall/draft.json")
+    io.remove(hall_draft)
     expect warns(open_editor())
   })
 }
@@ -1009,7 +967,7 @@ test "an older chart isn't out of date, and is kept until a save shortens it" wi
     expect finish(editor, "q") == 0
     expect io.read_text(hall_chart) == short and short.ends_with("\n{two_repeats[1]}\n")
 
-    write_file("hall/setting-chart.txt", short.trim_suffix("{two_repeats[1]}\n"))
+    write_file(hall_chart, short.trim_suffix("{two_repeats[1]}\n"))
     expect warns(open_editor(showing: no_notice))
   })
 }
@@ -1018,16 +976,17 @@ test "a chart that says as where an opening makes the rows differ is out of date
   on_a_machine(() => {
     expect finish(open_editor(), "{paint_two_colors}o5 x 3 at 14, 27\rsq") == 0
     (first_repeat, _) = io.read_text(hall_chart).cut_text("Row 13: ")
-    write_file("hall/setting-chart.txt", "{first_repeat}{two_repeats.join("\n")}\n")
+    write_file(hall_chart, "{first_repeat}{two_repeats.join("\n")}\n")
     expect warns(open_editor(showing: no_notice))
   })
 }
 
 // Moves hall's draft to the empty folder `mine`, and returns its text.
 fn make_mine() -> Text {
-  make_hall_and_other()
+  make_hall_with_draft()
+  make_gold_wall("other")
   io.make_folders("mine")
-  io.rename("hall/draft.json", "mine/draft.json")
+  io.rename(hall_draft, "mine/draft.json")
   io.read_text("mine/draft.json")
 }
 
@@ -1057,14 +1016,15 @@ test "changes to a draft by itself can be discarded, kept or saved" with scenari
 
 test "beside a saved design, the question says that discarding deletes the draft" with scenarios {
   on_a_machine(() => {
-    make_hall_and_other()
+    make_hall_with_draft()
+    make_gold_wall("other")
     first = open_editor()
     press(first, "q", "Discarding deletes the draft")
     expect finish(first, "D") == 0
-    expect read_file("hall/draft.json") is none
+    expect read_file(hall_draft) is none
 
     second = open_editor()
-    expect needs(second) == "Ivory 2,100, Cobalt 60"
+    expect needs(second) == hall_needs
     press(second, "l q", question)
     expect not screen(second).contains("draft")
   })
@@ -1073,7 +1033,8 @@ test "beside a saved design, the question says that discarding deletes the draft
 test "a design that's removed while it's open counts as unsaved" with scenarios {
   is_interrupted = each(false, true)
   on_a_machine(() => {
-    make_hall_and_other()
+    make_hall_with_draft()
+    make_gold_wall("other")
     first = open_editor("other")
     io.remove("other/design.json")
     if is_interrupted {
@@ -1085,7 +1046,7 @@ test "a design that's removed while it's open counts as unsaved" with scenarios 
 
     second = open_editor("other")
     press(second, "l", "column 2")
-    expect needs(second) == "Ivory 5,440, Gold 320"
+    expect needs(second) == gold_wall_needs
     expect screen(second).contains("(unsaved changes)") == is_interrupted
   })
 }
@@ -1093,16 +1054,12 @@ test "a design that's removed while it's open counts as unsaved" with scenarios 
 test "a design that another has replaced doesn't count as unsaved" with scenarios {
   (key, exit_code) = each(("q", 0), (ctrl_c, 130))
   on_a_machine(() => {
-    make_hall_and_other()
+    make_hall_with_draft()
+    make_gold_wall("other")
     editor = open_editor("other")
-    copy_file("hall/design.json", "other/design.json")
+    copy_file(hall_design, "other/design.json")
     expect finish(editor, key) == exit_code and read_file("other/draft.json") is none
   })
-}
-
-// The allowance of the design that's in this file, if there is one.
-fn allowance_in(file: Path) -> Int? {
-  json.decode<Design>(io.read(file)).allowance catch _ { none }
 }
 
 // What can happen to `hall` while it's open.
@@ -1119,18 +1076,18 @@ type Mishap =
 fn Mishap.happen(self) {
   match self {
     :no_mishap => {}
-    :design_removed => io.remove("hall/design.json")
-    :design_emptied => write_file("hall/design.json", "")
+    :design_removed => io.remove(hall_design)
+    :design_emptied => write_file(hall_design, "")
     :design_is_folder => {
-      io.remove("hall/design.json")
-      io.make_folders("hall/design.json")
+      io.remove(hall_design)
+      io.make_folders(hall_design)
     }
     :design_is_dead_link => {
-      io.remove("hall/design.json")
-      file_details.make_symlink("../nowhere", "hall/design.json")
+      io.remove(hall_design)
+      file_details.make_symlink("../nowhere", hall_design)
     }
-    :design_replaced => write_file("hall/design.json", design_with(11).to_json())
-    :draft_removed => io.remove("hall/draft.json")
+    :design_replaced => write_file(hall_design, design_with(11).to_json())
+    :draft_removed => io.remove(hall_draft)
     :folder_renamed => io.rename("hall", "old-hall")
   }
 }
@@ -1165,23 +1122,23 @@ test "whatever happens to a folder, ending the editor loses only what I chose to
   is_interrupted = each(false, true)
   on_a_machine(() => {
     expect finish(open_editor(), earlier) is not none
-    opened = allowance_in("hall/draft.json") else allowance_in("hall/design.json")
-    opened_draft = read_file("hall/draft.json")
+    opened = allowance_in(hall_draft) else allowance_in(hall_design)
+    opened_draft = read_file(hall_draft)
     editor = open_editor()
     shown = work.do_in(editor, opened else 10)
-    had_design = io.exists("hall/design.json")
+    had_design = io.exists(hall_design)
     mishap.happen()
-    (saved, draft) = (allowance_in("hall/design.json"), allowance_in("hall/draft.json"))
+    (saved, draft) = (allowance_in(hall_design), allowance_in(hall_draft))
 
     is_asked = finish(editor, if is_interrupted { ctrl_c } else { "q" }) is none
     if is_asked {
       expect screen(editor).contains(question)
       expect screen(editor).contains("draft") == (saved is not none and draft is not none)
       expect finish(editor, "D") == 0
-      expect read_file("hall/draft.json")
+      expect read_file(hall_draft)
         == if saved is none and draft is not none { opened_draft } else { none }
     } else {
-      is_kept = allowance_in("hall/draft.json") == shown or saved == shown
+      is_kept = allowance_in(hall_draft) == shown or saved == shown
       has_no_changes = work is :change_and_save or (work is :look and opened_draft is none)
       is_blank = opened is none and shown == 10
       expect is_kept or is_blank or (mishap is :design_replaced and has_no_changes)
@@ -1191,11 +1148,11 @@ test "whatever happens to a folder, ending the editor loses only what I chose to
     if saved is none and draft is not none {
       if had_design and draft == shown { expect not is_asked }
       if opened_draft is not none and shown == opened and not is_interrupted {
-        expect not is_asked and read_file("hall/draft.json") == opened_draft
+        expect not is_asked and read_file(hall_draft) == opened_draft
       }
     }
 
-    expect allowance_in("hall/design.json") == saved
+    expect allowance_in(hall_design) == saved
   })
 }
 
@@ -1208,10 +1165,10 @@ test "D deletes a draft only if the question said so, and a saved design is stil
     editor = open_editor()
     press(editor, "a22\rq", question)
     mishap.happen()
-    draft = read_file("hall/draft.json")
+    draft = read_file(hall_draft)
     expect finish(editor, "D") == 0
-    is_deleted = has_design and allowance_in("hall/design.json") is not none
-    expect read_file("hall/draft.json") == if is_deleted { none } else { draft }
+    is_deleted = has_design and allowance_in(hall_design) is not none
+    expect read_file(hall_draft) == if is_deleted { none } else { draft }
   })
 }
 
@@ -1265,7 +1222,7 @@ test "whenever a file arrives, it's kept as if it had come before, or after my d
       editor = open_editor()
       (before, start) = (files_in_hall(), disk_changes())
       (changes, was_in_place) = at_file_operation(editor, "a22\r{keys}", operation, () => {
-        seen = (disk_changes() - start, allowance_in("hall/design.json") == 22)
+        seen = (disk_changes() - start, allowance_in(hall_design) == 22)
         move_in(arrival, "hall/{name}")
         seen
       }) else break
@@ -1300,7 +1257,7 @@ test "a signal at any step of a save doesn't lose the changes" with scenarios {
       }
 
       expect editor.wait_for_exit(1s) == 143
-      expect (allowance_in("hall/draft.json") else allowance_in("hall/design.json")) == 22
+      expect (allowance_in(hall_draft) else allowance_in(hall_design)) == 22
     }
 
     expect operation > 10
@@ -1328,9 +1285,9 @@ test "names that only look alike are accepted, and each has its own line in the 
 test "a note that's added to the chart makes it out of date, and a save removes the note"
     with scenarios {
   on_a_machine(() => {
-    expect finish(open_editor(), " sq") == 0
+    make_hall()
     written = io.read_text(hall_chart)
-    write_file("hall/setting-chart.txt", "{written}Grout: grey\n")
+    write_file(hall_chart, "{written}Grout: grey\n")
     editor = open_editor(showing: no_notice)
     expect warns(editor)
     press(editor, "s", "Saved the design")
@@ -1340,10 +1297,10 @@ test "a note that's added to the chart makes it out of date, and a save removes 
 
 test "a design that's a link out of the folder is refused, and nothing is changed" with scenarios {
   on_a_machine(() => {
-    expect finish(open_editor(), " sq") == 0
-    expect finish(open_editor("other"), "w120 x 48\rjj4 sq") == 0
-    io.remove("hall/design.json")
-    file_details.make_symlink("../other/design.json", "hall/design.json")
+    make_hall()
+    make_gold_wall("other")
+    io.remove(hall_design)
+    file_details.make_symlink("../other/design.json", hall_design)
     before = (io.list("hall"), io.list("other"), read_file("other/design.json"))
     result = run_command("hall")
     expect result.exit_code == 1 and result.stderr.contains("can't read the design")
@@ -1380,11 +1337,11 @@ test "paint that a smaller wall leaves out is saved, and comes back" with scenar
 test "changes that would replace somebody else's draft are printed, and open as a design"
     with scenarios {
   on_a_machine(() => {
-    expect finish(open_editor(), " sq") == 0
-    expect finish(open_editor("other"), "w120 x 48\rjj4 sq") == 0
+    make_hall()
+    make_gold_wall("other")
     editor = open_editor(showing: no_notice)
     press(editor, "l3 ", "unsaved")
-    copy_file("other/design.json", "hall/draft.json")
+    copy_file("other/design.json", hall_draft)
     before = files_in_hall()
     expect finish(editor, ctrl_c) == 1 and files_in_hall() == before
 
@@ -1401,12 +1358,12 @@ test "a draft that's removed while it's open makes q ask, and Ctrl-C brings it b
   on_a_machine(() => {
     expect finish(open_editor(), " {ctrl_c}") == 130
     editor = open_editor()
-    io.remove("hall/draft.json")
+    io.remove(hall_draft)
     press(editor, "q", "The folder no longer has the design that you had there.")
     editor.type_text("\x1b")
     expect becomes_true(1s, () => not screen(editor).contains(question))
-    expect finish(editor, ctrl_c) == 130 and io.exists("hall/draft.json")
-    expect needs(open_editor()) == "Ivory 2,100, Cobalt 60"
+    expect finish(editor, ctrl_c) == 130 and io.exists(hall_draft)
+    expect needs(open_editor()) == hall_needs
   })
 }
 

@@ -12,6 +12,9 @@ pub const ctrl_c = "\x03"
 pub const paint_two_colors = " l3 h"
 pub const two_color_needs = "Ivory 1,980, Cobalt 60, Terracotta 120"
 
+// Makes the wall so tall that its chart takes over 5,000 bytes, though its design doesn't.
+pub const make_chart_large = "w60 9999\r"
+
 // The status line begins with this on opening, unless the notice of a draft has taken its place.
 pub const no_notice = "Row 1, column 1"
 pub const draft_notice = "the changes that you hadn't saved"
