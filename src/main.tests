@@ -1,27 +1,25 @@
-// These tests run the real main on a simulated machine, so waiting takes no time.
-import codec
+// These tests run the real main on a simulated machine, so waiting takes no time. The ones here are
+// about starting and ending, and src/scenes/ has a file for each other subject.
 import file_details
 import io
-import sha256
 import sim
 import tasks
 import unix
 import server/scenarios {
-  HostProcess, becomes_true, main_host, read_file, read_file_bytes, run_command, start_command,
-  write_file,
+  HostProcess, becomes_true, main_host, read_file, run_command, start_command, write_file,
 }
 import ./folder/saving { changes_in_a_save }
-import ./scenes/hall {
-  allowance_in, chart_total, copy_file, design_with, earlier_visits, expect_hall_to_be_refused,
-  expect_to_reopen_with, files_in_hall, gold_wall_needs, hall_chart, hall_design, hall_draft,
-  hall_needs, make_chart_long, make_gold_wall, make_hall, make_hall_with_draft, saved_chart,
-}
 import ./scenes/editor {
-  make_chart_large, ctrl_c, draft_notice, finish, has_left_the_screen, interrupt, needs, no_notice,
-  open_editor, paint_two_colors, press, question, screen, two_color_needs, warns,
+  ctrl_c, draft_notice, finish, has_left_the_screen, interrupt, make_chart_large, needs, no_notice,
+  open_editor, press, question, screen, two_color_needs, warns,
+}
+import ./scenes/hall {
+  allowance_in, copy_file, design_with, earlier_visits, expect_hall_to_be_refused,
+  expect_to_reopen_with, files_in_hall, gold_wall_needs, hall_chart, hall_design, hall_draft,
+  hall_needs, make_gold_wall, make_hall, make_hall_with_draft,
 }
 
-fn on_a_machine(scene: fn()) { scenarios.run(main, autostart: false, scene) }
+pub fn on_a_machine(scene: fn()) { scenarios.run(main, autostart: false, scene) }
 
 test "q quits, and the terminal is put back" with scenarios {
   on_a_machine(() => {
@@ -491,17 +489,6 @@ test "a draft doesn't belong to a design that was put there while its editor was
   })
 }
 
-test "a draft that doesn't say what it was made from opens beside any design" with scenarios {
-  on_a_machine(() => {
-    make_hall_with_draft()
-    make_gold_wall("other")
-    copy_file("other/design.json", hall_draft)
-    editor = open_editor()
-    press(editor, "", draft_notice)
-    expect needs(editor) == gold_wall_needs
-  })
-}
-
 test "a draft that's renamed to design.json opens as the saved design" with scenarios {
   on_a_machine(() => {
     make_hall_with_draft()
@@ -594,142 +581,6 @@ test "a draft that a failed save leaves opens beside its own design, and beside 
   })
 }
 
-test "the chart of a design that was replaced is out of date until it's saved" with scenarios {
-  on_a_machine(() => {
-    make_hall_with_draft()
-    make_gold_wall("other")
-    copy_file("other/design.json", hall_design)
-    io.remove(hall_draft)
-    first = open_editor()
-    expect warns(first)
-    press(first, "l", "column 2")
-    expect warns(first)
-    expect finish(first, "q") == 0
-    expect chart_total() == "Total 2,160 216 2,376"
-
-    second = open_editor()
-    press(second, "sl", "column 2")
-    expect not warns(second) and chart_total() == "Total 5,760 576 6,336"
-  })
-}
-
-test "unsaved changes don't make the chart out of date, but deleting it does" with scenarios {
-  on_a_machine(() => {
-    make_gold_wall("hall")
-    first = open_editor()
-    press(first, " ", "unsaved")
-    expect not warns(first)
-    expect finish(first, "qD") == 0
-
-    io.remove(hall_chart)
-    second = open_editor()
-    expect warns(second)
-    expect finish(second, "q") == 0
-    expect read_file(hall_chart) is none
-  })
-}
-
-test "after a save that leaves no chart, the editor stays open and warns, but q doesn't ask"
-    with scenarios {
-  on_a_machine(() => {
-    editor = open_editor()
-    main_host().edit_disk(disk => disk.max_file_size = 5000)
-    press(editor, "{make_chart_large} qs", "The design is saved, but its chart isn't")
-    expect warns(editor)
-    expect finish(editor, "q") == 0
-    expect warns(open_editor(showing: no_notice))
-  })
-}
-
-// Whether the folder, as it is now, calls for the warning.
-fn has_wrong_chart() -> Bool {
-  if not io.exists(hall_design) { return io.exists(hall_chart) }
-  found = io.read(hall_chart) catch _ { return true }
-  found != saved_chart(:short).bytes and found != saved_chart(:long).bytes
-}
-
-type Damage =
-  | untouched
-  | cut_to(Int)
-  | changed_at(Int)
-  | added_to
-  | removed
-  | unreadable
-  | folder
-  | dead_link
-
-// A position is a percentage of the way through the chart.
-fn damage_chart(damage: Damage) {
-  var bytes = read_file_bytes(hall_chart) else panic("there's no chart")
-  io.remove(hall_chart)
-  match damage {
-    :untouched | :unreadable => {}
-    :cut_to(percent) => bytes.truncate((bytes.size - 1) * percent / 100)
-    :changed_at(percent) => bytes[(bytes.size - 1) * percent / 100] ^= 1
-    :added_to => bytes.push('\n')
-    :removed => return
-    :folder => return io.make_folders(hall_chart)
-    :dead_link => return file_details.make_symlink("nowhere", hall_chart)
-  }
-
-  write_file(hall_chart, bytes)
-  if damage is :unreadable { file_details.chmod(hall_chart, 0) }
-}
-
-const damages: List<Damage> = [
-  :untouched,
-  :cut_to(0),
-  :cut_to(50),
-  :cut_to(100),
-  :changed_at(0),
-  :changed_at(10),
-  :changed_at(50),
-  :changed_at(100),
-  :added_to,
-  :removed,
-  :unreadable,
-  :folder,
-  :dead_link,
-]
-
-test "whatever is in a folder, it opens with the warning exactly if its chart is wrong"
-    with scenarios {
-  (damage, has_design, has_draft) = (each(damages), each(true, false), each(true, false))
-  is_long = each(true, false)
-  on_a_machine(() => {
-    if has_draft { make_hall_with_draft() } else { make_hall() }
-    if is_long { make_chart_long() }
-    damage_chart(damage)
-    if not has_design { io.remove(hall_design) }
-    before = io.list("hall")
-
-    // Neither the notice of a draft nor a long name may hide it.
-    editor = open_editor()
-    expect warns(editor) == has_wrong_chart()
-    press(editor, "n{"Lapis ".repeat(20)}blue\r ", "column 1: Lapis")
-    expect warns(editor) == has_wrong_chart() and io.list("hall") == before
-  })
-}
-
-test "wherever a save fails, there's a warning after it exactly if the chart is wrong"
-    with scenarios {
-  failing = each(0..=changes_in_a_save)
-  on_a_machine(() => {
-    make_hall()
-    editor = open_editor()
-    main_host().edit_disk(disk => disk.failing_changes = [failing])
-    press(editor, "2 s", if failing == changes_in_a_save { "Saved the design" } else { "aved" })
-    main_host().edit_disk(disk => disk.failing_changes = [])
-
-    // A chart that's in place may not have reached the disk, so the editor can't call it written.
-    is_in_doubt = screen(editor).contains("its chart isn't")
-    press(editor, "l", "column 2")
-    expect warns(editor) == (has_wrong_chart() or is_in_doubt)
-    press(editor, "s", "Saved the design")
-    expect not warns(editor) and not has_wrong_chart()
-  })
-}
-
 test "a read-only design isn't replaced until I allow it" with scenarios {
   on_a_machine(() => {
     make_gold_wall("hall")
@@ -784,200 +635,6 @@ test "the draft of a read-only design can be saved again and again once that's m
     io.rename(hall_design, "approved.json")
     expect finish(open_editor(), "s4 sq") == 0
     expect file_details.metadata(hall_design, follow: true)?.mode == 0o600
-  })
-}
-
-// A wall of 60 by 36, with 1,980 Ivory, 60 Cobalt and 120 Terracotta.
-fn start_painted() -> HostProcess {
-  editor = open_editor()
-  press(editor, paint_two_colors, "1,980")
-  editor
-}
-
-// Presses the keys, saves, and returns the chart's lines.
-fn chart_after(editor: HostProcess, keys: Str) -> List<Text> {
-  press(editor, "{keys}0", "▶ 0")
-  press(editor, "1s", "Saved the design")
-  (read_file(hall_chart) else panic("there's no chart")).lines().map(it => "{it}")
-}
-
-const two_repeats: List<Text> = ["Rows 13 to 24: as rows 1 to 12", "Rows 25 to 36: as rows 1 to 12"]
-
-const needs_with_window = "Ivory 1,910, Cobalt 60, Terracotta 120"
-
-test "an opening is skipped in the saved chart, and is there when the design is opened again"
-    with scenarios {
-  on_a_machine(() => {
-    first = start_painted()
-    lines = chart_after(first, "o5 x 14 at 1, 27\r")
-    expect lines[3] == "Opening:   rows 1 to 14, columns 27 to 31"
-    expect lines.has(
-      "Row  2: 2 times [1 Terracotta, 10 Ivory, 1 Terracotta], then 1 Terracotta, 1 Ivory; skip 5; 2 times [4 Ivory, 2 Terracotta, 6 Ivory], then 4 Ivory, 1 Terracotta"
-    )
-    expect lines.has("Row 15: 60 Ivory") and chart_total() == "Total 2,090 209 2,299"
-    expect finish(first, "q") == 0
-
-    second = open_editor(showing: no_notice)
-    expect needs(second) == needs_with_window and not warns(second)
-    expect chart_after(second, "o10 x 4 at 11, 30\r").has(
-      "Row 11: 2 times [1 Terracotta, 10 Ivory, 1 Terracotta], then 1 Terracotta, 1 Ivory; skip 13; 8 Ivory, 2 Terracotta, 10 Ivory, 1 Terracotta"
-    )
-  })
-}
-
-test "what a smaller wall leaves out of an opening is saved, and comes back" with scenarios {
-  on_a_machine(() => {
-    first = start_painted()
-    lines = chart_after(first, "o20 x 30 at 25, 50\r")
-    expect needs(first) == "Ivory 1,856, Cobalt 58, Terracotta 114"
-    expect screen(first).contains(" 132 tiles left out")
-    expect lines.has("Opening:   rows 25 to 36, columns 50 to 60")
-    expect lines.any(it => it.starts_with("Row 25:") and it.ends_with("then 1 Cobalt; skip 11"))
-
-    expect not chart_after(first, "w40 x 36\r").any(it => it.starts_with("Opening"))
-    expect chart_total() == "Total 1,440 146 1,586"
-    expect finish(first, "q") == 0
-
-    second = open_editor(showing: no_notice)
-    press(second, "w72 x 48\r", " 480 tiles left out")
-    expect needs(second) == "Ivory 2,716, Cobalt 88, Terracotta 172"
-  })
-}
-
-test "paint from inside an opening is in the chart" with scenarios {
-  on_a_machine(() => {
-    lines = chart_after(start_painted(), "o12\rjj4 ")
-    expect lines.has("Row  3: skip 12; 4 times [1 Gold, 10 Ivory, 1 Gold]")
-  })
-}
-
-test "a wall that's all opening saves, and its chart orders nothing" with scenarios {
-  on_a_machine(() => {
-    lines = chart_after(start_painted(), "o60 x 36\r")
-    expect lines.count(it => it.starts_with("Row ") and it.ends_with(": skip 60")) == 12
-    expect lines.last_items(2) == two_repeats
-    expect chart_total() == "Total 0 0 0" and not lines.any(it => it.contains("Ivory"))
-  })
-}
-
-test "the largest wall, with an opening that leaves only its border" with scenarios {
-  set_time_limit(120s)
-  on_a_machine(() => {
-    editor = open_editor()
-    lines = chart_after(editor, "w10000\rb1000\ro9998 at 2, 2\r")
-    expect needs(editor) == "Ivory 39,996" and screen(editor).contains("43,996")
-    expect lines.has("Row     1: 10000 Ivory")
-      and lines.has("Row     2: 1 Ivory; skip 9998; 1 Ivory")
-  })
-}
-
-fn sum_of(name: Str) -> Text {
-  codec.hex(sha256.sha256(read_file_bytes("hall/{name}") else panic("no {name}")))
-}
-
-// What sha256sum gave for the files that the last version without openings left after the keys of
-// `make_hall_with_draft`.
-const older_files = [
-  ("design.json", "b789aebe77b244f16c1c4b06f534e45e8c5ba60be58facc46a67379a0806637e"),
-  ("draft.json", "fb46db44efc067a74d30b0c3fb1e80bcb06819beea6005cd839ac9925187b560"),
-  ("setting-chart.txt", "0a573b7407ebc742d2b2e180dbc268256e3b8c57c0a4eb96f699089de0d5afbf"),
-]
-
-test "a folder from before there were openings opens as it did, and its draft keeps a new one"
-    with scenarios {
-  on_a_machine(() => {
-    make_hall_with_draft()
-    make_chart_long()
-    for (name, sum) in older_files { expect sum_of(name) == sum }
-
-    first = open_editor()
-    press(first, "h", "(unsaved changes)")
-    expect needs(first) == two_color_needs and not warns(first)
-    expect finish(first, "o5 x 14 at 1, 27\r{ctrl_c}") == 130
-
-    second = open_editor()
-    expect needs(second) == needs_with_window and not warns(second)
-  })
-}
-
-test "a design that differs only in its openings has another chart, and other drafts"
-    with scenarios {
-  on_a_machine(() => {
-    make_hall_with_draft()
-    expect finish(open_editor("other"), " o5\rsq") == 0
-    copy_file("other/design.json", hall_design)
-    expect_hall_to_be_refused()
-
-    io.remove(hall_draft)
-    expect warns(open_editor())
-  })
-}
-
-test "a saved chart has one line for each later repeat, and isn't out of date" with scenarios {
-  on_a_machine(() => {
-    editor = start_painted()
-    lines = chart_after(editor, "")
-    for (name, ordered) in [("Ivory ", " 2,178"), ("Cobalt ", " 66"), ("Terracotta ", " 132")] {
-      expect lines.any(it => it.starts_with(name) and it.ends_with(ordered))
-    }
-
-    expect lines.has(`Where it says "as", set those rows again, in the same order.`)
-    expect lines.last_items(2) == two_repeats
-    expect finish(editor, "q") == 0
-    expect not warns(open_editor(showing: no_notice))
-  })
-}
-
-test "the largest wall's chart spells out one repeat" with scenarios {
-  set_time_limit(120s)
-  on_a_machine(() => {
-    lines = chart_after(open_editor(), "w10000\rb1000\r")
-    expect lines.count(it => it.starts_with("Row ")) == 1000
-    expect lines.last_items(11).first_items(3)
-      == ["Row  1000: 10000 Ivory", "", "Rows 1001 to 2000: as rows 1 to 1000"]
-    expect lines.last() == "Rows 9001 to 10000: as rows 1 to 1000"
-  })
-}
-
-// The sums in the next two tests are of the charts that the last version without "as" lines saved.
-test "a wall that's no taller than its block has the chart that it always had" with scenarios {
-  (keys, sum) = each(
-    ("w60 x 12\r", "656527c4fe7baf88a1903653d271673861fdca2fac20c8c0783c90afccc001a0"),
-    ("w60 x 7\r", "4d161827cc48bcf8049f9422d9e38e7e07ffa5291ed76c8bf1b3eb58c220af88"),
-  )
-  on_a_machine(() => {
-    expect finish(open_editor(), "{paint_two_colors}{keys}sq") == 0
-      and sum_of("setting-chart.txt") == sum
-  })
-}
-
-test "an older chart isn't out of date, and is kept until a save shortens it" with scenarios {
-  (keys, sum) = each(
-    ("", "ee32624acd3e9dfd55cf1273618d6de6193aa4e72a9525a51b5fedba5a06cf3d"),
-    ("o5 x 3 at 14, 27\r", "02009a99d139c7b005e3e200b5b60ef1e51d7bdd0577cf9d45cf9ed4d96fa40f"),
-  )
-  on_a_machine(() => {
-    expect finish(open_editor(), "{paint_two_colors}{keys}sq") == 0
-    short = io.read_text(hall_chart)
-    make_chart_long()
-    editor = open_editor(showing: no_notice)
-    expect not warns(editor) and sum_of("setting-chart.txt") == sum
-
-    press(editor, "s", "Saved the design")
-    expect finish(editor, "q") == 0
-    expect io.read_text(hall_chart) == short and short.ends_with("\n{two_repeats[1]}\n")
-
-    write_file(hall_chart, short.trim_suffix("{two_repeats[1]}\n"))
-    expect warns(open_editor(showing: no_notice))
-  })
-}
-
-test "a chart that says as where an opening makes the rows differ is out of date" with scenarios {
-  on_a_machine(() => {
-    expect finish(open_editor(), "{paint_two_colors}o5 x 3 at 14, 27\rsq") == 0
-    (first_repeat, _) = io.read_text(hall_chart).cut_text("Row 13: ")
-    write_file(hall_chart, "{first_repeat}{two_repeats.join("\n")}\n")
-    expect warns(open_editor(showing: no_notice))
   })
 }
 
@@ -1261,37 +918,6 @@ test "a signal at any step of a save doesn't lose the changes" with scenarios {
     }
 
     expect operation > 10
-  })
-}
-
-test "names that only look alike are accepted, and each has its own line in the order"
-    with scenarios {
-  on_a_machine(() => {
-    editor = open_editor()
-    names = "1nKırmızı\r2nKIRMIZI\r3nSky Blue\r4nSky  Blue\r"
-    lines = chart_after(editor, "{names}1 l2 l3 l4 ")
-    expect lines[9..15] == [
-      "Color       Need  Spare  Order",
-      "Ivory      1,740    174  1,914",
-      "Kırmızı       60      6     66",
-      "KIRMIZI      120     12    132",
-      "Sky Blue     120     12    132",
-      "Sky  Blue    120     12    132",
-    ]
-    press(editor, "5nSKY BLUE\r", "Color 3 already has that name.")
-  })
-}
-
-test "a note that's added to the chart makes it out of date, and a save removes the note"
-    with scenarios {
-  on_a_machine(() => {
-    make_hall()
-    written = io.read_text(hall_chart)
-    write_file(hall_chart, "{written}Grout: grey\n")
-    editor = open_editor(showing: no_notice)
-    expect warns(editor)
-    press(editor, "s", "Saved the design")
-    expect not warns(editor) and io.read_text(hall_chart) == written
   })
 }
 

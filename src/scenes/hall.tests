@@ -1,7 +1,7 @@
 // Sets up and examines the folder `hall`, which most scenes edit.
 import io
 import json
-import server/scenarios { read_file, read_file_bytes, start_command, write_file }
+import server/scenarios { HostProcess, read_file, read_file_bytes, start_command, write_file }
 import ../chart
 import ../design { Design }
 import ../samples { chart_of, design_after }
@@ -67,3 +67,17 @@ pub fn saved_chart(form: chart.Form) -> Text {
 
 // Leaves the folder as a version without "as" lines would have saved it.
 pub fn make_chart_long() { write_file(hall_chart, saved_chart(:long)) }
+
+// Presses the keys, saves, and returns the chart's lines.
+pub fn chart_after(editor: HostProcess, keys: Str) -> List<Text> {
+  press(editor, "{keys}0", "▶ 0")
+  press(editor, "1s", "Saved the design")
+  (read_file(hall_chart) else panic("there's no chart")).lines().map(it => "{it}")
+}
+
+pub const two_repeats: List<Text> = [
+  "Rows 13 to 24: as rows 1 to 12",
+  "Rows 25 to 36: as rows 1 to 12",
+]
+
+pub const needs_with_window = "Ivory 1,910, Cobalt 60, Terracotta 120"
