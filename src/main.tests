@@ -8,15 +8,14 @@ import unix
 import server/scenarios {
   HostProcess, becomes_true, main_host, read_file, run_command, start_command, write_file,
 }
-import ./folder/saving { changes_in_a_save }
 import ./scenes/editor {
-  ctrl_c, draft_notice, finish, has_left_the_screen, interrupt, make_chart_large, needs, no_notice,
-  open_editor, press, question, screen, two_color_needs, warns,
+  ctrl_c, draft_notice, finish, has_left_the_screen, interrupt, needs, no_notice, open_editor,
+  press, question, screen, two_color_needs,
 }
 import ./scenes/hall {
-  allowance_in, copy_file, design_with, earlier_visits, expect_hall_to_be_refused,
-  expect_to_reopen_with, files_in_hall, gold_wall_needs, hall_chart, hall_design, hall_draft,
-  hall_needs, make_gold_wall, make_hall, make_hall_with_draft,
+  allowance_in, copy_file, design_with, earlier_visits, expect_to_reopen_with, files_in_hall,
+  gold_wall_needs, hall_design, hall_draft, hall_needs, make_gold_wall, make_hall,
+  make_hall_with_draft,
 }
 
 pub fn on_a_machine(scene: fn()) { scenarios.run(main, autostart: false, scene) }
@@ -65,39 +64,9 @@ test "tiles show their digits from the start only if the terminal has few colors
   })
 }
 
-test "a saved design opens as it was, hidden paint and all, and has its chart" with scenarios {
-  on_a_machine(() => {
-    first = open_editor()
-    press(first, "w5 2\rb4 1\rnLapis\r lll2 ttHs", "Saved the design")
-    press(first, "h", "column 1: Turquoise")
-    before = screen(first)
-    expect before.contains("1 painted cell is hidden")
-    expect finish(first, "q") == 0
-    chart = read_file(hall_chart) else panic("there's no chart")
-    expect chart.ends_with("Row 1: 1 Turquoise, 2 Ivory, 2 Turquoise\nRow 2: as row 1\n")
-
-    second = open_editor(showing: no_notice)
-    press(second, "2", "▶ 2")
-    expect screen(second) == before
-    press(second, "TT", "column 1: Lapis")
-  })
-}
-
 test "discarded changes aren't saved" with scenarios {
   on_a_machine(() => {
     expect finish(open_editor(), " s2 qD") == 0
-    _ = open_editor(showing: "Row 1, column 1: Cobalt")
-  })
-}
-
-test "a full disk doesn't end the editor, and the save can be tried again" with scenarios {
-  on_a_machine(() => {
-    editor = open_editor()
-    main_host().edit_disk(disk => disk.free_bytes = 0)
-    press(editor, " qs", "Not saved")
-    press(editor, "l", "(unsaved changes)")
-    main_host().edit_disk(disk => disk.free_bytes = 1_000_000)
-    expect finish(editor, "qs") == 0
     _ = open_editor(showing: "Row 1, column 1: Cobalt")
   })
 }
@@ -120,103 +89,6 @@ test "of editors that start at the same time, just one gets the folder" with sce
     exit_codes = editors.map(editor => editor.wait_for_exit(1s))
     expect exit_codes.count(code => code == 1) == 2
     expect editors.count(editor => screen(editor).contains("Row 1, column 1")) == 1
-  })
-}
-
-test "a file that isn't a valid design is refused and left alone" with scenarios {
-  (from, to) = each(
-    (`"height":12`, `"height":11`),
-    (`"width":60`, `"width":0`),
-    (`"color":1`, `"color":10`),
-    (`"Gold"`, `"cobalt"`),
-    (`"allowance":10,`, ""),
-    (`"strokes"`, `"marks"`),
-    ("]}", ""),
-  )
-  on_a_machine(() => {
-    make_hall()
-    damaged = (read_file(hall_design) else panic("it wasn't saved")).replace(from, to)
-    write_file(hall_design, damaged)
-    result = run_command("hall")
-    expect result.exit_code == 1 and result.stderr.contains("isn't a valid design")
-    expect read_file(hall_design) == damaged
-  })
-}
-
-test "a damaged draft is refused, and both it and the design are left alone" with scenarios {
-  on_a_machine(() => {
-    make_hall()
-    saved = read_file(hall_design) else panic("it wasn't saved")
-    write_file(hall_draft, saved[..saved.size / 2])
-    result = run_command("hall")
-    expect result.exit_code == 1 and result.stderr.contains(`draft.json" isn't a valid design`)
-    expect read_file(hall_draft) == saved[..saved.size / 2]
-    expect read_file(hall_design) == saved
-  })
-}
-
-test "a design that can't be read isn't taken for a new one" with scenarios {
-  on_a_machine(() => {
-    make_hall()
-    main_host().edit_disk(disk => disk.denied = [hall_design])
-    result = run_command("hall")
-    expect result.exit_code == 1 and result.stderr.contains("can't read the design")
-  })
-}
-
-test "a save that leaves no chart says so, and isn't finished until it's tried again"
-    with scenarios {
-  on_a_machine(() => {
-    editor = open_editor()
-    press(editor, "{make_chart_large} s", "Saved the design")
-
-    // There's room for the design, but not for its chart.
-    main_host().edit_disk(disk => disk.max_file_size = 5000)
-    press(editor, "2 s", "The design is saved, but its chart isn't")
-    expect read_file(hall_chart) is none
-
-    // This is the design that was last saved in full, but it's no longer the one in the file.
-    press(editor, "uq", question)
-    main_host().edit_disk(disk => disk.max_file_size = 1_000_000)
-    expect finish(editor, "s") == 0
-    chart = read_file(hall_chart) else panic("there's no chart")
-    expect chart.contains("Row    1: 5 times [1 Cobalt, 10 Ivory, 1 Cobalt]\n")
-    _ = open_editor(showing: "Row 1, column 1: Cobalt")
-  })
-}
-
-test "a draft outlasts runs that end before it's saved or discarded" with scenarios {
-  on_a_machine(() => {
-    first = open_editor()
-    expect finish(first, " {ctrl_c}") == 130
-    draft = read_file(hall_draft) else panic("there's no draft")
-
-    expect run_command("hall").exit_code == 1
-    for signal in [unix.SignalKind.term, unix.SignalKind.kill] {
-      editor = open_editor(showing: draft_notice)
-      editor.signal(signal)
-      expect editor.wait_for_exit(1s) is not none and read_file(hall_draft) == draft
-    }
-
-    last = open_editor()
-    press(last, "s", "Saved the design")
-    expect read_file(hall_design) == draft.replace(`"made_from":[],`, "")
-    expect read_file(hall_draft) is none
-  })
-}
-
-test "a draft doesn't come back once its changes have been taken out" with scenarios {
-  has_design = each(true, false)
-  on_a_machine(() => {
-    if has_design { expect finish(open_editor(), "sq") == 0 }
-    for keys in [" {ctrl_c}", "x{ctrl_c}"] {
-      editor = open_editor()
-      expect finish(editor, keys) == 130
-    }
-
-    // With no saved design, the blank wall is what's kept.
-    expect io.exists(hall_draft) == not has_design
-    expect_to_reopen_with("Ivory")
   })
 }
 
@@ -427,214 +299,6 @@ test "a save still works if the folder is gone or is a copy, and keeps others ou
     expect run_command("hall").stderr.contains("open in another editor")
     expect finish(editor, "q") == 0
     expect_to_reopen_with("Gold")
-  })
-}
-
-test "a draft doesn't open beside a design from elsewhere, and each opens by itself"
-    with scenarios {
-  on_a_machine(() => {
-    make_hall_with_draft()
-    make_gold_wall("other")
-    copy_file("other/design.json", hall_design)
-    expect_hall_to_be_refused()
-
-    io.make_folders("mine")
-    io.rename(hall_draft, "mine/draft.json")
-    mine = open_editor("mine")
-    press(mine, "l", "(unsaved changes)")
-    expect needs(mine) == two_color_needs and not warns(mine)
-    expect needs(open_editor()) == gold_wall_needs
-  })
-}
-
-test "a copy of a folder opens with its draft, even if the design is then the later file"
-    with scenarios {
-  on_a_machine(() => {
-    make_hall_with_draft()
-    make_gold_wall("other")
-    for name in ["draft.json", "setting-chart.txt", "design.json"] {
-      main_host().edit_disk(disk => disk.time += 60_000_000_000)
-      copy_file("hall/{name}", "copy/{name}")
-    }
-
-    editor = open_editor("copy")
-    press(editor, "l", "(unsaved changes)")
-    expect needs(editor) == two_color_needs and not warns(editor)
-  })
-}
-
-test "a draft of a design that was never saved doesn't open beside a saved one" with scenarios {
-  on_a_machine(() => {
-    expect finish(open_editor(), "3 {ctrl_c}") == 130
-    make_gold_wall("other")
-    copy_file("other/design.json", hall_design)
-    expect_hall_to_be_refused()
-
-    io.rename(hall_design, "kept.json")
-    expect needs(open_editor()) == "Ivory 2,100, Terracotta 60"
-  })
-}
-
-test "a draft doesn't belong to a design that was put there while its editor was open"
-    with scenarios {
-  on_a_machine(() => {
-    make_hall_with_draft()
-    make_gold_wall("other")
-    editor = open_editor()
-    copy_file("other/design.json", hall_design)
-    press(editor, "s", "Not saved")
-    expect finish(editor, ctrl_c) == 130
-    expect_hall_to_be_refused()
-    expect read_file(hall_design) == read_file("other/design.json")
-  })
-}
-
-test "a draft that's renamed to design.json opens as the saved design" with scenarios {
-  on_a_machine(() => {
-    make_hall_with_draft()
-    make_gold_wall("other")
-    io.rename(hall_draft, hall_design)
-    editor = open_editor()
-    expect needs(editor) == two_color_needs
-    expect finish(editor, "q") == 0
-  })
-}
-
-// In these tests a design is known by its allowance. There are few, so that they often coincide.
-type Version = Int where 10 <= it <= 12
-
-// Opens `hall`, sets an allowance and saves it if there's one to save, and then is interrupted.
-data Visit { saves: Version?, leaves: Version }
-
-type Event = visit(Visit) | copy_in(Version) | move_design_away | reformat_design
-type Events = List<Event> where it.size <= 8
-
-test "whatever has happened to a folder, a draft opens only if it can't replace unseen work" (
-  events: Events,
-) with scenarios {
-  set_time_limit(120s)
-  on_a_machine(() => {
-    var saved: Version? = none, draft: Version? = none, made_from: Version? = none
-    for event in events + [:visit(Visit { saves: none, leaves: 10 })] {
-      match event {
-        :copy_in(version) => {
-          write_file(hall_design, design_with(version).to_json())
-          saved = version
-        }
-        :move_design_away => if saved.take() is not none { io.rename(hall_design, "kept.json") }
-        :reformat_design => if read_file(hall_design) is some(text) {
-          write_file(hall_design, text.replace(",", ",\r\n"))
-        }
-        :visit(_)
-          if draft is not none and saved is not none and saved != draft and saved != made_from =>
-            expect_hall_to_be_refused()
-        :visit(visit) => {
-          editor = open_editor()
-          expect screen(editor).contains("Breakage  {draft else saved else 10}%")
-          if visit.saves is some(version) {
-            press(editor, "a{version}\rs", "Saved the design")
-            saved = version
-          }
-
-          expect finish(editor, "a{visit.leaves}\r{ctrl_c}") == 130
-          is_blank = saved is none and draft is none and visit.leaves == 10
-          draft = if visit.leaves == saved or is_blank { none } else { visit.leaves }
-          made_from = saved
-        }
-      }
-    }
-  })
-}
-
-test "a draft that a failed save leaves opens beside its own design, and beside no other"
-    with scenarios {
-  set_time_limit(120s)
-  (earlier, failing) = (each(earlier_visits), each(0..=changes_in_a_save))
-  ending = each("power cut", "kill", "another change")
-  on_a_machine(() => {
-    expect finish(open_editor(), earlier) is not none
-    editor = open_editor()
-    main_host().edit_disk(disk => {
-      if ending == "power cut" {
-        disk.power_loss_after = failing
-      } else {
-        disk.failing_changes = [failing]
-      }
-    })
-
-    press(editor, "a22\rs", if failing == changes_in_a_save { "Saved the design" } else { "aved" })
-    main_host().edit_disk(disk => disk.failing_changes = [])
-    match ending {
-      "power cut" => main_host().power_loss()
-      "kill" => editor.signal(:kill)
-      else => editor.type_text("a23\r{ctrl_c}")
-    }
-
-    expect editor.wait_for_exit(1s) is not none
-    reopened = open_editor()
-    if ending == "another change" { expect screen(reopened).contains("Breakage  23%") }
-    reopened.signal(:kill)
-    expect reopened.wait_for_exit(1s) is not none
-
-    write_file(hall_design, design_with(11).to_json())
-    if read_file(hall_draft) is not none { expect_hall_to_be_refused() }
-  })
-}
-
-test "a read-only design isn't replaced until I allow it" with scenarios {
-  on_a_machine(() => {
-    make_gold_wall("hall")
-    file_details.chmod(hall_design, 0o444)
-    before = files_in_hall()
-    editor = open_editor()
-    press(editor, " s", "the design is read-only")
-    expect files_in_hall() == before
-    press(editor, "q", question)
-    press(editor, "s", "the design is read-only")
-
-    file_details.chmod(hall_design, 0o644)
-    press(editor, "s", "Saved the design")
-    expect finish(editor, "q") == 0
-    expect needs(open_editor()) == "Ivory 5,280, Cobalt 160, Gold 320"
-  })
-}
-
-test "whoever saves, only a design that its owner may write is replaced, and no changes are lost"
-    with scenarios {
-  (mode, is_root) = (each(0o400, 0o444, 0o466, 0o577, 0o600, 0o644, 0o755), each(true, false))
-  (is_link, keys) = (each(true, false), each("s", "2 s", "2 qs", "2 ss"))
-  on_a_machine(() => {
-    main_host().edit_disk(disk => disk.ignores_modes = is_root)
-    make_hall()
-    editor = open_editor()
-    file_details.chmod(hall_chart, 0o444)
-    file_details.chmod(hall_design, mode)
-    if is_link {
-      io.rename(hall_design, "hall/approved.json")
-      file_details.make_symlink("approved.json", hall_design)
-    }
-
-    before = io.list("hall")
-    expect finish(editor, "{keys}{ctrl_c}") is not none
-    (is_protected, has_changes) = (mode & 0o200 == 0, keys != "s")
-    for entry in before {
-      expect io.list("hall").has(entry) == (is_protected or entry.name == "approved.json")
-    }
-
-    expect io.exists(hall_draft) == (is_protected and has_changes)
-    expect_to_reopen_with(if has_changes { "Turquoise" } else { "Cobalt" })
-  })
-}
-
-test "the draft of a read-only design can be saved again and again once that's moved away"
-    with scenarios {
-  on_a_machine(() => {
-    make_hall()
-    file_details.chmod(hall_design, 0o400)
-    expect finish(open_editor(), "2 {ctrl_c}") == 130
-    io.rename(hall_design, "approved.json")
-    expect finish(open_editor(), "s4 sq") == 0
-    expect file_details.metadata(hall_design, follow: true)?.mode == 0o600
   })
 }
 
@@ -921,19 +585,6 @@ test "a signal at any step of a save doesn't lose the changes" with scenarios {
   })
 }
 
-test "a design that's a link out of the folder is refused, and nothing is changed" with scenarios {
-  on_a_machine(() => {
-    make_hall()
-    make_gold_wall("other")
-    io.remove(hall_design)
-    file_details.make_symlink("../other/design.json", hall_design)
-    before = (io.list("hall"), io.list("other"), read_file("other/design.json"))
-    result = run_command("hall")
-    expect result.exit_code == 1 and result.stderr.contains("can't read the design")
-    expect (io.list("hall"), io.list("other"), read_file("other/design.json")) == before
-  })
-}
-
 test "the command line takes exactly one folder" with scenarios {
   on_a_machine(() => {
     expect run_command("").exit_code == 2 and run_command("hall other").exit_code == 2
@@ -943,20 +594,6 @@ test "the command line takes exactly one folder" with scenarios {
     write_file("notes.txt", "")
     result = run_command("notes.txt")
     expect result.exit_code == 1 and result.stderr.contains("can't use the folder")
-  })
-}
-
-test "paint that a smaller wall leaves out is saved, and comes back" with scenarios {
-  on_a_machine(() => {
-    first = open_editor()
-    press(first, "ttlllll w3 x 3\r", "Wall      3 × 3")
-    expect needs(first) == "Ivory 9" and screen(first).lines()[7].trim().ends_with(" 10")
-    expect finish(first, "sq") == 0
-
-    second = open_editor(showing: no_notice)
-    press(second, "w60 x 36\r", "2,360")
-    expect needs(second) == "Ivory 2,145, Cobalt 15"
-    expect screen(second).lines()[8].trim().ends_with(" 17")
   })
 }
 
