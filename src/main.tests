@@ -2,20 +2,13 @@
 // about starting and ending, and src/scenes/ has a file for each other subject.
 import file_details
 import io
-import sim
-import tasks
-import unix
-import server/scenarios {
-  HostProcess, becomes_true, main_host, read_file, run_command, start_command, write_file,
-}
+import server/scenarios { HostProcess, becomes_true, read_file, run_command, write_file }
 import ./scenes/editor {
-  ctrl_c, draft_notice, finish, has_left_the_screen, interrupt, needs, no_notice, open_editor,
-  press, question, screen, two_color_needs,
+  ctrl_c, finish, has_left_the_screen, needs, no_notice, open_editor, press, question, screen,
 }
 import ./scenes/hall {
-  allowance_in, copy_file, design_with, earlier_visits, expect_to_reopen_with, files_in_hall,
-  gold_wall_needs, hall_design, hall_draft, hall_needs, make_gold_wall, make_hall,
-  make_hall_with_draft,
+  allowance_in, copy_file, design_with, earlier_visits, files_in_hall, gold_wall_needs, hall_design,
+  hall_draft, hall_needs, make_gold_wall, make_hall_with_draft,
 }
 
 pub fn on_a_machine(scene: fn()) { scenarios.run(main, autostart: false, scene) }
@@ -68,237 +61,6 @@ test "discarded changes aren't saved" with scenarios {
   on_a_machine(() => {
     expect finish(open_editor(), " s2 qD") == 0
     _ = open_editor(showing: "Row 1, column 1: Cobalt")
-  })
-}
-
-test "a second editor is kept out until the first has finished" with scenarios {
-  on_a_machine(() => {
-    first = open_editor()
-    second = start_command("hall", has_terminal: true)
-    expect second.wait_for_exit(1s) == 1
-    expect (second.stderr() + second.terminal_output()).contains("open in another editor")
-
-    expect finish(first, " sq") == 0
-    _ = open_editor(showing: "Row 1, column 1: Cobalt")
-  })
-}
-
-test "of editors that start at the same time, just one gets the folder" with scenarios {
-  on_a_machine(() => {
-    editors = List.filled_by(3, _ => start_command("hall", has_terminal: true))
-    exit_codes = editors.map(editor => editor.wait_for_exit(1s))
-    expect exit_codes.count(code => code == 1) == 2
-    expect editors.count(editor => screen(editor).contains("Row 1, column 1")) == 1
-  })
-}
-
-test "changes outlast an interruption, without replacing the saved design" with scenarios {
-  signal = each(none, some(unix.SignalKind.term), some(unix.SignalKind.hup))
-  on_a_machine(() => {
-    first = open_editor()
-    press(first, " s2 ", "column 1: Turquoise")
-    interrupt(first, signal)
-    expect first.wait_for_exit(1s) is some(code) and code > 128
-
-    second = open_editor(showing: draft_notice)
-    press(second, "h", "column 1: Turquoise  (unsaved changes)")
-    expect finish(second, "qD") == 0
-    _ = open_editor(showing: "Row 1, column 1: Cobalt")
-  })
-}
-
-test "changes that can't be kept are printed" with scenarios {
-  on_a_machine(() => {
-    editor = open_editor()
-    main_host().edit_disk(disk => disk.free_bytes = 0)
-    expect finish(editor, " {ctrl_c}") == 1 and editor.terminal_output().contains(`"strokes":[{`)
-  })
-}
-
-// While the disk is stalled, whatever the editor does in its folder has to wait.
-fn set_stalled(is_stalled: Bool) {
-  main_host().edit_disk(disk => {
-    _ = disk.stall(if is_stalled { "hall" } else { none })
-  })
-}
-
-test "a second Ctrl-C doesn't stop the changes from being kept" with scenarios {
-  on_a_machine(() => {
-    editor = open_editor()
-    press(editor, " ", "column 1: Cobalt")
-    set_stalled(true)
-    editor.type_text(ctrl_c)
-    expect becomes_true(1s, () => has_left_the_screen(editor))
-
-    // The terminal is back to normal, so it turns the key into a signal.
-    editor.signal(:int)
-    set_stalled(false)
-    expect editor.wait_for_exit(1s) == 130
-    expect_to_reopen_with("Cobalt")
-  })
-}
-
-test "an editor that's busy when its terminal closes still keeps the changes" with scenarios {
-  on_a_machine(() => {
-    editor = open_editor()
-    press(editor, " ", "column 1: Cobalt")
-    set_stalled(true)
-    editor.type_text("s")
-    _ = tasks.sleep(1s)
-    editor.signal(:hup)
-    _ = tasks.sleep(12s)
-    set_stalled(false)
-    expect editor.wait_for_exit(1s) == 129
-    expect_to_reopen_with("Cobalt")
-  })
-}
-
-test "the warning of a power failure doesn't lose the changes" with scenarios {
-  on_a_machine(() => {
-    editor = open_editor()
-    press(editor, " ", "column 1: Cobalt")
-    editor.signal(:pwr)
-    expect editor.wait_for_exit(1s) is some(code) and code > 128
-    expect_to_reopen_with("Cobalt")
-  })
-}
-
-// By default these do nothing, or only suspend a program.
-const harmless_signals: List<unix.SignalKind> = [:winch, :chld, :cont, :urg, :tstp]
-
-test "the changes are kept after every signal that can be caught" with scenarios {
-  signal =
-    each(unix.SignalKind.all.filter(it => it.can_be_received and not harmless_signals.has(it)))
-  on_a_machine(() => {
-    editor = open_editor()
-    press(editor, " ", "column 1: Cobalt")
-    editor.signal(signal)
-    expect editor.wait_for_exit(1s) is some(code) and code > 128 and has_left_the_screen(editor)
-    expect_to_reopen_with("Cobalt")
-  })
-}
-
-test "a signal that wouldn't end another program doesn't end the editor" with scenarios {
-  signal = each(harmless_signals.filter(it => it != :tstp))
-  on_a_machine(() => {
-    editor = open_editor()
-    editor.signal(signal)
-    expect editor.wait_for_exit(1s) is none
-    press(editor, "l", "Row 1, column 2")
-  })
-}
-
-test "the changes are kept after any two interruptions, even on a very slow disk" with scenarios {
-  first: unix.SignalKind? = each(none, some(:int), some(:term), some(:hup), some(:pwr))
-  second: unix.SignalKind = each(:int, :term, :hup, :quit, :xcpu, :usr1)
-  on_a_machine(() => {
-    editor = open_editor()
-    press(editor, " ", "column 1: Cobalt")
-    set_stalled(true)
-    interrupt(editor, first)
-    _ = tasks.sleep(1s)
-    editor.signal(second)
-    _ = tasks.sleep(5m)
-    set_stalled(false)
-
-    // The simulator can take a second to resume a call that blocks.
-    expect editor.wait_for_exit(2s) is some(code) and code > 128
-    expect_to_reopen_with("Cobalt")
-  })
-}
-
-test "an editor whose folder was renamed doesn't save over a new design of that name"
-    with scenarios {
-  on_a_machine(() => {
-    first = open_editor()
-    press(first, " s", "Saved the design")
-    io.rename("hall", "old-hall")
-    expect finish(open_editor(), "4 sq") == 0
-
-    press(first, "2 s", "Not saved")
-    expect finish(first, "qD") is not none
-    expect_to_reopen_with("Gold")
-  })
-}
-
-fn take_folder_away(is_renamed: Bool) {
-  if is_renamed { io.rename("hall", "old-hall") } else { io.remove_tree("hall") }
-}
-
-// Each way that an editor comes to write or remove a file, and then ends.
-const last_keys = ["q", "sqD", "2 sqD", "2 qD", "2 {ctrl_c}", ctrl_c]
-
-test "however an editor ends, it leaves the work that another has put in its folder"
-    with scenarios {
-  (is_renamed, others_keys, keys) = (each(true, false), each("4 sq", "4 {ctrl_c}"), each(last_keys))
-  on_a_machine(() => {
-    first = open_editor()
-    press(first, " s", "Saved the design")
-    take_folder_away(is_renamed)
-    second = open_editor()
-    expect finish(second, others_keys) is not none
-    others_files = files_in_hall()
-
-    first.type_text(keys)
-    if keys == "q" and not io.exists(hall_design) {
-      press(first, "", question)
-      first.type_text("D")
-    }
-
-    expect first.wait_for_exit(1s) is not none
-    expect not others_files.is_empty() and others_files.all(file => files_in_hall().has(file))
-  })
-}
-
-test "an editor writes nothing in a folder that another has open" with scenarios {
-  (is_renamed, keys) = (each(true, false), each(last_keys))
-  on_a_machine(() => {
-    first = open_editor()
-    take_folder_away(is_renamed)
-    second = open_editor()
-    expect finish(first, keys) is not none and files_in_hall().is_empty()
-    expect finish(second, " sq") == 0
-  })
-}
-
-test "a file that's replaced while it's open is kept, and moving it away lets me save"
-    with scenarios {
-  name = each("design.json", "draft.json")
-  on_a_machine(() => {
-    editor = open_editor()
-    press(editor, "4 s", "Saved the design")
-    backup = read_file(hall_design) else panic("it wasn't saved")
-    press(editor, "2 ", "unsaved")
-    press(editor, "s", "Saved the design")
-    write_file("hall/{name}", backup)
-    before = files_in_hall()
-    press(editor, " 1 s", "Not saved")
-    expect files_in_hall() == before
-
-    io.rename("hall/{name}", "kept.json")
-    expect finish(editor, "sq") == 0
-    expect_to_reopen_with("Cobalt")
-  })
-}
-
-test "a save still works if the folder is gone or is a copy, and keeps others out" with scenarios {
-  (is_renamed, is_copied_back) = (each(true, false), each(true, false))
-  on_a_machine(() => {
-    editor = open_editor()
-    press(editor, " s", "Saved the design")
-    files = files_in_hall()
-    take_folder_away(is_renamed)
-    if is_copied_back {
-      for (name, text) in files {
-        write_file("hall/{name}", text else panic("{name} isn't text"))
-      }
-    }
-
-    press(editor, "4 ", "unsaved")
-    press(editor, "s", "Saved the design")
-    expect run_command("hall").stderr.contains("open in another editor")
-    expect finish(editor, "q") == 0
-    expect_to_reopen_with("Gold")
   })
 }
 
@@ -493,98 +255,6 @@ test "D deletes a draft only if the question said so, and a saved design is stil
   })
 }
 
-// Types the keys, and runs `meanwhile` just before the editor's nth file operation from then.
-// Returns none if it doesn't make that many.
-fn at_file_operation<R>(
-  editor: HostProcess,
-  keys: Str,
-  n: Int,
-  meanwhile: concurrent fn() -> R,
-) -> R? {
-  sim.pause_at_file_operation(
-    n,
-    1m,
-    () => {
-      editor.type_text(keys)
-      _ = tasks.sleep(2s)
-    },
-    _ => meanwhile(),
-  ).1
-}
-
-fn move_in(text: Str, file: Path) {
-  write_file("arriving.json", text)
-  io.rename("arriving.json", file, durable: false)
-}
-
-// The number of writes, syncs, renames and removals so far.
-fn disk_changes() -> Int {
-  var count = 0
-  main_host().edit_disk(disk => count = disk.changes_tried)
-  count
-}
-
-test "whenever a file arrives, it's kept as if it had come before, or after my design was in place"
-    with scenarios {
-  set_time_limit(120s)
-  earlier = each(earlier_visits)
-
-  // A file is looked at just before the rename or removal that depends on it. Each such instant is
-  // allowed, so long as nothing is written or synced in it.
-  (keys, name, instants) =
-    each(("s", "design.json", 1), ("s", "draft.json", 3), (ctrl_c, "draft.json", 1))
-  arrival = design_with(11).to_json()
-  on_a_machine(() => {
-    var missed_at = Set<Int>(), operation = 0
-    loop {
-      operation += 1
-      io.remove_tree("hall")
-      expect finish(open_editor(), earlier) is not none
-      editor = open_editor()
-      (before, start) = (files_in_hall(), disk_changes())
-      (changes, was_in_place) = at_file_operation(editor, "a22\r{keys}", operation, () => {
-        seen = (disk_changes() - start, allowance_in(hall_design) == 22)
-        move_in(arrival, "hall/{name}")
-        seen
-      }) else break
-
-      if read_file("hall/{name}") != arrival
-          or (screen(editor).contains("Saved") and not was_in_place) {
-        missed_at.add(changes)
-      } else if not was_in_place {
-        expect files_in_hall().filter(it => it.0 != name) == before.filter(it => it.0 != name)
-        if keys == "s" { expect screen(editor).contains("Not saved") }
-      }
-
-      editor.signal(:kill)
-      expect editor.wait_for_exit(1s) is not none
-    }
-
-    expect operation > 10 and missed_at.size <= instants
-  })
-}
-
-test "a signal at any step of a save doesn't lose the changes" with scenarios {
-  set_time_limit(120s)
-  on_a_machine(() => {
-    var operation = 0
-    loop {
-      operation += 1
-      io.remove_tree("hall")
-      expect finish(open_editor(), "sq") == 0
-      editor = open_editor()
-      if at_file_operation(editor, "a22\rs", operation, () => editor.signal(:term)) is none {
-        break
-      }
-
-      expect editor.wait_for_exit(1s) == 143
-      expect (allowance_in(hall_draft) else allowance_in(hall_design)) == 22
-    }
-
-    expect operation > 10
-  })
-}
-
 test "the command line takes exactly one folder" with scenarios {
   on_a_machine(() => {
     expect run_command("").exit_code == 2 and run_command("hall other").exit_code == 2
@@ -594,25 +264,6 @@ test "the command line takes exactly one folder" with scenarios {
     write_file("notes.txt", "")
     result = run_command("notes.txt")
     expect result.exit_code == 1 and result.stderr.contains("can't use the folder")
-  })
-}
-
-test "changes that would replace somebody else's draft are printed, and open as a design"
-    with scenarios {
-  on_a_machine(() => {
-    make_hall()
-    make_gold_wall("other")
-    editor = open_editor(showing: no_notice)
-    press(editor, "l3 ", "unsaved")
-    copy_file("other/design.json", hall_draft)
-    before = files_in_hall()
-    expect finish(editor, ctrl_c) == 1 and files_in_hall() == before
-
-    output = editor.terminal_output()
-    expect output.contains("can't keep your changes")
-    (_, some(rest)) = output.cut_text(`{"wall"`) else panic("the design wasn't printed")
-    write_file("mine/design.json", `{"wall"` + rest.lines()[0])
-    expect needs(open_editor("mine")) == two_color_needs
   })
 }
 
@@ -639,19 +290,5 @@ test "after only looking around, q doesn't ask, and leaves a new folder empty" w
     press(editor, "HK", "Row 24, column 48")
     expect finish(editor, "q") == 0
     expect files_in_hall().is_empty()
-  })
-}
-
-test "discarding after a refused save leaves another editor's draft, even of the same changes"
-    with scenarios {
-  on_a_machine(() => {
-    first = open_editor()
-    io.remove_tree("hall")
-    expect finish(open_editor(), " {ctrl_c}") == 130
-    _second = open_editor()
-    before = files_in_hall()
-    press(first, " s", "Not saved")
-    expect finish(first, "qD") == 0
-    expect files_in_hall() == before
   })
 }

@@ -2,6 +2,8 @@
 //
 // Keys are written as they're typed, and README.md lists them. So "l3 sq" moves right, chooses
 // color 3, paints, saves and quits, and "a20\r" sets the allowance to 20.
+import sim
+import tasks
 import unix
 import extra/tui
 import server/scenarios { HostProcess, becomes_true, start_command }
@@ -60,4 +62,23 @@ pub fn warns(editor: HostProcess) -> Bool { screen(editor).contains("chart out o
 pub fn needs(editor: HostProcess) -> Text {
   rows = screen(editor).lines()[7..17].map(line => line.words().list().last_items(3).join(" "))
   rows.filter(row => not row.ends_with(" 0 0")).map(row => row.cut_last(' ').0).join(", ")
+}
+
+// Types the keys, and runs `meanwhile` just before the editor's nth file operation from then.
+// Returns none if it doesn't make that many.
+pub fn at_file_operation<R>(
+  editor: HostProcess,
+  keys: Str,
+  n: Int,
+  meanwhile: concurrent fn() -> R,
+) -> R? {
+  sim.pause_at_file_operation(
+    n,
+    1m,
+    () => {
+      editor.type_text(keys)
+      _ = tasks.sleep(2s)
+    },
+    _ => meanwhile(),
+  ).1
 }
