@@ -1,39 +1,45 @@
 """Runs the built program on a terminal of its own, for the scripts beside this file."""
 import fcntl, os, select, signal, struct, termios
 
+END_OF_FRAME = b"\x1b[?2026l"
+
+
+def run_program(folder):
+    os.execv(os.environ["PROGRAM"], ["mosaic", folder])
+
 
 def run_as_job(folder):
     """Stands in for a shell, without which Ctrl-Z stops nothing."""
-    fcntl.ioctl(0, termios.TIOCSWINSZ, struct.pack("HHHH", 24, 80, 0, 0))
     if os.fork() == 0:
         os.setpgid(0, 0)
         signal.signal(signal.SIGTTOU, signal.SIG_IGN)
         os.tcsetpgrp(0, os.getpid())
         for kind in signal.SIGTTOU, signal.SIGTSTP, signal.SIGHUP, signal.SIGINT:
             signal.signal(kind, signal.SIG_DFL)
-        os.execv(os.environ["PROGRAM"], ["mosaic", folder])
+        run_program(folder)
     code = os.waitstatus_to_exitcode(os.wait()[1])
     os._exit(code if code >= 0 else 128 - code)
 
 
 class Editor:
-    def __init__(self, folder):
+    def __init__(self, folder, columns=80, rows=24, run=run_as_job):
         self.terminal, device = os.openpty()
         self.device_name = os.ttyname(device)
-        self.shell = os.fork()
-        if self.shell == 0:
+        fcntl.ioctl(device, termios.TIOCSWINSZ, struct.pack("HHHH", rows, columns, 0, 0))
+        self.child = os.fork()
+        if self.child == 0:
             os.close(self.terminal)
             os.login_tty(device)
-            run_as_job(folder)
+            run(folder)
         os.close(device)
-        self.first_screen = self.press("", "quit")
+        self.first_screen = self.press("", "quit")  # The keys are the last line that's drawn.
         self.pid = os.tcgetpgrp(self.terminal)
 
-    def press(self, keys, expected):
+    def press(self, keys, expected, whole_frame=False):
         """Types the keys, waits for one word to be drawn, and returns the output so far."""
-        output = b""
+        output, word, ending = b"", expected.encode(), END_OF_FRAME if whole_frame else b""
         os.write(self.terminal, keys.encode())
-        while expected.encode() not in output:
+        while word not in output or ending not in output[output.index(word):]:
             assert select.select([self.terminal], [], [], 30)[0], f"{keys!r} didn't show {expected}"
             output += os.read(self.terminal, 1 << 16)
         return output
@@ -46,6 +52,10 @@ class Editor:
                 output += piece
         except OSError:  # Linux reports the end of a terminal as an error.
             pass
-        status = os.waitpid(self.shell, 0)[1]
+        code = self.wait()
         os.close(self.terminal)
-        return output, os.waitstatus_to_exitcode(status)
+        return output, code
+
+    def wait(self):
+        """Waits for the editor to end, and returns its exit code."""
+        return os.waitstatus_to_exitcode(os.waitpid(self.child, 0)[1])
