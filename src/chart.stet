@@ -2,14 +2,14 @@
 import unicode
 import ./design { Design }
 import ./direction
-import ./grid { Wall, WallIndex, WallSide }
+import ./grid { Block, Wall, WallIndex, WallSide }
 import ./opening { Opening, has_edge_above, open_places }
 import ./palette { Color, Palette, color_count }
 import ./pattern { Pattern }
 import ./repeats { Repeat }
 import ./tally { is_just_enough, tiles_on_wall }
 
-const instructions = """
+const row_instructions = """
   Rows go from top to bottom, and each is set from left to right.
   Set what's in [brackets] as many times as it says, and then the rest of the row.
   """
@@ -37,40 +37,36 @@ pub fn write<E>(design: Design, form: Form, add: fn([u8]) fails E) {
   all_repeats = repeats.down_wall(design.wall, design.block, design.openings)
   add("SETTING CHART\n\n{summary(design, openings)}\n")
   add("TILES TO ORDER\n\n{order_table(orders_for(design, pattern), design.palette)}\n")
-  add("ROWS\n\n{instructions}\n")
-  if not openings.is_empty() { add("{skip_instructions}\n") }
-  if all_repeats.any(repeat => form.shortens(repeat)) { add("{as_instructions}\n") }
+  add("ROWS\n\n{instructions(openings, all_repeats, form)}")
 
-  // Each row of the block is described once, until an opening begins or ends. One may have done so
-  // in the rows that an "as" line stands for.
-  var stretches = List<Stretch>(), described = Map<Int, Text>(), follows_as = false
-  for repeat in all_repeats {
-    is_as = form.shortens(repeat)
-    if repeat.top == 0 or (design.block.height > 1 and not (is_as and follows_as)) { add("\n") }
-    if is_as {
-      add(as_line(repeat, design.wall))
-      follows_as = true
-      continue
+  var describer = RowDescriber { design, pattern, openings }
+  for at, repeat in all_repeats {
+    if at == 0 or form.has_blank_line_between(all_repeats[at - 1], repeat, design.block) {
+      add("\n")
     }
 
-    for at, row in pattern.rows[..repeat.height] {
-      y = repeat.top + at
-      if y == 0 or follows_as or has_edge_above(openings, y) {
-        stretches = stretches_of(open_places(openings, y, design.wall.width))
-        described.clear()
-      }
-
-      steps = described.get_or_insert_by(at, () => {
-        stretches.map(stretch => stretch.describe(row, design.palette)).join("; ")
-      })
-
-      add("{row_label(y, design.wall)}: {steps}\n")
-      follows_as = false
+    if form.shortens(repeat) {
+      add(as_line(repeat, design.wall))
+    } else {
+      for y in repeat.top..repeat.bottom() { add(describer.line(y)) }
     }
   }
 }
 
 fn Form.shortens(self, repeat: Repeat) -> Bool { self is :short and repeat.is_as_first }
+
+// Repeats of a single row, and two "as" lines, are easier to read as a list.
+fn Form.has_blank_line_between(self, above: Repeat, below: Repeat, block: Block) -> Bool {
+  block.height > 1 and not (@shortens(above) and @shortens(below))
+}
+
+// "Skip" and "as" are explained only if the chart uses them.
+fn instructions(openings: [Opening], all_repeats: [Repeat], form: Form) -> Text {
+  var text = "{row_instructions}\n"
+  if not openings.is_empty() { text.add("{skip_instructions}\n") }
+  if all_repeats.any(repeat => form.shortens(repeat)) { text.add("{as_instructions}\n") }
+  text
+}
 
 fn as_line(repeat: Repeat, wall: Wall) -> Text {
   if repeat.height == 1 { return "{row_label(repeat.top, wall)}: as row 1\n" }
@@ -127,14 +123,24 @@ fn order_table(orders: [Order], colors: Palette) -> Text {
   lines.push(
     order_line(total_label, orders.sum(order => order.needed), orders.sum(order => order.ordered))
   )
+  lined_up(lines)
+}
 
-  // The library's table would replace the marks around a right-to-left name.
-  label_width =
-    lines.map(line => unicode.display_width(line[0])).max() else panic("there's a heading")
-  numbers = unicode.format_table(lines.map(line => copy line[1..]), [:right, :right, :right])
+// Aligns the first column to the left, and the others to the right. `unicode.format_table` won't
+// do, since it replaces the marks around a right-to-left name.
+fn lined_up(lines: [List<Text>]) -> Text {
+  widths = List.filled_by(lines[0].size, column => {
+    lines.map(line => unicode.display_width(line[column])).max() else panic("there's a heading")
+  })
+
   var text = ""
-  for at, row in numbers.lines() {
-    text.add("{unicode.pad_end(lines[at][0], label_width)}  {row}\n")
+  for line in lines {
+    text.add(unicode.pad_end(line[0], widths[0]))
+    for column in 1..line.size {
+      text.add("  {unicode.pad_start(line[column], widths[column])}")
+    }
+
+    text.add("\n")
   }
 
   text
@@ -142,6 +148,35 @@ fn order_table(orders: [Order], colors: Palette) -> Text {
 
 fn order_line(name: Str, needed: Int, ordered: Int) -> List<Text> {
   [name, needed.with_commas(), (ordered - needed).with_commas(), ordered.with_commas()]
+}
+
+// Describes the wall's rows from the top down. That's slow for a wide block, so each of the block's
+// rows is described only once for as long as the gaps stay the same.
+type RowDescriber {
+  design: read Design,
+  pattern: read Pattern,
+  openings: [Opening],
+  // The last row of the wall that was described, and its stretches.
+  last_y: Int? = none,
+  stretches: List<Stretch> = [],
+  // The steps for each row of the block that has been described with those stretches.
+  known_steps: Map<Int, Text> = Map(),
+}
+
+fn RowDescriber.line(edit self, y: WallIndex) -> Text {
+  // An opening may have begun or ended in any rows that were passed over.
+  if @last_y != y - 1 or has_edge_above(@openings, y) {
+    @stretches = stretches_of(open_places(@openings, y, @design.wall.width))
+    @known_steps.clear()
+  }
+
+  @last_y = y
+  block_y = y % @pattern.block.height
+  steps = @known_steps.get_or_insert_by(block_y, () => {
+    @stretches.map(stretch => stretch.describe(@pattern.rows[block_y], @design.palette)).join("; ")
+  })
+
+  "{row_label(y, @design.wall)}: {steps}\n"
 }
 
 // Places side by side in a row of the wall, which are all tiles or all one gap.
@@ -162,19 +197,20 @@ fn Stretch.describe(self, row: [Color], colors: Palette) -> Text {
   if @is_gap { return "skip {@length}" }
 
   first_repeat = List.filled_by(min(@length, row.size), at => row[(@start + at) % row.size])
-  describe_row(first_repeat, @length, colors)
+  describe_tiles(first_repeat, @length, colors)
 }
 
-// Describes a row of the wall, which repeats this row of the block until the edge cuts it off.
-fn describe_row(row: [Color], width: WallSide, colors: Palette) -> Text {
-  if row.all(color => color == row[0]) { return "{width} {written_name(colors, row[0])}" }
+// Describes a stretch of this many tiles, in which `tiles` comes again and again until it's cut
+// off.
+fn describe_tiles(tiles: [Color], length: WallSide, colors: Palette) -> Text {
+  if tiles.all(color => color == tiles[0]) { return "{length} {written_name(colors, tiles[0])}" }
 
-  (repeats, rest) = (width / row.size, row[..width % row.size])
-  match repeats {
+  (times, rest) = (length / tiles.size, tiles[..length % tiles.size])
+  match times {
     0 => describe_runs(rest, colors)
-    1 => describe_runs(row + rest, colors)
-    _ if rest.is_empty() => "{repeats} times [{describe_runs(row, colors)}]"
-    else => "{repeats} times [{describe_runs(row, colors)}], then {describe_runs(rest, colors)}"
+    1 => describe_runs(tiles + rest, colors)
+    _ if rest.is_empty() => "{times} times [{describe_runs(tiles, colors)}]"
+    else => "{times} times [{describe_runs(tiles, colors)}], then {describe_runs(rest, colors)}"
   }
 }
 
