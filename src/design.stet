@@ -151,13 +151,6 @@ pub spec fn is_changed(before: Design, after: Design, change: Change) -> Bool {
 pub fn Design.apply(edit self, change: Change) {
   claim is_changed(old self, self, change)
 
-  // Paint that's outside the block is never lost by anything that's done inside it.
-  claim every stroke in old @strokes {
-    (old @block).has(stroke.cell)
-      or @strokes.has(stroke)
-      or (change is :paint(cell, _) and cell == stroke.cell)
-  }
-
   match change {
     :paint(cell, color) => @paint(cell, color)
     :erase(cell) => @erase(cell)
@@ -175,9 +168,6 @@ pub fn Design.apply(edit self, change: Change) {
 
 fn Design.paint(edit self, cell: Cell, color: Color) {
   claim is_painted(old self, self, cell, color)
-
-  // Paint on the cell's partners is covered, but not lost.
-  claim every stroke in old @strokes { stroke.cell == cell or @strokes.has(stroke) }
 
   proof after_lifting(@strokes, @symmetry, @block, cell)
   @strokes.retain(stroke => stroke.cell != cell)

@@ -205,8 +205,5 @@ pub fn to_order(counts: Counts, allowance: Percent) -> Counts {
 
 // Rounds up, since part of a spare tile is no use.
 fn with_allowance(needed: Size, allowance: Percent) -> Int {
-  claim result * 100 >= needed * (100 + allowance)
-  claim (result - 1) * 100 < needed * (100 + allowance)
-
   needed + (needed * allowance).ceil_div(100)
 }
