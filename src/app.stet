@@ -54,7 +54,7 @@ const draft_notice = "These are the changes that you hadn't saved last time."
 
 // The arguments are what was found in the folder. A draft opens in place of the saved design.
 pub fn App.new(saved: Design? = none, draft: Design? = none, is_chart_stale: Bool = false) -> App {
-  claim result.design() == (draft else saved else Design.new())
+  claim if (draft else saved) is some(found) { result.design() == found }
 
   design = draft else saved else Design.new()
   pattern = design.pattern()
