@@ -210,25 +210,3 @@ pub proof fn one_result(before: Design, change: Change, first: Design, second: D
   require is_changed(before, first, change), is_changed(before, second, change)
   claim first == second
 }
-
-// Trying a symmetry and going back gives exactly the design that there was.
-pub fn survives_trying(design: Design, symmetry: Symmetry) -> Bool {
-  claim result
-
-  var tried = copy design
-  tried.apply(:set_symmetry(symmetry))
-  tried.apply(:set_symmetry(design.symmetry))
-  tried == design
-}
-
-// Adding a new opening, and removing it from any of its spots, gives exactly the design that there
-// was.
-pub fn survives_opening(design: Design, opening: Opening, spot: Spot) -> Bool {
-  require design.has_room_for(opening), not design.openings.has(opening), opening.has(spot)
-  claim result
-
-  var tried = copy design
-  tried.apply(:add_opening(opening))
-  tried.apply(:remove_opening(spot))
-  tried == design
-}

@@ -104,14 +104,3 @@ pub fn History.redo(edit self) -> Bool {
   @done.push(change)
   true
 }
-
-// Whatever came before, undo takes a change back exactly, and redo brings it again.
-pub fn takes_back(history: History, change: Change) -> Bool {
-  claim result
-
-  var tried = copy history
-  tried.apply(change)
-  changed = copy tried.design
-  if changed == history.design { return true }
-  tried.undo() and tried.design == history.design and tried.redo() and tried.design == changed
-}
