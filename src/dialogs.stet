@@ -3,9 +3,8 @@ import extra/term_ui as ui
 import extra/tui { Style }
 import ./app { App, Dialog, Prompt }
 import ./quitting { Question }
+import ./styles { quiet }
 import ./symmetry
-
-const quiet = Style { dim: true }
 
 const key_guide = """
   arrows, h j k l   Move one tile

@@ -4,6 +4,7 @@ import extra/term_ui as ui
 import extra/tui { Style }
 import ./app { App }
 import ./palette { color_count }
+import ./styles { quiet }
 import ./symmetry
 import ./wall_view
 
@@ -14,7 +15,6 @@ const swatch_columns = 4
 const min_label_columns = 15
 
 const heading = Style { bold: true }
-const quiet = Style { dim: true }
 
 // `cuts` are the panel's columns where a line may be cut off, just before that column.
 data Layout { label_columns: Size, number_columns: Size, cuts: List<Int> }

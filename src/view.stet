@@ -9,6 +9,7 @@ import ./palette { color_count }
 import ./quitting { Situation }
 import ./save_state { SaveFailure }
 import ./side_panel
+import ./styles { quiet }
 import ./wall_view
 
 table Direction | arrow: Key | letter: Char | dx: Int | dy: Int {
@@ -34,7 +35,7 @@ pub fn show(edit app: App, write: fn(Design) fails SaveFailure, situation: fn(Ap
   status_line(app)
   ui.label(
     "? keys  0-9 color  space paint  x erase  u undo  t symmetry  s save  q quit",
-    style: Style { dim: true },
+    style: quiet,
   )
 
   movement_keys(edit app)
