@@ -1,4 +1,4 @@
-// A slow, plain editor to compare the real one with, written from the rules in NOTES.md. It keeps
+// A slow, plain editor to compare the real one with, written from README.md and NOTES.md. It keeps
 // a copy of the design for every step, and looks up each tile by itself. It shares only the
 // symmetries, which have a model of their own in symmetry.tests.
 import ./grid { Block, Cell }

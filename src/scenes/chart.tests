@@ -1,14 +1,34 @@
 // What the saved chart says. Its wording has tests of its own, in src/chart.tests.
-import server/scenarios { HostProcess }
+import server/scenarios { HostProcess, read_file }
 import ../main { on_a_machine }
 import ./editor { finish, needs, no_notice, open_editor, paint_two_colors, press, screen, warns }
-import ./hall { chart_after, chart_total, needs_with_window, two_repeats }
+import ./hall { chart_after, chart_total, hall_chart, needs_with_window, two_repeats }
 
 // A wall of 60 by 36, with 1,980 Ivory, 60 Cobalt and 120 Terracotta.
 fn start_painted() -> HostProcess {
   editor = open_editor()
   press(editor, paint_two_colors, "1,980")
   editor
+}
+
+test "the walk-through in README.md gives the chart that it shows" with scenarios {
+  on_a_machine(() => {
+    expect finish(open_editor(), "w24 x 16\r llj3 tTsq") == 0
+    chart = read_file(hall_chart) else panic("there's no chart")
+    expect chart.contains("""
+      Color       Need  Spare  Order
+      Ivory        348     35    383
+      Cobalt        12      2     14
+      Terracotta    24      3     27
+      Total        384     40    424
+      """)
+    expect chart.contains("""
+      Row  1: 2 times [1 Cobalt, 10 Ivory, 1 Cobalt]
+      Row  2: 2 times [2 Ivory, 1 Terracotta, 6 Ivory, 1 Terracotta, 2 Ivory]
+      """)
+    expect chart.ends_with("\nRows 13 to 16: as rows 1 to 4\n")
+    expect chart_after(open_editor(), "o2 x 4 at 3, 6\r").has("Row  4: 5 Ivory; skip 2; 17 Ivory")
+  })
 }
 
 test "a saved chart has one line for each later repeat, and isn't out of date" with scenarios {
