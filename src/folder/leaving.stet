@@ -3,8 +3,8 @@ import json
 import ../design { Design }
 import ../draft { Draft }
 import ../quitting { DraftStep, FolderState, Situation }
-import ./drafts
 import ./disk { Failure, design_file, draft_file, read_if_present, readable_contents }
+import ./drafts
 import ./memory { Remembered }
 import ./reservation { Reserved }
 

@@ -12,11 +12,11 @@ import ../chart
 import ../design { Design }
 import ../draft { Fingerprint, fingerprint }
 import ../save_state { Progress, SaveFailure }
-import ./drafts
 import ./disk {
   chart_file, design_file, draft_file, old_chart, put_in_place, read_if_present, staged_chart,
   staged_design, staged_draft,
 }
+import ./drafts
 import ./memory { Remembered }
 import ./reservation { OthersWork, Reserved, check_may_replace, renew_reservation }
 

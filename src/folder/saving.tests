@@ -6,6 +6,7 @@ import ../opening { Openings }
 import ../palette { Name }
 import ../pattern { Stroke }
 import ../samples { chart_of, design_after }
+import ../scenes/hall { hall_chart, hall_design, hall_draft }
 import ../symmetry { Symmetry }
 import ../tally { Percent }
 import ./leaving { settle_draft }
@@ -76,7 +77,7 @@ test "whatever fails in a save, the design is the old one or the new, and any ch
 
   found = load("hall").saved else panic("the design is gone")
   expect found == after or (found == before and not is_saved)
-  expect if Fs.files.get("hall/setting-chart.txt") is some(text) {
+  expect if Fs.files.get(hall_chart) is some(text) {
     text == chart_of(found).bytes
   } else {
     not is_saved
@@ -100,16 +101,16 @@ test "a power cut at any point of a save never leaves the chart of another desig
 
   found = load("hall").saved else panic("the design is gone")
   expect found == painted(1) or found == painted(2)
-  if Fs.files.get("hall/setting-chart.txt") is some(text) { expect text == chart_of(found).bytes }
+  if Fs.files.get(hall_chart) is some(text) { expect text == chart_of(found).bytes }
 }
 
 fn mode_of(file: Path) -> Int? { file_details.metadata(file, follow: true)?.mode }
 
 test "a private design is still private after a save" {
   save("hall", painted(1))
-  file_details.chmod("hall/design.json", 0o600)
+  file_details.chmod(hall_design, 0o600)
   save("hall", painted(2))
-  expect mode_of("hall/design.json") == 0o600
+  expect mode_of(hall_design) == 0o600
 }
 
 const writable_modes: List<Int> = [0o600, 0o640, 0o664, 0o644]
@@ -119,34 +120,33 @@ test "a save keeps each file's permissions, and a new draft or chart gets the de
     (each(writable_modes), each(writable_modes + [0o444]), each(false, true))
   save("hall", painted(1))
   if has_draft { keep_draft("hall", painted(2)) }
-  file_details.chmod("hall/design.json", design_mode)
-  file_details.chmod("hall/setting-chart.txt", chart_mode)
+  file_details.chmod(hall_design, design_mode)
+  file_details.chmod(hall_chart, chart_mode)
 
   save("hall", painted(3))
-  expect load("hall").saved == painted(3)
-    and io.read_text("hall/setting-chart.txt") == chart_of(painted(3))
-  expect mode_of("hall/design.json") == design_mode
-  expect mode_of("hall/setting-chart.txt") == chart_mode
+  expect load("hall").saved == painted(3) and io.read_text(hall_chart) == chart_of(painted(3))
+  expect mode_of(hall_design) == design_mode
+  expect mode_of(hall_chart) == chart_mode
 
   keep_draft("hall", painted(4))
-  expect mode_of("hall/draft.json") == design_mode
+  expect mode_of(hall_draft) == design_mode
 
-  io.remove("hall/setting-chart.txt")
+  io.remove(hall_chart)
   save("hall", painted(4))
-  expect mode_of("hall/setting-chart.txt") == design_mode
+  expect mode_of(hall_chart) == design_mode
   expect io.list_names("hall") == ["design.json", "setting-chart.txt"]
 }
 
 test "a design keeps any permissions that refuse a save, and its draft gets them" {
   mode = each(0, 0o044, 0o400, 0o444)
   save("hall", painted(1))
-  file_details.chmod("hall/design.json", mode)
+  file_details.chmod(hall_design, mode)
   expect save("hall", painted(2)) fails SaveFailure { progress: :refused, .. }
 
   // Or the library narrows the copy of a file's permissions that it can't read.
   Disk.ignores_modes = true
   keep_draft("hall", painted(2))
-  expect mode_of("hall/design.json") == mode and mode_of("hall/draft.json") == mode
+  expect mode_of(hall_design) == mode and mode_of(hall_draft) == mode
 }
 
 test "whatever fails in a save, nothing in a private design's folder can be read by others" {
@@ -163,8 +163,8 @@ test "whatever fails in a save, nothing in a private design's folder can be read
 
 test "a chart that's a link to somewhere out of reach is replaced like any other" {
   Fs.files["elsewhere/chart.txt"] = []
-  file_details.make_symlink("../elsewhere/chart.txt", "hall/setting-chart.txt")
+  file_details.make_symlink("../elsewhere/chart.txt", hall_chart)
   file_details.chmod("elsewhere", 0)
   save("hall", painted(1))
-  expect io.read_text("hall/setting-chart.txt") == chart_of(painted(1))
+  expect io.read_text(hall_chart) == chart_of(painted(1))
 }

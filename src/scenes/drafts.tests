@@ -68,7 +68,6 @@ test "a copy of a folder opens with its draft, even if the design is then the la
     with scenarios {
   on_a_machine(() => {
     make_hall_with_draft()
-    make_gold_wall("other")
     for name in ["draft.json", "setting-chart.txt", "design.json"] {
       main_host().edit_disk(disk => disk.time += 60_000_000_000)
       copy_file("hall/{name}", "copy/{name}")
@@ -109,7 +108,6 @@ test "a draft doesn't belong to a design that was put there while its editor was
 test "a draft that's renamed to design.json opens as the saved design" with scenarios {
   on_a_machine(() => {
     make_hall_with_draft()
-    make_gold_wall("other")
     io.rename(hall_draft, hall_design)
     editor = open_editor()
     expect needs(editor) == two_color_needs

@@ -75,9 +75,11 @@ pub fn chart_after(editor: HostProcess, keys: Str) -> List<Text> {
   (read_file(hall_chart) else panic("there's no chart")).lines().map(it => "{it}")
 }
 
+// How the chart of a new design's wall ends.
 pub const two_repeats: List<Text> = [
   "Rows 13 to 24: as rows 1 to 12",
   "Rows 25 to 36: as rows 1 to 12",
 ]
 
+// What's left of `two_color_needs` with the opening "5 x 14 at 1, 27".
 pub const needs_with_window = "Ivory 1,910, Cobalt 60, Terracotta 120"

@@ -12,7 +12,6 @@ import ./hall {
 // Moves hall's draft to the empty folder `mine`, and returns its text.
 fn make_mine() -> Text {
   make_hall_with_draft()
-  make_gold_wall("other")
   io.make_folders("mine")
   io.rename(hall_draft, "mine/draft.json")
   io.read_text("mine/draft.json")
@@ -64,7 +63,6 @@ test "changes to a draft by itself can be discarded, kept or saved" with scenari
 test "beside a saved design, the question says that discarding deletes the draft" with scenarios {
   on_a_machine(() => {
     make_hall_with_draft()
-    make_gold_wall("other")
     first = open_editor()
     press(first, "q", "Discarding deletes the draft")
     expect finish(first, "D") == 0
