@@ -98,7 +98,7 @@ fn prepare(folder: Path, encoded: Encoded) -> List<u8>? {
 
 // Makes the staged design the saved one, which leaves the folder with no chart and no draft of
 // ours.
-fn commit_design(folder: Path, encoded: Encoded, earlier_draft: List<u8>?) {
+fn commit_design(folder: Path, take encoded: Encoded, earlier_draft: List<u8>?) {
   replace_design(folder, encoded, earlier_draft) catch e { fail not_saved(folder, encoded, "{e}") }
   Reserved.start_from(encoded.fingerprint, [encoded.design, encoded.draft])
   Remembered.note_saved()
